@@ -1,0 +1,3 @@
+# overcopy
+
+Copies a file between two simulated block devices.

@@ -1,0 +1,24 @@
+// What the copier knows about its two devices.
+import io
+
+pub type ByteCount = Size where it >= 1
+
+// A device moves whole sectors, and at most one block of them in a request.
+pub data Geometry { sector: ByteCount, block: ByteCount } where block % sector == 0
+
+pub fn Geometry.allows(self, at: Int, size: Int) -> Bool {
+  at >= 0 and at % @sector == 0 and 0 < size <= @block and size % @sector == 0
+}
+
+pub port Source {
+  // If the source ends inside its last sector, the rest of that sector reads as zeros.
+  read(at: Int, edit into: [u8]) within forever -> done | failed(io.Error)
+}
+
+// A destination starts empty, and reads as zeros wherever it hasn't been written.
+pub port Destination {
+  write(at: Int, bytes: [u8]) within forever -> done | failed(io.Error)
+
+  // Sets the exact length, and makes the copy durable.
+  finish(length: Int) within forever -> done | failed(io.Error)
+}

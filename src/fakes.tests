@@ -1,0 +1,42 @@
+// Devices in memory, which fail the test at any request that their geometry doesn't allow.
+import ./device { ByteCount, Destination, Geometry, Source }
+
+type Small = ByteCount where it <= 5
+pub data SmallGeometry { sector: Small, sectors_per_block: Small }
+
+pub fn SmallGeometry.geometry(self) -> Geometry {
+  Geometry { sector: @sector, block: @sector * @sectors_per_block }
+}
+
+fn expect_legal(geometry: Geometry, at: Int, size: Int) {
+  expect at % geometry.sector == 0 and size % geometry.sector == 0
+  expect 0 < size <= geometry.block
+}
+
+pub data MemorySource { geometry: Geometry, bytes: List<u8> }
+
+pub MemorySource is Source {
+  fn read(self, at: Int, edit into: [u8]) -> Source.read {
+    expect_legal(@geometry, at, into.size)
+    expect at + into.size - @geometry.sector < @bytes.size
+    for i in 0..into.size { into[i] = @bytes.get(at + i) else 0 }
+    :done
+  }
+}
+
+pub locked type MemoryDestination { pub geometry: Geometry, pub bytes: List<u8> = [] }
+
+pub MemoryDestination is Destination {
+  fn write(edit self, at: Int, bytes: [u8]) -> Destination.write {
+    expect_legal(@geometry, at, bytes.size)
+    @bytes.grow_to(at + bytes.size, 0)
+    @bytes[at..at + bytes.size].copy_from(bytes)
+    :done
+  }
+
+  fn finish(edit self, length: Int) -> Destination.finish {
+    @bytes.grow_to(length, 0)
+    @bytes.truncate(length)
+    :done
+  }
+}

@@ -1,0 +1,70 @@
+// overcopy SOURCE DEST [OPTIONS]
+import cli
+import file_changes
+import io
+import system
+import ./copier { Plan }
+import ./device { Destination, Geometry, Source }
+import ./file_devices { DestinationFile, SourceFile }
+
+// Copies SOURCE to DEST.
+data Options { source: cli.File, dest: cli.File }
+
+Options is cli.Cli { source as "SOURCE", dest as "DEST" }
+
+type Failure =
+  | not_started(Text)  // The destination's contents haven't been touched.
+  | incomplete(Text)
+
+// A pipe has no offsets and a real device has no size, so only regular files will do.
+fn refuse_special_file(path: Path) {
+  if io.stat(path) is some(stat) and stat.kind is not :file {
+    fail io.error(path, if stat.kind is :folder { :is_folder } else { :not_file })
+  }
+}
+
+fn open_source(from: Path, to: Path) -> io.File {
+  {
+    refuse_special_file(from)
+    refuse_special_file(to)
+    if io.is_same_file(from, to) {
+      fail Failure.not_started("the source and the destination are the same file")
+    }
+
+    io.open(from)
+  } catch io.Error(e) {
+    fail Failure.not_started("{e}")
+  }
+}
+
+fn copy_file(plan: Plan, from: Path, to: Path) {
+  source = open_source(from, to)
+  source.fail_if_changed(() => {
+    length = source.size()
+    destination = file_changes.create(to)
+    with Source = SourceFile { file: source, length },
+        Destination = DestinationFile { file: destination } {
+      copier.run(plan, length)
+    }
+  }) catch e {
+    fail Failure.incomplete("{e}")
+  }
+}
+
+fn report_error(exit_code: u8, message: Str) -> u8 {
+  io.report(exit_code, "overcopy: {system.unquoted_line(message)}")
+}
+
+fn main() -> u8 {
+  options = cli.read<Options>("overcopy") catch e { return cli.report(e) }
+  geometry = Geometry { sector: 512, block: 64 << 10 }
+  plan = Plan { source: geometry, destination: geometry }
+  copy_file(plan, options.source.path(), options.dest.path()) catch failure {
+    return match failure {
+      :not_started(message) => report_error(2, message)
+      :incomplete(message) => report_error(3, "the copy failed: {message}")
+    }
+  }
+
+  0
+}

@@ -1,0 +1,27 @@
+#!/bin/sh
+# Tries the built program, $PROGRAM, on real files. It runs in an empty folder.
+set -eu
+
+# Runs the program, saves what it prints in report and errors, and checks its exit code.
+expect_exit() {
+  expected_code=$1
+  shift
+  code=0
+  "$PROGRAM" "$@" > report 2> errors || code=$?
+  if [ "$code" != "$expected_code" ]; then
+    echo "$*: expected exit code $expected_code, but got $code: $(cat errors)"
+    exit 1
+  fi
+}
+
+head -c 1000003 /dev/urandom > in
+expect_exit 0 in out
+cmp in out
+
+# Another name for the source is refused, and so is anything but a regular file.
+ln in hard-link
+ln -s in soft-link
+mkfifo pipe
+for name in hard-link soft-link pipe /dev/null; do expect_exit 2 in "$name"; done
+expect_exit 2 pipe out
+cmp in out
