@@ -1,13 +1,52 @@
-import ./device { Destination, Source }
+import io
+import ./device { ByteCount, Destination, Source }
 import ./fakes { MemoryDestination, MemorySource, SmallGeometry }
 
-test "the copy equals the source, whatever the two geometries" (
+type SmallRing = ByteCount where it <= 40
+data Setup { from: SmallGeometry, to: SmallGeometry, ring_size: SmallRing }
+
+fn Setup.plan(self) -> Plan {
+  Plan { source: @from.geometry(), destination: @to.geometry(), ring_size: @ring_size }
+}
+
+test "the copy equals the source, whatever the geometries and the ring" (
   bytes: List<u8>,
-  from: SmallGeometry,
-  to: SmallGeometry,
+  setup: Setup,
 )
-    with Source = MemorySource { geometry: from.geometry(), bytes },
-      Destination = MemoryDestination { geometry: to.geometry() } {
-  run(Plan { source: from.geometry(), destination: to.geometry() }, bytes.size)
+    with Source = MemorySource { geometry: setup.from.geometry(), bytes },
+      Destination = MemoryDestination { geometry: setup.to.geometry() } {
+  run(setup.plan(), bytes.size)
   expect Destination.bytes == bytes
+}
+
+const reads = Geometry { sector: 1, block: 3 }
+const writes = Geometry { sector: 2, block: 4 }
+const alphabet = "abcdefghijklmnopqrstuvwxyz"
+
+fn copy_alphabet(ring_size: ByteCount) {
+  run(Plan { source: reads, destination: writes, ring_size }, alphabet.size)
+}
+
+test "the two sides can take their steps in any order"
+    with Source = MemorySource { geometry: reads, bytes: alphabet.bytes },
+      Destination = MemoryDestination { geometry: writes } {
+  ring_size = each(1, 6, 9, 100)
+  simulate(only: [], () => copy_alphabet(ring_size))
+  expect Destination.bytes == alphabet.bytes
+}
+
+test "a failed write stops a reader that's waiting for room"
+    with Source = MemorySource { geometry: reads, bytes: alphabet.bytes },
+      Destination = MemoryDestination { geometry: writes } {
+  Destination.write.answer_next(:failed(io.error("out", :full)))
+  expect simulate(only: [], () => copy_alphabet(1)) fails io.Error { reason: :full, .. }
+  expect Destination.finish never called
+}
+
+test "a failed read stops a writer that's waiting for a block"
+    with Source = MemorySource { geometry: reads, bytes: alphabet.bytes },
+      Destination = MemoryDestination { geometry: writes } {
+  Source.read.answer_next(:failed(io.error("in", :changed)))
+  expect simulate(only: [], () => copy_alphabet(1)) fails io.Error { reason: :changed, .. }
+  expect Destination.finish never called
 }

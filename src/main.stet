@@ -58,7 +58,7 @@ fn report_error(exit_code: u8, message: Str) -> u8 {
 fn main() -> u8 {
   options = cli.read<Options>("overcopy") catch e { return cli.report(e) }
   geometry = Geometry { sector: 512, block: 64 << 10 }
-  plan = Plan { source: geometry, destination: geometry }
+  plan = Plan { source: geometry, destination: geometry, ring_size: 4 << 20 }
   copy_file(plan, options.source.path(), options.dest.path()) catch failure {
     return match failure {
       :not_started(message) => report_error(2, message)
