@@ -5,7 +5,12 @@ import ./reader { Reader }
 import ./ring { Handoff, SharedRing }
 import ./writer { Writer }
 
-pub data Plan { source: Geometry, destination: Geometry, ring_size: ByteCount }
+pub data Plan {
+  source: Geometry,
+  destination: Geometry,
+  ring_size: ByteCount,
+  leaves_holes: Bool = true,
+}
 
 // A slot holds one source block, and a small source doesn't need more slots than it has blocks.
 fn Plan.slot_count(self, length: Size) -> Size {
@@ -29,11 +34,11 @@ fn read_all(plan: Plan, length: Size) {
 }
 
 fn write_all(plan: Plan, length: Size) {
-  var writer = Writer(plan.destination), buffer = List<u8>()
+  var writer = Writer(plan.destination, plan.leaves_holes), buffer = List<u8>()
   for _ in 0..length by plan.source.block {
     _ = ring.receive(edit buffer)
     writer.add(buffer)
   }
 
-  writer.finish()
+  _ = writer.finish()
 }

@@ -1,57 +1,118 @@
 // The writing side, which cuts a stream of bytes into the destination's blocks.
 import ./device { Destination, Geometry }
+import ./zeros { is_all_zero }
 
-pub type Writer {
+pub type Writer { output: Output, partial: List<u8> = [] }  // `partial` starts the next block.
+  claim @partial.size < @output.geometry.block and @output.position % @output.geometry.block == 0
+
+// Sends blocks to the destination, in order.
+type Output {
   geometry: Geometry,
-  position: Int = 0,       // where the next block starts
-  partial: List<u8> = [],  // the start of that block, if only some of it has arrived
+  leaves_holes: Bool,
+  position: Int = 0,
+  counts: Counts = Counts {},
+}
+  claim @position >= 0
+
+pub data Counts { written: Int = 0, holes: Int = 0 }
+
+pub fn Writer.new(geometry: Geometry, leaves_holes: Bool) -> Writer {
+  Writer { output: Output { geometry, leaves_holes } }
 }
 
-pub fn Writer.new(geometry: Geometry) -> Writer { Writer { geometry } }
+// Every write so far has put bytes of `stream`, which starts at `start`, at their own offsets.
+spec fn writes_match(start: Int, stream: [u8]) -> Bool {
+  every Destination.write(at, block) returned _ {
+    start <= at
+      and at + block.size <= start + stream.size
+      and block == stream[at - start..at - start + block.size]
+  }
+}
+
+spec fn is_written(offset: Int) -> Bool {
+  any Destination.write(at, block) returned :done { at <= offset < at + block.size }
+}
+
+// Among the first `count` bytes of `stream`, only zeros were left unwritten.
+spec fn skips_only_zeros(start: Int, stream: [u8], count: Int) -> Bool {
+  every i in 0..count { stream[i] == 0 or is_written(start + i) }
+}
 
 // Takes the next bytes of the copy. Whole blocks are written straight from `bytes`, so only a block
 // that's split between calls is copied in memory.
 pub fn Writer.add(edit self, bytes: [u8]) {
-  block = @geometry.block
-  var used = 0
-  if not @partial.is_empty() {
-    used = min(block - @partial.size, bytes.size)
-    @partial.extend(bytes[..used])
-    if @partial.size < block { return }
-    write_block(@position, @partial)
-    @position += block
-    @partial.clear()
+  claim before Destination.write(at, block) { (old @output.geometry).allows(at, block.size) }
+  spec start = old @output.position
+  spec stream = old @partial + bytes
+  claim writes_match(start, stream)
+  claim if succeeds {
+    start <= @output.position <= start + stream.size
+      and skips_only_zeros(start, stream, @output.position - start)
+      and @partial == stream[@output.position - start..]
   }
 
-  while bytes.size - used >= block {
-    write_block(@position, bytes[used..used + block])
-    @position += block
-    used += block
+  size = @output.geometry.block
+  var used = 0
+  if not @partial.is_empty() {
+    used = size - @partial.size
+    if bytes.size < used { return @partial.extend(bytes) }
+    var block = replace(edit @partial, [])
+    block.extend(bytes[..used])
+    @output.put(block)
+    block.clear()
+    @partial = block
+  }
+
+  while bytes.size - used >= size {
+    invariant 0 <= used <= bytes.size and @partial.is_empty()
+    invariant @output.position == start + (old @partial).size + used
+    invariant writes_match(start, stream)
+    invariant skips_only_zeros(start, stream, @output.position - start)
+
+    @output.put(bytes[used..used + size])
+    used += size
   }
 
   @partial.extend(bytes[used..])
 }
 
 // Writes the last, short block. The device only takes whole sectors, so the block is padded, and
-// the padding is then cut off.
-pub fn Writer.finish(edit self) {
-  length = @position + @partial.size
-  if not @partial.is_empty() {
-    @partial.grow_to(@partial.size.round_up(@geometry.sector), 0)
-    write_block(@position, @partial)
+// the padding is then cut off. Setting the length also covers any holes at the end.
+pub fn Writer.finish(take self) -> Counts {
+  claim before Destination.write(at, block) { (old @output.geometry).allows(at, block.size) }
+  spec start = old @output.position
+  spec tail = old @partial
+  claim before Destination.write(at, block) { at == start and tail.is_prefix_of(block) }
+  claim before Destination.finish(length) {
+    length == start + tail.size and skips_only_zeros(start, tail, tail.size)
+  }
+
+  claim if succeeds { Destination.finish returned :done }
+
+  var output = take @output, block = take @partial
+  length = output.position + block.size
+  if not block.is_empty() {
+    block.grow_to(block.size.round_up(output.geometry.sector), 0)
+    output.put(block)
   }
 
   match Destination.finish(length) {
-    :done => {}
+    :done => output.counts
     :failed(e) => fail e
     :timed_out | :canceled | :malformed => fail NoAnswer {}
   }
 }
 
-fn write_block(at: Int, bytes: [u8]) {
-  match Destination.write(at, bytes) {
-    :done => {}
-    :failed(e) => fail e
-    :timed_out | :canceled | :malformed => fail NoAnswer {}
+fn Output.put(edit self, block: [u8]) {
+  if @leaves_holes and is_all_zero(block) {
+    @counts.holes += 1
+  } else {
+    match Destination.write(@position, block) {
+      :done => @counts.written += 1
+      :failed(e) => fail e
+      :timed_out | :canceled | :malformed => fail NoAnswer {}
+    }
   }
+
+  @position += block.size
 }

@@ -25,3 +25,10 @@ mkfifo pipe
 for name in hard-link soft-link pipe /dev/null; do expect_exit 2 in "$name"; done
 expect_exit 2 pipe out
 cmp in out
+
+# Zeros take no room in the copy, even at its end, and an old file's bytes don't show through.
+disk_kib() { du -k "$1" | cut -f1; }
+{ head -c 8M /dev/zero; printf x; head -c 8M /dev/zero; } > mostly-empty
+expect_exit 0 mostly-empty out
+cmp mostly-empty out
+[ "$(disk_kib out)" -lt 1024 ]

@@ -1,0 +1,31 @@
+import ./fakes { MemoryDestination, SmallGeometry }
+
+// A stretch of equal bytes, so that generated input often has whole blocks of zeros.
+data Run { is_zero: Bool, size: RunSize }
+type RunSize = Size where it <= 30
+
+test "a block is a hole exactly when it's all zeros, however the bytes arrive" (
+  runs: List<Run>,
+  small: SmallGeometry,
+  leaves_holes: Bool,
+) with Destination = MemoryDestination { geometry: small.geometry() } {
+  geometry = small.geometry()
+  var writer = Writer(geometry, leaves_holes), stream = List<u8>()
+  for run in runs {
+    piece = List.filled(run.size, if run.is_zero { u8(0) } else { u8(7) })
+    writer.add(piece)
+    stream.extend(piece)
+  }
+
+  counts = writer.finish()
+
+  var written = List<Int>(), holes = 0
+  for at in 0..stream.size by geometry.block {
+    has_data = stream[at..min(at + geometry.block, stream.size)].has(7)
+    if has_data or not leaves_holes { written.push(at) } else { holes += 1 }
+  }
+
+  expect Destination.write.calls.map(call => call.args.at) == written
+  expect counts == Counts { written: written.size, holes }
+  expect Destination.bytes == stream
+}
