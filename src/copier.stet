@@ -25,8 +25,7 @@ pub fn run(plan: Plan, length: Size) {
 }
 
 fn read_all(plan: Plan, length: Size) {
-  reader = Reader(plan.source, length)
-  var buffer = List<u8>()
+  var reader = Reader(plan.source, length), buffer = List<u8>()
   for at in 0..length by plan.source.block {
     reader.read_block(at, edit buffer)
     _ = ring.send(edit buffer)

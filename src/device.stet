@@ -12,7 +12,9 @@ pub fn Geometry.allows(self, at: Int, size: Int) -> Bool {
 
 pub port Source {
   // If the source ends inside its last sector, the rest of that sector reads as zeros.
-  read(at: Int, edit into: [u8]) within forever -> done | failed(io.Error)
+  // `unreadable` means that some sector is bad. It doesn't say which, and may leave anything in
+  // `into`. `failed` means that the copy can't go on.
+  read(at: Int, edit into: [u8]) within forever -> done | unreadable | failed(io.Error)
 }
 
 // A destination starts empty, and reads as zeros wherever it hasn't been written.

@@ -13,12 +13,17 @@ fn expect_legal(geometry: Geometry, at: Int, size: Int) {
   expect 0 < size <= geometry.block
 }
 
-pub data MemorySource { geometry: Geometry, bytes: List<u8> }
+pub data MemorySource { geometry: Geometry, bytes: List<u8>, bad_sectors: List<Int> = [] }
 
 pub MemorySource is Source {
   fn read(self, at: Int, edit into: [u8]) -> Source.read {
     expect_legal(@geometry, at, into.size)
     expect at + into.size - @geometry.sector < @bytes.size
+    if @bad_sectors.any(sector => at <= sector * @geometry.sector < at + into.size) {
+      into.fill(0xee)
+      return :unreadable
+    }
+
     for i in 0..into.size { into[i] = @bytes.get(at + i) else 0 }
     :done
   }

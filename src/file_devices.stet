@@ -6,7 +6,10 @@ pub data SourceFile { file: read io.File, length: Size }
 
 pub SourceFile is Source {
   fn read(self, at: Int, edit into: [u8]) -> Source.read {
-    count = @file.read_at(at, edit into) catch e { return :failed(e) }
+    count = @file.read_at(at, edit into) catch e {
+      // `other` is how a failing disk is reported.
+      return if e.reason is :other { :unreadable } else { :failed(e) }
+    }
 
     // A file that ends anywhere but where its size said would give a copy of the wrong length.
     if count != min(into.size, @length - at) { return :failed(@file.error(:changed)) }

@@ -1,20 +1,107 @@
-// The reading side, which takes the source one block at a time.
+// The reading side, which takes the source one block at a time, and saves what it can of a block
+// that can't be read whole.
+import ./byte_ranges { Range, RangeSet }
 import ./device { Geometry, Source }
 
-pub type Reader { geometry: Geometry, length: Size }
+pub type Reader {
+  geometry: Geometry,
+  length: Size,
+  pub readonly counts: Counts = Counts {},
+  pub readonly bad: RangeSet,
+}
 
-pub fn Reader.new(geometry: Geometry, length: Size) -> Reader { Reader { geometry, length } }
+pub data Counts { reads: Int = 0, failed: Int = 0 }
+
+pub fn Reader.new(geometry: Geometry, length: Size) -> Reader {
+  Reader { geometry, length, bad: RangeSet() }
+}
+
+// Every read that succeeded gave what `image` has at that offset.
+spec fn source_holds(image: [u8]) -> Bool {
+  every Source.read(at, into) returned answer {
+    if answer is :done {
+      every i in 0..into.size { into[i] == (image.get(at + i) else 0) }
+    }
+  }
+}
+
+// The sector that has this byte was tried by itself, and couldn't be read.
+spec fn failed_alone(offset: Int, sector: Int) -> Bool {
+  any Source.read(at, into) returned :unreadable {
+    into.size == sector and at <= offset < at + sector
+  }
+}
+
+// What the copy should have at this offset.
+spec fn saved_byte(image: [u8], bad: RangeSet, offset: Int) -> u8 {
+  if bad.has(offset) { 0 } else { image.get(offset) else 0 }
+}
 
 // Replaces the buffer's contents with the block that starts at `at`. The last block may be short.
-pub fn Reader.read_block(self, at: Size, edit buffer: List<u8>) {
+// Blocks have to be read in order.
+pub fn Reader.read_block(edit self, at: Size, edit buffer: List<u8>) {
   require at < @length, at % @geometry.block == 0
+  claim before Source.read(from, into) { (old @geometry).allows(from, into.size) }
+  claim if succeeds { buffer.size == min(@geometry.block, @length - at) }
+  claim every image: List<u8> {
+    if succeeds and source_holds(image) and (old @bad).ends_by(at) {
+      every i in 0..buffer.size { buffer[i] == saved_byte(image, @bad, at + i) }
+    }
+  }
+
+  claim if succeeds and (old @bad).ends_by(at) { @bad.ends_by(at + buffer.size) }
+
+  // A byte is only given up if its own sector is bad, and nothing is ever taken off the list.
+  claim every offset: Int {
+    if @bad.has(offset) != (old @bad).has(offset) {
+      @bad.has(offset) and offset >= at and failed_alone(offset, @geometry.sector)
+    }
+  }
 
   size = min(@geometry.block, @length - at)
   padded_size = size.round_up(@geometry.sector)
   buffer.grow_to(padded_size, 0)
-  match Source.read(at, edit buffer[..padded_size]) {
-    :done => buffer.truncate(size)
+  @rescue(at, edit buffer[..padded_size])
+  buffer.truncate(size)
+}
+
+// Reads whole sectors. If that fails, it tries each half in turn, down to single sectors, so one
+// bad sector among n costs about 2 log2(n) more reads.
+fn Reader.rescue(edit self, at: Int, edit into: [u8]) {
+  proved require @geometry.allows(at, into.size)
+  claim before Source.read(from, part) { (old @geometry).allows(from, part.size) }
+  claim @geometry == old @geometry and @length == old @length
+  claim every image: List<u8> {
+    if succeeds and source_holds(image) and (old @bad).ends_by(at) {
+      every i in 0..into.size {
+        if at + i < @length { into[i] == saved_byte(image, @bad, at + i) }
+      }
+    }
+  }
+
+  claim every offset: Int {
+    if @bad.has(offset) != (old @bad).has(offset) {
+      @bad.has(offset)
+        and at <= offset < min(at + into.size, @length)
+        and failed_alone(offset, @geometry.sector)
+    }
+  }
+
+  @counts.reads += 1
+  match Source.read(at, edit into) {
+    :done => return
+    :unreadable => @counts.failed += 1
     :failed(e) => fail e
     :timed_out | :canceled | :malformed => fail NoAnswer {}
+  }
+
+  sectors = into.size / @geometry.sector
+  if sectors == 1 {
+    into.fill(0)
+    @bad.add(Range { start: at, end: min(at + into.size, @length) })
+  } else {
+    half = sectors / 2 * @geometry.sector
+    @rescue(at, edit into[..half])
+    @rescue(at + half, edit into[half..])
   }
 }

@@ -1,0 +1,42 @@
+// Sets of byte offsets, such as a source's bad ranges.
+
+// The bytes from `start` up to, but not including, `end`.
+pub data Range { start: Int, end: Int } where 0 <= start < end
+
+pub type RangeSet { pub readonly ranges: List<Range> = [] }
+  // The ranges are in order, and no two overlap or touch.
+  claim every i in 0..@ranges.size {
+    every j in 0..i { @ranges[j].end < @ranges[i].start }
+  }
+
+pub fn RangeSet.new() -> RangeSet {
+  claim result.ranges.is_empty()
+
+  RangeSet {}
+}
+
+pub spec fn RangeSet.has(self, offset: Int) -> Bool {
+  any range in @ranges { range.start <= offset < range.end }
+}
+
+pub spec fn RangeSet.ends_by(self, end: Int) -> Bool {
+  every offset: Int {
+    if @has(offset) { offset < end }
+  }
+}
+
+// Adds a range that doesn't start before the last one does.
+pub fn RangeSet.add(edit self, range: Range) {
+  require if @ranges.last() is some(last) { last.start <= range.start }
+  claim every offset: Int {
+    @has(offset) == ((old self).has(offset) or range.start <= offset < range.end)
+  }
+
+  if edit @ranges.last() is some(last) and range.start <= last.end {
+    last.end = max(last.end, range.end)
+  } else {
+    @ranges.push(range)
+  }
+}
+
+pub fn RangeSet.byte_count(self) -> Int { @ranges.sum(range => range.end - range.start) }
