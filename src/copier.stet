@@ -2,6 +2,7 @@
 import cores
 import ./device { ByteCount, Geometry }
 import ./reader { Reader }
+import ./report { Reading, Report, Times, Writing }
 import ./ring { Handoff, SharedRing }
 import ./writer { Writer }
 
@@ -17,27 +18,55 @@ fn Plan.slot_count(self, length: Size) -> Size {
   max(1, min(@ring_size, length).ceil_div(@source.block))
 }
 
+// Carries each side's part of the report back from its thread.
+locked port Results = Collected { set_reading, set_writing, parts }
+
+type Collected { reading: Reading? = none, writing: Writing? = none }
+
+fn Collected.set_reading(edit self, take reading: Reading) { @reading = reading }
+fn Collected.set_writing(edit self, writing: Writing) { @writing = writing }
+fn Collected.parts(self) -> (Reading?, Writing?) { (@reading, @writing) }
+
 // Copies a Source of this length to the Destination. If either side fails, the other is canceled.
-pub fn run(plan: Plan, length: Size) {
-  with Handoff = SharedRing(plan.slot_count(length)) {
-    cores.each(2, side => if side == 0 { read_all(plan, length) } else { write_all(plan, length) })
+pub fn run(plan: Plan, length: Size) -> Report {
+  start = Clock.monotonic()
+  with Handoff = SharedRing(plan.slot_count(length)), Results = Collected {} {
+    cores.each(2, side => {
+      if side == 0 {
+        Results.set_reading(read_all(plan, length))
+      } else {
+        Results.set_writing(write_all(plan, length))
+      }
+    })
+
+    (some(reading), some(writing)) = Results.parts() else panic("both sides have finished")
+    Report { length, elapsed: Clock.monotonic() - start, reading, writing }
   }
 }
 
-fn read_all(plan: Plan, length: Size) {
-  var reader = Reader(plan.source, length), buffer = List<u8>()
+fn read_all(plan: Plan, length: Size) -> Reading {
+  start = Clock.monotonic()
+  var reader = Reader(plan.source, length), buffer = List<u8>(), waiting = 0s
   for at in 0..length by plan.source.block {
     reader.read_block(at, edit buffer)
-    _ = ring.send(edit buffer)
+    waiting += ring.send(edit buffer)
   }
+
+  Reading { counts: reader.counts, bad: reader.bad, times: times_since(start, waiting) }
 }
 
-fn write_all(plan: Plan, length: Size) {
-  var writer = Writer(plan.destination, plan.leaves_holes), buffer = List<u8>()
+fn write_all(plan: Plan, length: Size) -> Writing {
+  start = Clock.monotonic()
+  var writer = Writer(plan.destination, plan.leaves_holes), buffer = List<u8>(), waiting = 0s
   for _ in 0..length by plan.source.block {
-    _ = ring.receive(edit buffer)
+    waiting += ring.receive(edit buffer)
     writer.add(buffer)
   }
 
-  _ = writer.finish()
+  counts = writer.finish()
+  Writing { counts, times: times_since(start, waiting) }
+}
+
+fn times_since(start: MonotonicTime, waiting: Duration) -> Times {
+  Times { working: Clock.monotonic() - start - waiting, waiting }
 }

@@ -1,4 +1,5 @@
 import io
+import ./byte_ranges { Range }
 import ./device { ByteCount, Destination, Source }
 import ./fakes { MemoryDestination, MemorySource, SmallGeometry }
 
@@ -9,14 +10,37 @@ fn Setup.plan(self) -> Plan {
   Plan { source: @from.geometry(), destination: @to.geometry(), ring_size: @ring_size }
 }
 
-test "the copy equals the source, whatever the geometries and the ring" (
+type Sector = Int where 0 <= it < 30
+
+// Finds the runs of offsets below `length` that are bad, one byte at a time.
+fn runs_where(length: Size, is_bad: fn(Int) -> Bool) -> List<Range> {
+  var runs = List<Range>(), start = 0
+  for i in 0..=length {
+    if i < length and is_bad(i) { continue }
+    if start < i { runs.push(Range { start, end: i }) }
+    start = i + 1
+  }
+
+  runs
+}
+
+test "the copy and its bad ranges match a model, whatever the geometries and the ring" (
   bytes: List<u8>,
+  bad: List<Sector>,
   setup: Setup,
 )
-    with Source = MemorySource { geometry: setup.from.geometry(), bytes },
+    with Source = MemorySource {
+      geometry: setup.from.geometry(),
+      bytes,
+      bad_sectors: bad.map(n => Int(n)),
+    },
       Destination = MemoryDestination { geometry: setup.to.geometry() } {
-  run(setup.plan(), bytes.size)
-  expect Destination.bytes == bytes
+  report = run(setup.plan(), bytes.size)
+
+  sector = setup.from.sector
+  expect Destination.bytes
+    == List.filled_by(bytes.size, i => if bad.any(n => n == i / sector) { u8(0) } else { bytes[i] })
+  expect report.reading.bad.ranges == runs_where(bytes.size, i => bad.any(n => n == i / sector))
 }
 
 const reads = Geometry { sector: 1, block: 3 }
@@ -24,7 +48,7 @@ const writes = Geometry { sector: 2, block: 4 }
 const alphabet = "abcdefghijklmnopqrstuvwxyz"
 
 fn copy_alphabet(ring_size: ByteCount) {
-  run(Plan { source: reads, destination: writes, ring_size }, alphabet.size)
+  _ = run(Plan { source: reads, destination: writes, ring_size }, alphabet.size)
 }
 
 test "the two sides can take their steps in any order"

@@ -6,6 +6,7 @@ import system
 import ./copier { Plan }
 import ./device { Destination, Geometry, Source }
 import ./file_devices { DestinationFile, SourceFile }
+import ./report { Report }
 
 // Copies SOURCE to DEST.
 data Options { source: cli.File, dest: cli.File }
@@ -37,7 +38,7 @@ fn open_source(from: Path, to: Path) -> io.File {
   }
 }
 
-fn copy_file(plan: Plan, from: Path, to: Path) {
+fn copy_file(plan: Plan, from: Path, to: Path) -> Report {
   source = open_source(from, to)
   source.fail_if_changed(() => {
     length = source.size()
@@ -59,12 +60,13 @@ fn main() -> u8 {
   options = cli.read<Options>("overcopy") catch e { return cli.report(e) }
   geometry = Geometry { sector: 512, block: 64 << 10 }
   plan = Plan { source: geometry, destination: geometry, ring_size: 4 << 20 }
-  copy_file(plan, options.source.path(), options.dest.path()) catch failure {
+  report = copy_file(plan, options.source.path(), options.dest.path()) catch failure {
     return match failure {
       :not_started(message) => report_error(2, message)
       :incomplete(message) => report_error(3, "the copy failed: {message}")
     }
   }
 
-  0
+  io.write_stdout(report.text()) catch e { return report_error(3, "the report was lost: {e}") }
+  if report.has_lost_bytes() { 1 } else { 0 }
 }

@@ -17,7 +17,10 @@ test "a copy replaces all of an older, longer file" with scenarios {
 
 test "an empty source gives an empty copy" with scenarios {
   with_tool(() => {
-    expect run_command("folder/file out").exit_code == 0
+    outcome = run_command("folder/file out")
+    expect outcome.exit_code == 0
+    expect outcome.stdout.starts_with("copied 0 bytes")
+      and outcome.stdout.ends_with("no bad ranges\n")
     expect read_file("out") == ""
   })
 }

@@ -1,0 +1,42 @@
+// What a finished copy tells its user.
+import ./byte_ranges { RangeSet }
+import ./reader
+import ./writer
+
+// A side is waiting while the ring holds it up, and working for the rest of its time.
+pub data Times { working: Duration, waiting: Duration }
+
+pub data Reading { counts: reader.Counts, bad: RangeSet, times: Times }
+pub data Writing { counts: writer.Counts, times: Times }
+pub data Report { length: Size, elapsed: Duration, reading: Reading, writing: Writing }
+
+pub fn Report.has_lost_bytes(self) -> Bool { not @reading.bad.ranges.is_empty() }
+
+pub fn Report.text(self) -> Text {
+  "copied {@length.with_noun("byte", "bytes")} in {seconds(@elapsed)}\n"
+    + @reading.line()
+    + @writing.line()
+    + bad_range_lines(@reading.bad)
+}
+
+fn Reading.line(self) -> Text {
+  reads = @counts.reads.with_noun("read", "reads")
+  "reader: {reads}, {@counts.failed.with_commas()} failed; {@times.text()} for room in the ring\n"
+}
+
+fn Writing.line(self) -> Text {
+  writes = @counts.written.with_noun("write", "writes")
+  "writer: {writes}, {@counts.holes.with_noun("hole", "holes")}; {@times.text()} for data\n"
+}
+
+fn Times.text(self) -> Text { "worked {seconds(@working)}, waited {seconds(@waiting)}" }
+
+fn seconds(time: Duration) -> Text { "{time.float_seconds().to_fixed(3)}s" }
+
+fn bad_range_lines(bad: RangeSet) -> Text {
+  if bad.ranges.is_empty() { return "no bad ranges\n" }
+  count = bad.ranges.size.with_noun("bad range", "bad ranges")
+  var text = "{count}, {bad.byte_count().with_noun("byte", "bytes")} filled with zeros:\n"
+  for range in bad.ranges { text.add("  {range.start}..{range.end}\n") }
+  text
+}

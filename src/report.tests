@@ -1,0 +1,29 @@
+import ./byte_ranges { Range }
+
+test "a report has each side's times and every bad range" {
+  var bad = RangeSet()
+  bad.add(Range { start: 0, end: 512 })
+  bad.add(Range { start: 4096, end: 5120 })
+  report = Report {
+    length: 1_000_000,
+    elapsed: 2500ms,
+    reading: Reading {
+      counts: reader.Counts { reads: 1200, failed: 9 },
+      bad,
+      times: Times { working: 2s, waiting: 250ms },
+    },
+    writing: Writing {
+      counts: writer.Counts { written: 15, holes: 1 },
+      times: Times { working: 2493ms, waiting: 7ms },
+    },
+  }
+
+  expect report.text().lines() == [
+    "copied 1,000,000 bytes in 2.500s",
+    "reader: 1,200 reads, 9 failed; worked 2.000s, waited 0.250s for room in the ring",
+    "writer: 15 writes, 1 hole; worked 2.493s, waited 0.007s for data",
+    "2 bad ranges, 1,536 bytes filled with zeros:",
+    "  0..512",
+    "  4096..5120",
+  ]
+}
