@@ -40,3 +40,15 @@ pub fn RangeSet.add(edit self, range: Range) {
 }
 
 pub fn RangeSet.byte_count(self) -> Int { @ranges.sum(range => range.end - range.start) }
+
+// The ranges may overlap, and may be in any order.
+pub fn RangeSet.of(ranges: [Range]) -> RangeSet {
+  var set = RangeSet()
+  for range in ranges.sorted_by(range => range.start) { set.add(range) }
+  set
+}
+
+pub fn RangeSet.overlaps(self, other: Range) -> Bool {
+  next = @ranges.partition_point(range => range.end <= other.start)
+  @ranges.get(next) is some(range) and range.start < other.end
+}

@@ -1,9 +1,11 @@
 // Runs the reader and the writer at once, on a thread each, with the ring between them.
 import cores
-import ./device { ByteCount, Geometry }
+import ./byte_ranges { RangeSet }
+import ./device { ByteCount, Destination, Geometry, Source }
 import ./reader { Reader }
 import ./report { Reading, Report, Times, Writing }
 import ./ring { Handoff, SharedRing }
+import ./simulated { SimulatedDestination, SimulatedSource, Speed }
 import ./writer { Writer }
 
 pub data Plan {
@@ -11,6 +13,9 @@ pub data Plan {
   destination: Geometry,
   ring_size: ByteCount,
   leaves_holes: Bool = true,
+  source_speed: Speed = Speed {},
+  destination_speed: Speed = Speed {},
+  bad_spots: RangeSet = RangeSet(),
 }
 
 // A slot holds one source block, and a small source doesn't need more slots than it has blocks.
@@ -27,15 +32,20 @@ fn Collected.set_reading(edit self, take reading: Reading) { @reading = reading 
 fn Collected.set_writing(edit self, writing: Writing) { @writing = writing }
 fn Collected.parts(self) -> (Reading?, Writing?) { (@reading, @writing) }
 
-// Copies a Source of this length to the Destination. If either side fails, the other is canceled.
+// Copies a Source of this length to the Destination, each through the simulated device that the
+// plan describes. If either side fails, the other is canceled.
 pub fn run(plan: Plan, length: Size) -> Report {
   start = Clock.monotonic()
   with Handoff = SharedRing(plan.slot_count(length)), Results = Collected {} {
     cores.each(2, side => {
       if side == 0 {
-        Results.set_reading(read_all(plan, length))
+        with Source = SimulatedSource(plan.source, plan.source_speed, plan.bad_spots) {
+          Results.set_reading(read_all(plan, length))
+        }
       } else {
-        Results.set_writing(write_all(plan, length))
+        with Destination = SimulatedDestination(plan.destination, plan.destination_speed) {
+          Results.set_writing(write_all(plan, length))
+        }
       }
     })
 

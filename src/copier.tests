@@ -1,4 +1,5 @@
 import io
+import sim
 import ./byte_ranges { Range }
 import ./device { ByteCount, Destination, Source }
 import ./fakes { MemoryDestination, MemorySource, SmallGeometry }
@@ -73,4 +74,45 @@ test "a failed read stops a writer that's waiting for a block"
   Source.read.answer_next(:failed(io.error("in", :changed)))
   expect simulate(only: [], () => copy_alphabet(1)) fails io.Error { reason: :changed, .. }
   expect Destination.finish never called
+}
+
+// Copies 20 blocks of one byte through four slots, on a clock that only the devices advance.
+fn timed_copy(read_time: Duration, write_time: Duration) -> Report {
+  sim.set_max_delay(0ms)
+  geometry = Geometry { sector: 1, block: 1 }
+  plan = Plan {
+    source: geometry,
+    destination: geometry,
+    ring_size: 4,
+    source_speed: Speed { latency: read_time },
+    destination_speed: Speed { latency: write_time },
+  }
+
+  with Source = MemorySource { geometry, bytes: [u8(1); 20] },
+      Destination = MemoryDestination { geometry } {
+    run(plan, 20)
+  }
+}
+
+test "two equally slow devices take the time of one, and one more block" {
+  report = timed_copy(10ms, 10ms)
+  expect report.elapsed == 210ms
+  expect report.reading.times == Times { working: 200ms, waiting: 0s }
+  expect report.writing.times == Times { working: 200ms, waiting: 10ms }
+}
+
+test "a slow source keeps the writer waiting" {
+  report = timed_copy(30ms, 10ms)
+  expect report.elapsed == 610ms
+  expect report.reading.times == Times { working: 600ms, waiting: 0s }
+  expect report.writing.times == Times { working: 200ms, waiting: 410ms }
+}
+
+test "a slow destination keeps the reader waiting, once it has filled the ring" {
+  report = timed_copy(10ms, 30ms)
+  expect report.elapsed == 610ms
+  expect report.writing.times == Times { working: 600ms, waiting: 10ms }
+
+  // The last block gets its slot when the writer takes the 16th, at 10 + 15 * 30 ms.
+  expect report.reading.times == Times { working: 200ms, waiting: 260ms }
 }

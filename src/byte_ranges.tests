@@ -1,0 +1,14 @@
+type Offset = Int where 0 <= it <= 20
+data Span { start: Offset, extra: Offset }
+
+fn Span.range(self) -> Range { Range { start: @start, end: @start + 1 + @extra / 4 } }
+
+test "a set of unsorted ranges has just their bytes" (spans: List<Span>, probe: Span) {
+  ranges = spans.map(span => span.range())
+  set = RangeSet.of(ranges)
+  members = List.filled_by(30, i => i).filter(i => ranges.any(r => r.start <= i < r.end))
+  expect set.byte_count() == members.size
+
+  wanted = probe.range()
+  expect set.overlaps(wanted) == members.any(i => wanted.start <= i < wanted.end)
+}

@@ -1,0 +1,68 @@
+// Makes whatever holds a device's bytes act like a slow, strict and damaged device.
+import ./byte_ranges { Range, RangeSet }
+import ./device { ByteCount, Destination, Geometry, Source }
+
+pub data Speed {
+  latency: Duration = 0s,               // for each request
+  bytes_per_second: ByteCount? = none,  // none if there's no limit
+}
+
+// Delays a device's requests. It works from totals, so that neither rounding nor a sleep that ends
+// late adds up over many small requests.
+type Pacer { speed: Speed, requests: Int = 0, bytes: Int = 0, slept: Duration = 0s }
+
+fn Pacer.time_owed(self) -> Duration {
+  latency = @speed.latency * @requests
+  rate = @speed.bytes_per_second else return latency - @slept
+  latency + (Duration.from_float_seconds(F64(@bytes) / F64(rate)) else forever) - @slept
+}
+
+// Returns false if the wait was interrupted.
+fn Pacer.wait_for_request(edit self, size: Size) -> Bool {
+  @requests += 1
+  @bytes += size
+  owed = @time_owed()
+  if owed <= 0s { return true }
+
+  start = Clock.monotonic()
+  if Timer.sleep(owed) is :timed_out | :canceled | :malformed { return false }
+  @slept += Clock.monotonic() - start
+  true
+}
+
+pub type SimulatedSource { geometry: Geometry, pacer: Pacer, bad_spots: RangeSet }
+
+// A sector is unreadable if any of its bytes is in `bad_spots`.
+pub fn SimulatedSource.new(
+  geometry: Geometry,
+  speed: Speed,
+  take bad_spots: RangeSet,
+) -> SimulatedSource {
+  SimulatedSource { geometry, pacer: Pacer { speed }, bad_spots }
+}
+
+pub SimulatedSource is Source {
+  // A read that fails takes as long as one that works.
+  fn read(edit self, at: Int, edit into: [u8]) -> Source.read {
+    if not @geometry.allows(at, into.size) { panic("the source doesn't allow this read") }
+    if not @pacer.wait_for_request(into.size) { return :canceled }
+    if @bad_spots.overlaps(Range { start: at, end: at + into.size }) { return :unreadable }
+    Source.read(at, edit into)
+  }
+}
+
+pub type SimulatedDestination { geometry: Geometry, pacer: Pacer }
+
+pub fn SimulatedDestination.new(geometry: Geometry, speed: Speed) -> SimulatedDestination {
+  SimulatedDestination { geometry, pacer: Pacer { speed } }
+}
+
+pub SimulatedDestination is Destination {
+  fn write(edit self, at: Int, bytes: [u8]) -> Destination.write {
+    if not @geometry.allows(at, bytes.size) { panic("the destination doesn't allow this write") }
+    if not @pacer.wait_for_request(bytes.size) { return :canceled }
+    Destination.write(at, bytes)
+  }
+
+  forward finish
+}

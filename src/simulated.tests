@@ -1,0 +1,28 @@
+import sim
+import ./fakes { MemoryDestination, MemorySource }
+
+const geometry = Geometry { sector: 4, block: 100 }
+
+test "a bad spot spoils the whole of each sector that it touches"
+    with Source = MemorySource { geometry, bytes: [u8(1); 16] } {
+  var buffer = [u8(0); 4]
+  with Source = SimulatedSource(geometry, Speed {}, RangeSet.of([Range { start: 7, end: 9 }])) {
+    for (at, is_bad) in [(0, false), (4, true), (8, true), (12, false)] {
+      expect Source.read(at, edit buffer) == if is_bad { :unreadable } else { :done }
+    }
+  }
+}
+
+test "delays that are shorter than the timer's step still add up exactly"
+    with Destination = MemoryDestination { geometry } {
+  sim.set_max_delay(0ms)
+  start = Clock.monotonic()
+
+  // Each write takes 150us, and then 100us for its bytes. A test's timer only counts milliseconds.
+  speed = Speed { latency: 150us, bytes_per_second: 1_000_000 }
+  with Destination = SimulatedDestination(geometry, speed) {
+    for _ in 0..400 { expect Destination.write(0, [u8(1); 100]) is :done }
+  }
+
+  expect Clock.monotonic() - start == 100ms
+}
