@@ -1,7 +1,7 @@
 // Runs the reader and the writer at once, on a thread each, with the ring between them.
 import cores
 import ./byte_ranges { RangeSet }
-import ./device { ByteCount, Destination, Geometry, Source }
+import ./device { Destination, Geometry, Source }
 import ./reader { Reader }
 import ./report { Reading, Report, Times, Writing }
 import ./ring { Handoff, SharedRing }
@@ -11,7 +11,7 @@ import ./writer { Writer }
 pub data Plan {
   source: Geometry,
   destination: Geometry,
-  ring_size: ByteCount,
+  ring_size: Int,
   leaves_holes: Bool = true,
   source_speed: Speed = Speed {},
   destination_speed: Speed = Speed {},

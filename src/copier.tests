@@ -48,7 +48,7 @@ const reads = Geometry { sector: 1, block: 3 }
 const writes = Geometry { sector: 2, block: 4 }
 const alphabet = "abcdefghijklmnopqrstuvwxyz"
 
-fn copy_alphabet(ring_size: ByteCount) {
+fn copy_alphabet(ring_size: Int) {
   _ = run(Plan { source: reads, destination: writes, ring_size }, alphabet.size)
 }
 

@@ -4,14 +4,10 @@ import file_changes
 import io
 import system
 import ./copier { Plan }
-import ./device { Destination, Geometry, Source }
+import ./device { Destination, Source }
 import ./file_devices { DestinationFile, SourceFile }
+import ./options { Options }
 import ./report { Report }
-
-// Copies SOURCE to DEST.
-data Options { source: cli.File, dest: cli.File }
-
-Options is cli.Cli { source as "SOURCE", dest as "DEST" }
 
 type Failure =
   | not_started(Text)  // The destination's contents haven't been touched.
@@ -58,8 +54,7 @@ fn report_error(exit_code: u8, message: Str) -> u8 {
 
 fn main() -> u8 {
   options = cli.read<Options>("overcopy") catch e { return cli.report(e) }
-  geometry = Geometry { sector: 512, block: 64 << 10 }
-  plan = Plan { source: geometry, destination: geometry, ring_size: 4 << 20 }
+  plan = options.plan() catch e { return report_error(2, e.message) }
   report = copy_file(plan, options.source.path(), options.dest.path()) catch failure {
     return match failure {
       :not_started(message) => report_error(2, message)

@@ -1,5 +1,5 @@
 // These tests run the real main on a simulated machine.
-import server/scenarios { CommandResult, read_file, run_command, write_file }
+import server/scenarios { CommandResult, read_file, read_file_bytes, run_command, write_file }
 
 const sample = "The quick brown fox jumps over the lazy dog"
 
@@ -37,5 +37,57 @@ test "a wrong file is refused before anything is changed" with scenarios {
     expect_refusal("folder out", `"folder": it's a folder`)
     expect_refusal("in folder", `"folder": it's a folder`)
     expect_refusal("in ./in", "the source and the destination are the same file")
+  })
+}
+
+test "a wrong option is refused before anything is changed" with scenarios {
+  size = "must be a size of at least one byte, such as 512 or 64K (see --help)"
+  range = "must be START..END, with START below END, such as 4096..8K (see --help)"
+  with_tool(() => {
+    expect_refusal("in out --ring 0", "--ring {size}")
+    expect_refusal("in out --dest-rate fast", "--dest-rate {size}")
+    expect_refusal("in out --bad 5..5", "--bad {range}")
+    expect_refusal("in out --bad 5", "--bad {range}")
+    expect_refusal(
+      "in out --source-block 100",
+      "--source-block has to be a multiple of --source-sector, which is 512",
+    )
+    expect_refusal(
+      "in out --dest-sector 3 --dest-block 4",
+      "--dest-block has to be a multiple of --dest-sector, which is 3",
+    )
+  })
+}
+
+test "bad sectors are zeroed and listed, and the exit code says so" with scenarios {
+  devices = "--source-sector 4 --source-block 16 --dest-sector 3 --dest-block 6"
+  with_tool(() => {
+    outcome = run_command("in out {devices} --bad 41..1K --bad 15..17 --bad 13..14 --bad 1M..2M")
+    expect outcome.exit_code == 1 and outcome.stderr == ""
+    expect outcome.stdout.contains("reader: 15 reads, 9 failed;")
+    expect outcome.stdout.contains("writer: 6 writes, 2 holes;")
+    expect outcome.stdout.ends_with(
+      "2 bad ranges, 11 bytes filled with zeros:\n  12..20\n  40..43\n"
+    )
+    expect read_file_bytes("out") == concat([sample[..12], [u8(0); 8], sample[20..40], [u8(0); 3]])
+  })
+}
+
+test "--no-holes writes the zeros" with scenarios {
+  with_tool(() => {
+    write_file("zeros", [u8(0); 1500])
+    expect run_command("zeros a --dest-block 512").stdout.contains("0 writes, 3 holes")
+    expect run_command("zeros b --dest-block 512 --no-holes").stdout.contains("3 writes, 0 holes")
+    for name in ["a", "b"] { expect read_file_bytes(name) == List.filled(1500, u8(0)) }
+  })
+}
+
+test "each speed option slows its own device" with scenarios {
+  with_tool(() => {
+    // Each side makes one request, of 512 bytes.
+    speeds = "--source-latency 10s --source-rate 512 --dest-latency 20s --dest-rate 256"
+    lines = run_command("in out {speeds}").stdout.lines().map(line => Text(line))
+    expect lines[1].contains("worked 11.") and lines[1].contains("waited 0.")
+    expect lines[2].contains("worked 22.") and lines[2].contains("waited 11.")
   })
 }
