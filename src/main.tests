@@ -1,5 +1,9 @@
 // These tests run the real main on a simulated machine.
-import server/scenarios { CommandResult, read_file, read_file_bytes, run_command, write_file }
+import tasks
+import server/scenarios {
+  CommandResult, main_host, power_loss, read_file, read_file_bytes, run_command, start_command,
+  write_file,
+}
 
 const sample = "The quick brown fox jumps over the lazy dog"
 
@@ -89,5 +93,67 @@ test "each speed option slows its own device" with scenarios {
     lines = run_command("in out {speeds}").stdout.lines().map(line => Text(line))
     expect lines[1].contains("worked 11.") and lines[1].contains("waited 0.")
     expect lines[2].contains("worked 22.") and lines[2].contains("waited 11.")
+  })
+}
+
+test "whatever fails, a copy that's reported as finished is whole and durable" with scenarios {
+  with_tool(() => {
+    write_file("out", "old")
+    devices = "--source-sector 16 --source-block 16 --dest-sector 10 --dest-block 20 --ring 16"
+    outcome = simulate(() => run_command("in out {devices}"))
+    power_loss()
+    expect read_file("in") == sample
+
+    // A read that the disk fails is a bad sector, so the report says what the copy has to hold.
+    var expected = copy sample.bytes
+    for line in outcome.stdout.lines() {
+      if line.trim().cut_text("..") is (start, some(end)) {
+        expected[(start.to_int() else panic("no start"))..(end.to_int() else panic("no end"))].fill(
+          0
+        )
+      }
+    }
+
+    if outcome.exit_code is 0 | 1 {
+      expect read_file_bytes("out") == expected
+      expect (outcome.exit_code == 0) == (expected == sample.bytes)
+    } else {
+      expect outcome.exit_code is 2 | 3 | 137
+    }
+  })
+}
+
+test "a full disk fails the copy" with scenarios {
+  with_tool(() => {
+    main_host().edit_disk(disk => { disk.free_bytes = 10 })
+    outcome = run_command("in out")
+    expect outcome.exit_code == 3 and outcome.stdout == ""
+    expect outcome.stderr.contains(`overcopy: the copy failed: "out": `)
+  })
+}
+
+test "a source that changes during the copy fails it" with scenarios {
+  with_tool(() => {
+    process = start_command("in out --source-sector 8 --source-block 8 --source-latency 1s")
+    _ = tasks.sleep(2500ms)
+    write_file("in", each("short", sample + "!", sample.upper_ascii()))
+    expect process.wait_for_exit(1m) == 3
+    expect process.stdout() == "" and process.stderr().contains(`the copy failed: "in": `)
+  })
+}
+
+test "a report that can't be delivered isn't a success" with scenarios {
+  with_tool(() => {
+    process = start_command("in out")
+    process.close_output()
+    expect process.wait_for_exit(1m) == 3
+  })
+}
+
+test "when one side fails, the other doesn't sit out its device's delay" with scenarios {
+  with_tool(() => {
+    main_host().edit_disk(disk => { disk.free_bytes = 0 })
+    devices = "--source-sector 8 --source-block 8 --dest-sector 8 --dest-block 8"
+    expect start_command("in out {devices} --source-latency 1h").wait_for_exit(61m) == 3
   })
 }
