@@ -28,7 +28,13 @@ fn open_source(from: Path, to: Path) -> io.File {
       fail Failure.not_started("the source and the destination are the same file")
     }
 
-    io.open(from)
+    // Files in /proc have a size of 0, whatever they hold.
+    source = io.open(from)
+    if source.read_exact(source.size(), 1) is not none {
+      fail Failure.not_started("the source has more bytes than its size says")
+    }
+
+    source
   } catch io.Error(e) {
     fail Failure.not_started("{e}")
   }

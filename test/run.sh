@@ -24,6 +24,9 @@ ln -s in soft-link
 mkfifo pipe
 for name in hard-link soft-link pipe /dev/null; do expect_exit 2 in "$name"; done
 expect_exit 2 pipe out
+
+# A file whose size hides its contents isn't copied as an empty one.
+if [ -e /proc/version ]; then expect_exit 2 /proc/version out; fi
 cmp in out
 
 # Zeros take no room in the copy, even at its end, and an old file's bytes don't show through.
