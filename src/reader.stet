@@ -32,6 +32,11 @@ spec fn failed_alone(offset: Int, sector: Int) -> Bool {
   }
 }
 
+// A read ended in something worse than a bad sector.
+spec fn source_broke() -> Bool {
+  any Source.read(_, _) returned answer { answer is not :done | :unreadable }
+}
+
 // What the copy should have at this offset.
 spec fn saved_byte(image: [u8], bad: RangeSet, offset: Int) -> u8 {
   if bad.has(offset) { 0 } else { image.get(offset) else 0 }
@@ -42,6 +47,7 @@ spec fn saved_byte(image: [u8], bad: RangeSet, offset: Int) -> u8 {
 pub fn Reader.read_block(edit self, at: Size, edit buffer: List<u8>) {
   require at < @length, at % @geometry.block == 0
   claim before Source.read(from, into) { (old @geometry).allows(from, into.size) }
+  claim if fails { source_broke() }
   claim if succeeds { buffer.size == min(@geometry.block, @length - at) }
   claim every image: List<u8> {
     if succeeds and source_holds(image) and (old @bad).ends_by(at) {
@@ -70,6 +76,7 @@ pub fn Reader.read_block(edit self, at: Size, edit buffer: List<u8>) {
 fn Reader.rescue(edit self, at: Int, edit into: [u8]) {
   proved require @geometry.allows(at, into.size)
   claim before Source.read(from, part) { (old @geometry).allows(from, part.size) }
+  claim if fails { source_broke() }
   claim @geometry == old @geometry and @length == old @length
   claim every image: List<u8> {
     if succeeds and source_holds(image) and (old @bad).ends_by(at) {

@@ -33,6 +33,10 @@ spec fn is_written(offset: Int) -> Bool {
   any Destination.write(at, block) returned :done { at <= offset < at + block.size }
 }
 
+spec fn a_write_failed() -> Bool {
+  any Destination.write(_, _) returned answer { answer is not :done }
+}
+
 // Among the first `count` bytes of `stream`, only zeros were left unwritten.
 spec fn skips_only_zeros(start: Int, stream: [u8], count: Int) -> Bool {
   every i in 0..count { stream[i] == 0 or is_written(start + i) }
@@ -45,6 +49,8 @@ pub fn Writer.add(edit self, bytes: [u8]) {
   spec start = old @output.position
   spec stream = old @partial + bytes
   claim writes_match(start, stream)
+  claim @output.geometry == old @output.geometry
+  claim if fails { a_write_failed() }
   claim if succeeds {
     start <= @output.position <= start + stream.size
       and skips_only_zeros(start, stream, @output.position - start)
@@ -88,6 +94,9 @@ pub fn Writer.finish(take self) -> Counts {
   }
 
   claim if succeeds { Destination.finish returned :done }
+  claim if fails {
+    a_write_failed() or any Destination.finish(_) returned answer { answer is not :done }
+  }
 
   var output = take @output, block = take @partial
   length = output.position + block.size
