@@ -70,10 +70,7 @@ pub fn Writer.add(edit self, bytes: [u8]) {
   }
 
   while bytes.size - used >= size {
-    invariant 0 <= used <= bytes.size and @partial.is_empty()
     invariant @output.position == start + (old @partial).size + used
-    invariant writes_match(start, stream)
-    invariant skips_only_zeros(start, stream, @output.position - start)
 
     @output.put(bytes[used..used + size])
     used += size

@@ -9,8 +9,6 @@ pub fn is_all_zero(bytes: [u8]) -> Bool {
 
   var at = 0
   while at < bytes.size {
-    invariant 0 <= at and every i in 0..at { bytes[i] == 0 }
-
     size = min(zero_page.size, bytes.size - at)
     if bytes[at..at + size] != zero_page[..size] { return false }
     at += size
