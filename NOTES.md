@@ -16,3 +16,17 @@
 5. Neither device is ever asked for a transfer that's misaligned or larger than its block.
 6. Neither side waits for the other while the ring has work for it, and a copy never hangs.
 7. My source is never changed, and a copy that failed is never reported as finished.
+
+## Other rules
+- Both files have to be regular files, though links to them are followed. A source that holds more
+  than its size says, as in /proc, is refused.
+- A real I/O error from the source's file counts as a failed read, like a simulated one. Any other
+  error, and any failed write, fails the copy.
+- A sector is given up after one failed read of it alone. There are no retries.
+- A bad range is whole source sectors, but stops at the end of the source. A `--bad` range beyond
+  the last sector does nothing.
+- Zeros that stand for bad sectors can become holes too, and so can a last, short block.
+- A hole takes none of the simulated destination's time. Whether it saves space is up to the real
+  file system, whose own blocks may be larger.
+- A simulated delay is added to the real file's time, and a failed read is delayed like any other.
+- Only the contents are copied, and not the source's permissions or times.
