@@ -3,6 +3,7 @@ import sim
 import ./byte_ranges { Range }
 import ./device { ByteCount, Destination, Source }
 import ./fakes { MemoryDestination, MemorySource, SmallGeometry }
+import ./plain_copy { Answers, plain_copy }
 
 type SmallRing = ByteCount where it <= 40
 data Setup { from: SmallGeometry, to: SmallGeometry, ring_size: SmallRing }
@@ -42,6 +43,41 @@ test "the copy and its bad ranges match a model, whatever the geometries and the
   expect Destination.bytes
     == List.filled_by(bytes.size, i => if bad.any(n => n == i / sector) { u8(0) } else { bytes[i] })
   expect report.reading.bad.ranges == runs_where(bytes.size, i => bad.any(n => n == i / sector))
+}
+
+// A disk image is mostly long stretches of data or of zeros, which generated bytes seldom are.
+data Stretch { is_zero: Bool, size: StretchSize }
+type StretchSize = Size where it <= 200
+type ImageSector = Int where 0 <= it < 200
+type LargeRing = ByteCount where it <= 400
+
+fn image_of(stretches: [Stretch]) -> List<u8> {
+  var image = List<u8>()
+  for stretch in stretches {
+    for _ in 0..stretch.size {
+      image.push(if stretch.is_zero { 0 } else { u8(1 + image.size % 255) })
+    }
+  }
+
+  image
+}
+
+test "a disk image gets the plain copy's bytes, bad ranges and counts" (
+  stretches: List<Stretch>,
+  bad: List<ImageSector>,
+  from: SmallGeometry,
+  to: SmallGeometry,
+  ring_size: LargeRing,
+  leaves_holes: Bool,
+) {
+  (bytes, bad_sectors) = (image_of(stretches), bad.map(n => Int(n)))
+  plan = Plan { source: from.geometry(), destination: to.geometry(), ring_size, leaves_holes }
+  with Source = MemorySource { geometry: plan.source, bytes, bad_sectors },
+      Destination = MemoryDestination { geometry: plan.destination } {
+    report = run(plan, bytes.size)
+    expect Answers.of(report, Destination.bytes)
+      == plain_copy(bytes, bad_sectors, plan.source, plan.destination, leaves_holes)
+  }
 }
 
 const reads = Geometry { sector: 1, block: 3 }
