@@ -1,14 +1,18 @@
 // The files that hold the two devices' bytes.
 import io
+import system { Disk }
 import ./device { Destination, Source }
 
 pub data SourceFile { file: read io.File, length: Size }
 
 pub SourceFile is Source {
   fn read(self, at: Int, edit into: [u8]) -> Source.read {
-    count = @file.read_at(at, edit into) catch e {
-      // `other` is how a failing disk is reported.
-      return if e.reason is :other { :unreadable } else { :failed(e) }
+    // The reader has its thread to itself, so it can block. `File.read_at` would hand each read
+    // of a file in memory to a helper thread, which costs far more than the read.
+    count = match Disk.read_at(@file.handle, at, edit into) {
+      :ok(count) => count
+      :failed(:other) => return :unreadable  // This is how a failing disk is reported.
+      :failed(reason) => return :failed(@file.error(reason))
     }
 
     // A file that ends anywhere but where its size said would give a copy of the wrong length.

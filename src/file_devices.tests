@@ -9,10 +9,10 @@ test "only a failing disk makes a read unreadable, and a short file is an error"
   with Source = SourceFile { file, length: 3 } {
     expect Source.read(0, edit buffer) is :done and buffer == ['a', 'b', 'c', 0]
 
-    Disk.read_at_yielding.answer_next(:failed(:other))
+    Disk.read_at.answer_next(:failed(:other))
     expect Source.read(0, edit buffer) is :unreadable
 
-    Disk.read_at_yielding.answer_next(:failed(:denied))
+    Disk.read_at.answer_next(:failed(:denied))
     expect Source.read(0, edit buffer) is :failed(io.Error { reason: :denied, .. })
   }
 
