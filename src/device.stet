@@ -10,6 +10,14 @@ pub fn Geometry.allows(self, at: Int, size: Int) -> Bool {
   at >= 0 and at % @sector == 0 and 0 < size <= @block and size % @sector == 0
 }
 
+// A run is a series of requests for consecutive blocks, of which only the last may be short. It's
+// handed over in one call, so that the file behind the device can move it all at once.
+pub fn Geometry.allows_run(self, at: Int, size: Int) -> Bool {
+  at >= 0 and at % @block == 0 and size > 0 and size % @sector == 0
+}
+
+pub fn Geometry.block_count(self, size: Size) -> Size { size.ceil_div(@block) }
+
 pub port Source {
   // If the source ends inside its last sector, the rest of that sector reads as zeros.
   // `unreadable` means that some sector is bad. It doesn't say which, and may leave anything in
@@ -19,6 +27,7 @@ pub port Source {
 
 // A destination starts empty, and reads as zeros wherever it hasn't been written.
 pub port Destination {
+  // Writes a run of blocks.
   write(at: Int, bytes: [u8]) within forever -> done | failed(io.Error)
 
   // Sets the exact length, and makes the copy durable.

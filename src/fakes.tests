@@ -29,11 +29,20 @@ pub MemorySource is Source {
   }
 }
 
-pub locked type MemoryDestination { pub geometry: Geometry, pub bytes: List<u8> = [] }
+pub locked type MemoryDestination {
+  pub geometry: Geometry,
+  pub bytes: List<u8> = [],
+  pub requests: List<Int> = [],  // where each block was written
+}
 
 pub MemoryDestination is Destination {
   fn write(edit self, at: Int, bytes: [u8]) -> Destination.write {
-    expect_legal(@geometry, at, bytes.size)
+    expect not bytes.is_empty()
+    for start in 0..bytes.size by @geometry.block {
+      expect_legal(@geometry, at + start, min(@geometry.block, bytes.size - start))
+      @requests.push(at + start)
+    }
+
     @bytes.grow_to(at + bytes.size, 0)
     @bytes[at..at + bytes.size].copy_from(bytes)
     :done

@@ -18,8 +18,8 @@ fn Pacer.time_owed(self) -> Duration {
 }
 
 // Returns false if the wait was interrupted.
-fn Pacer.wait_for_request(edit self, size: Size) -> Bool {
-  @requests += 1
+fn Pacer.wait_for(edit self, requests: Size, size: Size) -> Bool {
+  @requests += requests
   @bytes += size
   owed = @time_owed()
   if owed <= 0s { return true }
@@ -45,7 +45,7 @@ pub SimulatedSource is Source {
   // A read that fails takes as long as one that works.
   fn read(edit self, at: Int, edit into: [u8]) -> Source.read {
     if not @geometry.allows(at, into.size) { panic("the source doesn't allow this read") }
-    if not @pacer.wait_for_request(into.size) { return :canceled }
+    if not @pacer.wait_for(1, into.size) { return :canceled }
     if @bad_spots.overlaps(Range { start: at, end: at + into.size }) { return :unreadable }
     Source.read(at, edit into)
   }
@@ -59,8 +59,11 @@ pub fn SimulatedDestination.new(geometry: Geometry, speed: Speed) -> SimulatedDe
 
 pub SimulatedDestination is Destination {
   fn write(edit self, at: Int, bytes: [u8]) -> Destination.write {
-    if not @geometry.allows(at, bytes.size) { panic("the destination doesn't allow this write") }
-    if not @pacer.wait_for_request(bytes.size) { return :canceled }
+    if not @geometry.allows_run(at, bytes.size) {
+      panic("the destination doesn't allow this write")
+    }
+
+    if not @pacer.wait_for(@geometry.block_count(bytes.size), bytes.size) { return :canceled }
     Destination.write(at, bytes)
   }
 

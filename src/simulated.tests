@@ -26,3 +26,14 @@ test "delays that are shorter than the timer's step still add up exactly"
 
   expect Clock.monotonic() - start == 100ms
 }
+
+test "a run of writes takes as long as its blocks would one by one"
+    with Destination = MemoryDestination { geometry } {
+  sim.set_max_delay(0ms)
+  start = Clock.monotonic()
+  with Destination = SimulatedDestination(geometry, Speed { latency: 1s, bytes_per_second: 4 }) {
+    expect Destination.write(0, [u8(1); 204]) is :done
+  }
+
+  expect Clock.monotonic() - start == 3s + 51s
+}

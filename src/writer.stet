@@ -45,13 +45,16 @@ spec fn skips_only_zeros(start: Int, stream: [u8], count: Int) -> Bool {
 // Takes the next bytes of the copy. Whole blocks are written straight from `bytes`, so only a block
 // that's split between calls is copied in memory.
 pub fn Writer.add(edit self, bytes: [u8]) {
-  claim before Destination.write(at, block) { (old @output.geometry).allows(at, block.size) }
+  tested claim before Destination.write(at, block) {
+    (old @output.geometry).allows_run(at, block.size)
+  }
+
   spec start = old @output.position
   spec stream = old @partial + bytes
-  claim writes_match(start, stream)
-  claim @output.geometry == old @output.geometry
-  claim if fails { a_write_failed() }
-  claim if succeeds {
+  tested claim writes_match(start, stream)
+  tested claim @output.geometry == old @output.geometry
+  tested claim if fails { a_write_failed() }
+  tested claim if succeeds {
     start <= @output.position <= start + stream.size
       and skips_only_zeros(start, stream, @output.position - start)
       and @partial == stream[@output.position - start..]
@@ -69,29 +72,27 @@ pub fn Writer.add(edit self, bytes: [u8]) {
     @partial = block
   }
 
-  while bytes.size - used >= size {
-    invariant @output.position == start + (old @partial).size + used
-
-    @output.put(bytes[used..used + size])
-    used += size
-  }
-
-  @partial.extend(bytes[used..])
+  end = bytes.size - (bytes.size - used) % size
+  @output.put(bytes[used..end])
+  @partial.extend(bytes[end..])
 }
 
 // Writes the last, short block. The device only takes whole sectors, so the block is padded, and
 // the padding is then cut off. Setting the length also covers any holes at the end.
 pub fn Writer.finish(take self) -> Counts {
-  claim before Destination.write(at, block) { (old @output.geometry).allows(at, block.size) }
+  tested claim before Destination.write(at, block) {
+    (old @output.geometry).allows_run(at, block.size)
+  }
+
   spec start = old @output.position
   spec tail = old @partial
-  claim before Destination.write(at, block) { at == start and tail.is_prefix_of(block) }
-  claim before Destination.finish(length) {
+  tested claim before Destination.write(at, block) { at == start and tail.is_prefix_of(block) }
+  tested claim before Destination.finish(length) {
     length == start + tail.size and skips_only_zeros(start, tail, tail.size)
   }
 
-  claim if succeeds { Destination.finish returned :done }
-  claim if fails {
+  tested claim if succeeds { Destination.finish returned :done }
+  tested claim if fails {
     a_write_failed() or any Destination.finish(_) returned answer { answer is not :done }
   }
 
@@ -109,16 +110,32 @@ pub fn Writer.finish(take self) -> Counts {
   }
 }
 
-fn Output.put(edit self, block: [u8]) {
-  if @leaves_holes and is_all_zero(block) {
-    @counts.holes += 1
-  } else {
-    match Destination.write(@position, block) {
-      :done => @counts.written += 1
-      :failed(e) => fail e
-      :timed_out | :canceled | :malformed => fail NoAnswer {}
+// Takes consecutive blocks, of which only the last may be short, and writes those between the holes
+// as runs.
+fn Output.put(edit self, blocks: [u8]) {
+  var run_start = 0
+  if @leaves_holes {
+    for at in 0..blocks.size by @geometry.block {
+      end = min(at + @geometry.block, blocks.size)
+      if is_all_zero(blocks[at..end]) {
+        @write(blocks[run_start..at])
+        @counts.holes += 1
+        @position += end - at
+        run_start = end
+      }
     }
   }
 
-  @position += block.size
+  @write(blocks[run_start..])
+}
+
+fn Output.write(edit self, run: [u8]) {
+  if run.is_empty() { return }
+  match Destination.write(@position, run) {
+    :done => @counts.written += @geometry.block_count(run.size)
+    :failed(e) => fail e
+    :timed_out | :canceled | :malformed => fail NoAnswer {}
+  }
+
+  @position += run.size
 }

@@ -25,7 +25,15 @@ test "a block is a hole exactly when it's all zeros, however the bytes arrive" (
     if has_data or not leaves_holes { written.push(at) } else { holes += 1 }
   }
 
-  expect Destination.write.calls.map(call => call.args.at) == written
+  expect Destination.requests == written
   expect counts == Counts { written: written.size, holes }
   expect Destination.bytes == stream
+}
+
+test "the blocks between two holes are written in one call"
+    with Destination = MemoryDestination { geometry: Geometry { sector: 1, block: 2 } } {
+  var writer = Writer(Destination.geometry, true)
+  writer.add([1, 0, 0, 2, 0, 0, 3, 3, 4, 4, 5, 5])
+  expect Destination.write.calls.map(call => call.args.at) == [0, 6]
+  expect writer.finish() == Counts { written: 5, holes: 1 }
 }
