@@ -1,7 +1,7 @@
 // Runs the reader and the writer at once, on a thread each, with the ring between them.
 import cores
 import ./byte_ranges { RangeSet }
-import ./device { Destination, Geometry, Source }
+import ./device { ByteCount, Destination, Geometry, Source }
 import ./reader { Reader }
 import ./report { Reading, Report, Times, Writing }
 import ./ring { Handoff, SharedRing }
@@ -18,9 +18,30 @@ pub data Plan {
   bad_spots: RangeSet = RangeSet(),
 }
 
-// A slot holds one source block, and a small source doesn't need more slots than it has blocks.
+// A batch should be large enough to spread the cost of a system call and a handoff, and small
+// enough to stay in a core's cache. It also mustn't keep the other side waiting for a slow device.
+const max_batch_bytes = 256 << 10
+const max_batch_delay = 1ms
+
+// A slot holds a batch of whole source blocks, and is at most a quarter of the ring if it has more
+// than one.
+fn Plan.batch_size(self) -> ByteCount {
+  var blocks = max(1, min(max_batch_bytes, @ring_size / 4) / @source.block)
+  while blocks > 1 and @longest_delay(blocks * @source.block) > max_batch_delay { blocks /= 2 }
+  blocks * @source.block
+}
+
+// The time that the slower device is made to take over this many bytes.
+fn Plan.longest_delay(self, size: Size) -> Duration {
+  max(
+    @source_speed.time_for(@source.block_count(size), size),
+    @destination_speed.time_for(@destination.block_count(size), size),
+  )
+}
+
+// A small source doesn't need more slots than it has batches.
 fn Plan.slot_count(self, length: Size) -> Size {
-  max(1, min(@ring_size, length).ceil_div(@source.block))
+  max(1, min(@ring_size, length).ceil_div(@batch_size()))
 }
 
 // Carries each side's part of the report back from its thread.
@@ -57,8 +78,9 @@ pub fn run(plan: Plan, length: Size) -> Report {
 fn read_all(plan: Plan, length: Size) -> Reading {
   start = Clock.monotonic()
   var reader = Reader(plan.source, length), buffer = List<u8>(), waiting = 0s
-  for at in 0..length by plan.source.block {
-    reader.read_block(at, edit buffer)
+  batch_size = plan.batch_size()
+  for at in 0..length by batch_size {
+    reader.read_batch(at, batch_size, edit buffer)
     waiting += ring.send(edit buffer)
   }
 
@@ -68,7 +90,7 @@ fn read_all(plan: Plan, length: Size) -> Reading {
 fn write_all(plan: Plan, length: Size) -> Writing {
   start = Clock.monotonic()
   var writer = Writer(plan.destination, plan.leaves_holes), buffer = List<u8>(), waiting = 0s
-  for _ in 0..length by plan.source.block {
+  for _ in 0..length by plan.batch_size() {
     waiting += ring.receive(edit buffer)
     writer.add(buffer)
   }

@@ -152,3 +152,13 @@ test "a slow destination keeps the reader waiting, once it has filled the ring" 
   // The last block gets its slot when the writer takes the 16th, at 10 + 15 * 30 ms.
   expect report.reading.times == Times { working: 200ms, waiting: 260ms }
 }
+
+test "a batch is whole blocks, and smaller for a small ring or a slow device" {
+  geometry = Geometry { sector: 500, block: 1000 }
+  plan = Plan { source: geometry, destination: geometry, ring_size: 4 << 20 }
+  expect plan.batch_size() == 262_000
+  expect Plan { ..plan, ring_size: 10_000 }.batch_size() == 2000
+  expect Plan { ..plan, ring_size: 1 }.batch_size() == 1000
+  expect Plan { ..plan, source_speed: Speed { latency: 100us } }.batch_size() == 8000
+  expect Plan { ..plan, destination_speed: Speed { bytes_per_second: 1 } }.batch_size() == 1000
+}

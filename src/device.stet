@@ -16,9 +16,14 @@ pub fn Geometry.allows_run(self, at: Int, size: Int) -> Bool {
   at >= 0 and at % @block == 0 and size > 0 and size % @sector == 0
 }
 
+pub fn Geometry.allows_read(self, at: Int, size: Int) -> Bool {
+  @allows(at, size) or @allows_run(at, size)
+}
+
 pub fn Geometry.block_count(self, size: Size) -> Size { size.ceil_div(@block) }
 
 pub port Source {
+  // Makes one request, or a run of them.
   // If the source ends inside its last sector, the rest of that sector reads as zeros.
   // `unreadable` means that some sector is bad. It doesn't say which, and may leave anything in
   // `into`. `failed` means that the copy can't go on.

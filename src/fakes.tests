@@ -8,9 +8,10 @@ pub fn SmallGeometry.geometry(self) -> Geometry {
   Geometry { sector: @sector, block: @sector * @sectors_per_block }
 }
 
+// A call for more than a block is a run, which has to start where a block does.
 fn expect_legal(geometry: Geometry, at: Int, size: Int) {
   expect at % geometry.sector == 0 and size % geometry.sector == 0
-  expect 0 < size <= geometry.block
+  expect size > 0 and (size <= geometry.block or at % geometry.block == 0)
 }
 
 pub data MemorySource { geometry: Geometry, bytes: List<u8>, bad_sectors: List<Int> = [] }
@@ -37,12 +38,8 @@ pub locked type MemoryDestination {
 
 pub MemoryDestination is Destination {
   fn write(edit self, at: Int, bytes: [u8]) -> Destination.write {
-    expect not bytes.is_empty()
-    for start in 0..bytes.size by @geometry.block {
-      expect_legal(@geometry, at + start, min(@geometry.block, bytes.size - start))
-      @requests.push(at + start)
-    }
-
+    expect_legal(@geometry, at, bytes.size)
+    for start in at..at + bytes.size by @geometry.block { @requests.push(start) }
     @bytes.grow_to(at + bytes.size, 0)
     @bytes[at..at + bytes.size].copy_from(bytes)
     :done

@@ -1,7 +1,7 @@
-// The reading side, which takes the source one block at a time, and saves what it can of a block
-// that can't be read whole.
+// The reading side, which takes the source a batch of blocks at a time, and saves what it can of a
+// block that can't be read whole.
 import ./byte_ranges { Range, RangeSet }
-import ./device { Geometry, Source }
+import ./device { ByteCount, Geometry, Source }
 
 pub type Reader {
   geometry: Geometry,
@@ -42,43 +42,43 @@ spec fn saved_byte(image: [u8], bad: RangeSet, offset: Int) -> u8 {
   if bad.has(offset) { 0 } else { image.get(offset) else 0 }
 }
 
-// Replaces the buffer's contents with the block that starts at `at`. The last block may be short.
-// Blocks have to be read in order.
-pub fn Reader.read_block(edit self, at: Size, edit buffer: List<u8>) {
-  require at < @length, at % @geometry.block == 0
-  claim before Source.read(from, into) { (old @geometry).allows(from, into.size) }
-  claim if fails { source_broke() }
-  claim if succeeds { buffer.size == min(@geometry.block, @length - at) }
-  claim every image: List<u8> {
+// Replaces the buffer's contents with the `batch_size` bytes that start at `at`, or as many as the
+// source has left. Batches have to be read in order.
+pub fn Reader.read_batch(edit self, at: Size, batch_size: ByteCount, edit buffer: List<u8>) {
+  require at < @length, at % @geometry.block == 0, batch_size % @geometry.block == 0
+  tested claim before Source.read(from, into) { (old @geometry).allows_read(from, into.size) }
+  tested claim if fails { source_broke() }
+  tested claim if succeeds { buffer.size == min(batch_size, @length - at) }
+  tested claim every image: List<u8> {
     if succeeds and source_holds(image) and (old @bad).ends_by(at) {
       every i in 0..buffer.size { buffer[i] == saved_byte(image, @bad, at + i) }
     }
   }
 
-  claim if succeeds and (old @bad).ends_by(at) { @bad.ends_by(at + buffer.size) }
+  tested claim if succeeds and (old @bad).ends_by(at) { @bad.ends_by(at + buffer.size) }
 
   // A byte is only given up if its own sector is bad, and nothing is ever taken off the list.
-  claim every offset: Int {
+  tested claim every offset: Int {
     if @bad.has(offset) != (old @bad).has(offset) {
       @bad.has(offset) and offset >= at and failed_alone(offset, @geometry.sector)
     }
   }
 
-  size = min(@geometry.block, @length - at)
+  size = min(batch_size, @length - at)
   padded_size = size.round_up(@geometry.sector)
   buffer.grow_to(padded_size, 0)
   @rescue(at, edit buffer[..padded_size])
   buffer.truncate(size)
 }
 
-// Reads whole sectors. If that fails, it tries each half in turn, down to single sectors, so one
-// bad sector among n costs about 2 log2(n) more reads.
+// Reads whole sectors. If that fails, it tries each half in turn, down to single blocks and then to
+// single sectors, so one bad sector among a block's n costs about 2 log2(n) more reads.
 fn Reader.rescue(edit self, at: Int, edit into: [u8]) {
-  proved require @geometry.allows(at, into.size)
-  claim before Source.read(from, part) { (old @geometry).allows(from, part.size) }
-  claim if fails { source_broke() }
-  claim @geometry == old @geometry and @length == old @length
-  claim every image: List<u8> {
+  proved require @geometry.allows_read(at, into.size)
+  tested claim before Source.read(from, part) { (old @geometry).allows_read(from, part.size) }
+  tested claim if fails { source_broke() }
+  tested claim @geometry == old @geometry and @length == old @length
+  tested claim every image: List<u8> {
     if succeeds and source_holds(image) and (old @bad).ends_by(at) {
       every i in 0..into.size {
         if at + i < @length { into[i] == saved_byte(image, @bad, at + i) }
@@ -86,7 +86,7 @@ fn Reader.rescue(edit self, at: Int, edit into: [u8]) {
     }
   }
 
-  claim every offset: Int {
+  tested claim every offset: Int {
     if @bad.has(offset) != (old @bad).has(offset) {
       @bad.has(offset)
         and at <= offset < min(at + into.size, @length)
@@ -94,20 +94,32 @@ fn Reader.rescue(edit self, at: Int, edit into: [u8]) {
     }
   }
 
-  @counts.reads += 1
+  blocks = @geometry.block_count(into.size)
   match Source.read(at, edit into) {
-    :done => return
-    :unreadable => @counts.failed += 1
+    :done => {
+      @counts.reads += blocks
+      return
+    }
+    :unreadable => {}
     :failed(e) => fail e
     :timed_out | :canceled | :malformed => fail NoAnswer {}
   }
 
-  sectors = into.size / @geometry.sector
-  if sectors == 1 {
+  if blocks == 1 {
+    @counts.reads += 1
+    @counts.failed += 1
+  }
+
+  if into.size == @geometry.sector {
     into.fill(0)
     @bad.add(Range { start: at, end: min(at + into.size, @length) })
   } else {
-    half = sectors / 2 * @geometry.sector
+    half = if blocks > 1 {
+      blocks / 2 * @geometry.block
+    } else {
+      into.size / @geometry.sector / 2 * @geometry.sector
+    }
+
     @rescue(at, edit into[..half])
     @rescue(at + half, edit into[half..])
   }

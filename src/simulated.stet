@@ -7,21 +7,21 @@ pub data Speed {
   bytes_per_second: ByteCount? = none,  // none if there's no limit
 }
 
+pub fn Speed.time_for(self, requests: Int, bytes: Int) -> Duration {
+  latency = @latency * requests
+  rate = @bytes_per_second else return latency
+  latency + (Duration.from_float_seconds(F64(bytes) / F64(rate)) else forever)
+}
+
 // Delays a device's requests. It works from totals, so that neither rounding nor a sleep that ends
 // late adds up over many small requests.
 type Pacer { speed: Speed, requests: Int = 0, bytes: Int = 0, slept: Duration = 0s }
-
-fn Pacer.time_owed(self) -> Duration {
-  latency = @speed.latency * @requests
-  rate = @speed.bytes_per_second else return latency - @slept
-  latency + (Duration.from_float_seconds(F64(@bytes) / F64(rate)) else forever) - @slept
-}
 
 // Returns false if the wait was interrupted.
 fn Pacer.wait_for(edit self, requests: Size, size: Size) -> Bool {
   @requests += requests
   @bytes += size
-  owed = @time_owed()
+  owed = @speed.time_for(@requests, @bytes) - @slept
   if owed <= 0s { return true }
 
   start = Clock.monotonic()
@@ -42,12 +42,17 @@ pub fn SimulatedSource.new(
 }
 
 pub SimulatedSource is Source {
-  // A read that fails takes as long as one that works.
+  // A request that fails takes as long as one that works. But a run is all or nothing: if any of it
+  // is unreadable, none of its requests count as made, and the reader has to make them again.
   fn read(edit self, at: Int, edit into: [u8]) -> Source.read {
-    if not @geometry.allows(at, into.size) { panic("the source doesn't allow this read") }
-    if not @pacer.wait_for(1, into.size) { return :canceled }
-    if @bad_spots.overlaps(Range { start: at, end: at + into.size }) { return :unreadable }
-    Source.read(at, edit into)
+    if not @geometry.allows_read(at, into.size) { panic("the source doesn't allow this read") }
+    is_damaged = @bad_spots.overlaps(Range { start: at, end: at + into.size })
+    answer: Source.read = if is_damaged { :unreadable } else { Source.read(at, edit into) }
+    if answer is :timed_out | :canceled | :malformed { return answer }
+
+    requests = @geometry.block_count(into.size)
+    if requests > 1 and answer is :unreadable { return answer }
+    if @pacer.wait_for(requests, into.size) { answer } else { :canceled }
   }
 }
 

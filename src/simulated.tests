@@ -37,3 +37,16 @@ test "a run of writes takes as long as its blocks would one by one"
 
   expect Clock.monotonic() - start == 3s + 51s
 }
+
+test "a run of reads takes as long as its blocks would, or no time if it's unreadable"
+    with Source = MemorySource { geometry, bytes: [u8(1); 300] } {
+  sim.set_max_delay(0ms)
+  start = Clock.monotonic()
+  var buffer = [u8(0); 200]
+  bad_spots = RangeSet.of([Range { start: 250, end: 251 }])
+  with Source = SimulatedSource(geometry, Speed { latency: 1s }, bad_spots) {
+    expect Source.read(0, edit buffer) is :done and Clock.monotonic() - start == 2s
+    expect Source.read(100, edit buffer) is :unreadable and Clock.monotonic() - start == 2s
+    expect Source.read(200, edit buffer[..100]) is :unreadable and Clock.monotonic() - start == 3s
+  }
+}
