@@ -4,9 +4,10 @@ import ./byte_ranges { RangeSet }
 import ./device { ByteCount, Destination, Geometry, Source }
 import ./reader { Reader }
 import ./report { Reading, Report, Times, Writing }
-import ./ring { Handoff, SharedRing }
+import ./ring { Batch, Handoff, SharedRing }
 import ./simulated { SimulatedDestination, SimulatedSource, Speed }
 import ./writer { Writer }
+import ./zeros { is_all_zero }
 
 pub data Plan {
   source: Geometry,
@@ -38,6 +39,11 @@ fn Plan.longest_delay(self, size: Size) -> Duration {
     @destination_speed.time_for(@destination.block_count(size), size),
   )
 }
+
+// Whether the reader drops a batch that's all zeros, while it's still in that core's cache. The
+// writer then only hears of it with the next batch, so a slow destination could sit idle meanwhile,
+// with a block that those zeros would have completed.
+fn Plan.drops_zeros(self) -> Bool { @leaves_holes and @destination_speed.is_unlimited() }
 
 // A small source doesn't need more slots than it has batches.
 fn Plan.slot_count(self, length: Size) -> Size {
@@ -77,11 +83,15 @@ pub fn run(plan: Plan, length: Size) -> Report {
 
 fn read_all(plan: Plan, length: Size) -> Reading {
   start = Clock.monotonic()
-  var reader = Reader(plan.source, length), buffer = List<u8>(), waiting = 0s
+  var reader = Reader(plan.source, length), batch = Batch {}, waiting = 0s
   batch_size = plan.batch_size()
   for at in 0..length by batch_size {
-    reader.read_batch(at, batch_size, edit buffer)
-    waiting += ring.send(edit buffer)
+    batch.at = at
+    reader.read_batch(at, batch_size, edit batch.bytes)
+
+    // The last batch is always sent, since it ends the copy.
+    if plan.drops_zeros() and at + batch_size < length and is_all_zero(batch.bytes) { continue }
+    waiting += ring.send(edit batch)
   }
 
   Reading { counts: reader.counts, bad: reader.bad, times: times_since(start, waiting) }
@@ -89,10 +99,11 @@ fn read_all(plan: Plan, length: Size) -> Reading {
 
 fn write_all(plan: Plan, length: Size) -> Writing {
   start = Clock.monotonic()
-  var writer = Writer(plan.destination, plan.leaves_holes), buffer = List<u8>(), waiting = 0s
-  for _ in 0..length by plan.batch_size() {
-    waiting += ring.receive(edit buffer)
-    writer.add(buffer)
+  var writer = Writer(plan.destination, plan.leaves_holes), batch = Batch {}, waiting = 0s
+  while writer.size() < length {
+    waiting += ring.receive(edit batch)
+    if batch.at > writer.size() { writer.add_zeros(batch.at - writer.size()) }
+    writer.add(batch.bytes)
   }
 
   counts = writer.finish()

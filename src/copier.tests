@@ -162,3 +162,19 @@ test "a batch is whole blocks, and smaller for a small ring or a slow device" {
   expect Plan { ..plan, source_speed: Speed { latency: 100us } }.batch_size() == 8000
   expect Plan { ..plan, destination_speed: Speed { bytes_per_second: 1 } }.batch_size() == 1000
 }
+
+test "a slow destination writes a block as soon as zeros complete it" {
+  sim.set_max_delay(0ms)
+  plan = Plan {
+    source: Geometry { sector: 1, block: 1 },
+    destination: Geometry { sector: 1, block: 2 },
+    ring_size: 4,
+    source_speed: Speed { latency: 10ms },
+    destination_speed: Speed { latency: 30ms },
+  }
+
+  with Source = MemorySource { geometry: plan.source, bytes: [1, 0, 0, 0, 0, 0] },
+      Destination = MemoryDestination { geometry: plan.destination } {
+    expect run(plan, 6).elapsed == 60ms
+  }
+}

@@ -6,7 +6,10 @@
 // allocated.
 import tasks
 
-type Ring { slots: List<List<u8>>, oldest: Size = 0, count: Size = 0 }
+// Some of the source's bytes, and their offset. Whatever lies between two batches is zeros.
+pub data Batch { at: Size = 0, bytes: List<u8> = [] }
+
+type Ring { slots: List<Batch>, oldest: Size = 0, count: Size = 0 }
   where oldest < slots.size and count <= slots.size
 
 // Returns the index of the slot that's `n` places after the oldest.
@@ -17,44 +20,44 @@ fn Ring.slot(self, n: Size) -> Size {
   if index < @slots.size { index } else { index - @slots.size }
 }
 
-// The block that has `n` others ahead of it.
-spec fn Ring.queued(self, n: Int) -> [u8] {
+// The batch that has `n` others ahead of it.
+spec fn Ring.queued(self, n: Int) -> Batch {
   @slots[if @oldest + n < @slots.size { @oldest + n } else { @oldest + n - @slots.size }]
 }
 
-// Adds a block behind the others, unless the ring is full.
-fn Ring.push(edit self, edit buffer: List<u8>) -> Bool {
-  claim result == (old @count < @slots.size) and @slots.size == old @slots.size
-  claim if not result { identical(self, old self) and buffer == old buffer }
-  claim if result {
-    @count == old @count + 1 and @queued(old @count) == old buffer
+// Adds a batch behind the others, unless the ring is full.
+fn Ring.push(edit self, edit batch: Batch) -> Bool {
+  tested claim result == (old @count < @slots.size) and @slots.size == old @slots.size
+  tested claim if not result { identical(self, old self) and batch == old batch }
+  tested claim if result {
+    @count == old @count + 1 and @queued(old @count) == old batch
   }
 
-  claim every n in 0..old @count { @queued(n) == (old self).queued(n) }
+  tested claim every n in 0..old @count { @queued(n) == (old self).queued(n) }
 
   if @count == @slots.size { return false }
   index = @slot(@count)
-  swap(edit @slots[index], edit buffer)
+  swap(edit @slots[index], edit batch)
   @count += 1
   true
 }
 
-// Takes the oldest block, unless the ring is empty.
-fn Ring.pop(edit self, edit buffer: List<u8>) -> Bool {
-  claim result == (old @count > 0) and @slots.size == old @slots.size
-  claim if not result { identical(self, old self) and buffer == old buffer }
-  claim if result { @count == old @count - 1 and buffer == (old self).queued(0) }
-  claim every n in 0..@count { @queued(n) == (old self).queued(n + 1) }
+// Takes the oldest batch, unless the ring is empty.
+fn Ring.pop(edit self, edit batch: Batch) -> Bool {
+  tested claim result == (old @count > 0) and @slots.size == old @slots.size
+  tested claim if not result { identical(self, old self) and batch == old batch }
+  tested claim if result { @count == old @count - 1 and batch == (old self).queued(0) }
+  tested claim every n in 0..@count { @queued(n) == (old self).queued(n + 1) }
 
   if @count == 0 { return false }
   index = @oldest
-  swap(edit @slots[index], edit buffer)
+  swap(edit @slots[index], edit batch)
   @oldest = @slot(1)
   @count -= 1
   true
 }
 
-const has_block = tasks.Notify.new()
+const has_batch = tasks.Notify.new()
 const has_room = tasks.Notify.new()
 
 pub locked port Handoff = SharedRing { try_send, try_receive }
@@ -64,30 +67,30 @@ pub type SharedRing { ring: Ring }
 pub fn SharedRing.new(slot_count: Size) -> SharedRing {
   require slot_count > 0
 
-  SharedRing { ring: Ring { slots: List.filled(slot_count, List<u8>()) } }
+  SharedRing { ring: Ring { slots: List.filled(slot_count, Batch {}) } }
 }
 
-// The writer only waits on an empty ring, so only the first block has to wake it.
-fn SharedRing.try_send(edit self, edit buffer: List<u8>) -> Bool {
-  if @ring.count == 0 { has_block.wake_all() }
-  @ring.push(edit buffer)
+// The writer only waits on an empty ring, so only the first batch has to wake it.
+fn SharedRing.try_send(edit self, edit batch: Batch) -> Bool {
+  if @ring.count == 0 { has_batch.wake_all() }
+  @ring.push(edit batch)
 }
 
 // The reader only waits on a full ring, so only the first free slot has to wake it.
-fn SharedRing.try_receive(edit self, edit buffer: List<u8>) -> Bool {
+fn SharedRing.try_receive(edit self, edit batch: Batch) -> Bool {
   if @ring.count == @ring.slots.size { has_room.wake_all() }
-  @ring.pop(edit buffer)
+  @ring.pop(edit batch)
 }
 
-// Puts the buffer's block in the ring, and leaves a used buffer in its place. Returns how long it
+// Puts the batch in the ring, and leaves a used buffer in its place. Returns how long it
 // waited for room.
-pub fn send(edit buffer: List<u8>) -> Duration {
-  timed_wait(has_room, () => Handoff.try_send(edit buffer))
+pub fn send(edit batch: Batch) -> Duration {
+  timed_wait(has_room, () => Handoff.try_send(edit batch))
 }
 
-// Replaces the buffer's contents with the oldest block. Returns how long it waited for one.
-pub fn receive(edit buffer: List<u8>) -> Duration {
-  timed_wait(has_block, () => Handoff.try_receive(edit buffer))
+// Replaces the batch with the oldest one. Returns how long it waited for one.
+pub fn receive(edit batch: Batch) -> Duration {
+  timed_wait(has_batch, () => Handoff.try_receive(edit batch))
 }
 
 // Fails if the task is canceled, as it is when the other side has failed.

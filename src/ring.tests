@@ -1,18 +1,18 @@
 type SlotCount = Size where 1 <= it <= 4
-type Step = push(List<u8>) | pop
+type Step = push(Batch) | pop
 
 test "the ring agrees with a bounded queue" (slot_count: SlotCount, steps: List<Step>) {
-  var ring = SharedRing(slot_count).ring, model = List<List<u8>>()
+  var ring = SharedRing(slot_count).ring, model = List<Batch>()
   for step in steps {
     match step {
-      :push(block) => {
-        var buffer = copy block
+      :push(batch) => {
+        var buffer = copy batch
         has_space = model.size < slot_count
         expect ring.push(edit buffer) == has_space
-        if has_space { model.push(block) } else { expect buffer == block }
+        if has_space { model.push(batch) } else { expect buffer == batch }
       }
       :pop => {
-        var buffer = List<u8>()
+        var buffer = Batch {}
         expect ring.pop(edit buffer) == not model.is_empty()
         if not model.is_empty() { expect buffer == model.remove(0) }
       }

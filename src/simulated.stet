@@ -7,6 +7,8 @@ pub data Speed {
   bytes_per_second: ByteCount? = none,  // none if there's no limit
 }
 
+pub fn Speed.is_unlimited(self) -> Bool { @latency <= 0s and @bytes_per_second is none }
+
 pub fn Speed.time_for(self, requests: Int, bytes: Int) -> Duration {
   latency = @latency * requests
   rate = @bytes_per_second else return latency

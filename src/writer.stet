@@ -20,6 +20,9 @@ pub fn Writer.new(geometry: Geometry, leaves_holes: Bool) -> Writer {
   Writer { output: Output { geometry, leaves_holes } }
 }
 
+// How many bytes it has been given.
+pub fn Writer.size(self) -> Int { @output.position + @partial.size }
+
 // Every write so far has put bytes of `stream`, which starts at `start`, at their own offsets.
 spec fn writes_match(start: Int, stream: [u8]) -> Bool {
   every Destination.write(at, block) returned _ {
@@ -75,6 +78,27 @@ pub fn Writer.add(edit self, bytes: [u8]) {
   end = bytes.size - (bytes.size - used) % size
   @output.put(bytes[used..end])
   @partial.extend(bytes[end..])
+}
+
+// Takes this many zeros as `add` would, but without looking at the holes that they make.
+pub fn Writer.add_zeros(edit self, count: Size) {
+  require @output.leaves_holes
+
+  size = @output.geometry.block
+  var left = count
+  if not @partial.is_empty() {
+    if @partial.size + count < size { return @partial.grow_by(count, 0) }
+    left -= size - @partial.size
+    var block = replace(edit @partial, [])
+    block.grow_to(size, 0)
+    @output.put(block)
+    block.clear()
+    @partial = block
+  }
+
+  @output.counts.holes += left / size
+  @output.position += left - left % size
+  @partial.grow_by(left % size, 0)
 }
 
 // Writes the last, short block. The device only takes whole sectors, so the block is padded, and

@@ -1,7 +1,7 @@
 import ./fakes { MemoryDestination, SmallGeometry }
 
 // A stretch of equal bytes, so that generated input often has whole blocks of zeros.
-data Run { is_zero: Bool, size: RunSize }
+data Run { is_zero: Bool, size: RunSize, is_dropped: Bool }
 type RunSize = Size where it <= 30
 
 test "a block is a hole exactly when it's all zeros, however the bytes arrive" (
@@ -13,8 +13,14 @@ test "a block is a hole exactly when it's all zeros, however the bytes arrive" (
   var writer = Writer(geometry, leaves_holes), stream = List<u8>()
   for run in runs {
     piece = List.filled(run.size, if run.is_zero { u8(0) } else { u8(7) })
-    writer.add(piece)
+    if leaves_holes and run.is_zero and run.is_dropped {
+      writer.add_zeros(run.size)
+    } else {
+      writer.add(piece)
+    }
+
     stream.extend(piece)
+    expect writer.size() == stream.size
   }
 
   counts = writer.finish()
