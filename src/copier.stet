@@ -1,10 +1,10 @@
-// Runs the reader and the writer at once, on a thread each, with the ring between them.
+// Runs the reader and the writer at once, on threads of their own, with the ring between them.
 import cores
 import ./byte_ranges { RangeSet }
 import ./device { ByteCount, Destination, Geometry, Source }
 import ./reader { Reader }
 import ./report { Reading, Report, Times, Writing }
-import ./ring { Batch, Handoff, SharedRing }
+import ./ring { Handoff, SharedRing }
 import ./simulated { SimulatedDestination, SimulatedSource, Speed }
 import ./writer { Writer }
 import ./zeros { is_all_zero }
@@ -45,29 +45,41 @@ fn Plan.longest_delay(self, size: Size) -> Duration {
 // with a block that those zeros would have completed.
 fn Plan.drops_zeros(self) -> Bool { @leaves_holes and @destination_speed.is_unlimited() }
 
-// A small source doesn't need more slots than it has batches.
-fn Plan.slot_count(self, length: Size) -> Size {
+// A small source doesn't need more buffers than it has batches.
+fn Plan.buffer_count(self, length: Size) -> Size {
   max(1, min(@ring_size, length).ceil_div(@batch_size()))
 }
 
-// Carries each side's part of the report back from its thread.
-locked port Results = Collected { set_reading, set_writing, parts }
+const max_reading_threads = 4
 
-type Collected { reading: Reading? = none, writing: Writing? = none }
+// A slow device takes one request at a time. Without delays, reading is work for the processor, so
+// threads can share it.
+fn Plan.reading_threads(self, length: Size, core_count: Int) -> Int {
+  if not @source_speed.is_unlimited() { return 1 }
+  max(1, min(min(core_count, max_reading_threads), @buffer_count(length) / 2))
+}
 
-fn Collected.set_reading(edit self, take reading: Reading) { @reading = reading }
+// Carries each thread's part of the report back from it.
+locked port Results = Collected { add_reading, set_writing, parts }
+
+type Collected { readings: List<Reading> = [], writing: Writing? = none }
+
+fn Collected.add_reading(edit self, take reading: Reading) { @readings.push(reading) }
 fn Collected.set_writing(edit self, writing: Writing) { @writing = writing }
-fn Collected.parts(self) -> (Reading?, Writing?) { (@reading, @writing) }
+fn Collected.parts(self) -> (List<Reading>, Writing?) { (@readings, @writing) }
 
 // Copies a Source of this length to the Destination, each through the simulated device that the
-// plan describes. If either side fails, the other is canceled.
-pub fn run(plan: Plan, length: Size) -> Report {
+// plan describes. If any thread fails, the others are canceled.
+pub fn run(plan: Plan, length: Size, core_count: Int = 1) -> Report {
   start = Clock.monotonic()
-  with Handoff = SharedRing(plan.slot_count(length)), Results = Collected {} {
-    cores.each(2, side => {
-      if side == 0 {
+  readers = plan.reading_threads(length, core_count)
+
+  // The reader's other threads take their buffers out of the ring's share.
+  with Handoff = SharedRing(plan.buffer_count(length) - (readers - 1)), Results = Collected {} {
+    cores.each(readers + 1, thread => {
+      if thread < readers {
         with Source = SimulatedSource(plan.source, plan.source_speed, plan.bad_spots) {
-          Results.set_reading(read_all(plan, length))
+          Results.add_reading(read_all(plan, length))
         }
       } else {
         with Destination = SimulatedDestination(plan.destination, plan.destination_speed) {
@@ -76,38 +88,50 @@ pub fn run(plan: Plan, length: Size) -> Report {
       }
     })
 
-    (some(reading), some(writing)) = Results.parts() else panic("both sides have finished")
-    Report { length, elapsed: Clock.monotonic() - start, reading, writing }
+    (readings, some(writing)) = Results.parts() else panic("both sides have finished")
+    Report {
+      length,
+      elapsed: Clock.monotonic() - start,
+      reading: Reading.joined(readings),
+      writing,
+    }
   }
 }
 
+// Reads batches until there are none left for this thread.
 fn read_all(plan: Plan, length: Size) -> Reading {
   start = Clock.monotonic()
-  var reader = Reader(plan.source, length), batch = Batch {}, waiting = 0s
   batch_size = plan.batch_size()
-  for at in 0..length by batch_size {
-    batch.at = at
-    reader.read_batch(at, batch_size, edit batch.bytes)
+  var reader = Reader(plan.source, length), end = ring.End {}
+  loop {
+    number = end.reserve()
+    at = number * batch_size
+    if at >= length { break }
+    reader.read_batch(at, batch_size, edit end.buffer)
 
     // The last batch is always sent, since it ends the copy.
-    if plan.drops_zeros() and at + batch_size < length and is_all_zero(batch.bytes) { continue }
-    waiting += ring.send(edit batch)
+    if plan.drops_zeros() and at + batch_size < length and is_all_zero(end.buffer) {
+      ring.drop(number)
+    } else {
+      end.send(number)
+    }
   }
 
-  Reading { counts: reader.counts, bad: reader.bad, times: times_since(start, waiting) }
+  Reading { counts: reader.counts, bad: reader.bad, times: times_since(start, end.waiting) }
 }
 
 fn write_all(plan: Plan, length: Size) -> Writing {
   start = Clock.monotonic()
-  var writer = Writer(plan.destination, plan.leaves_holes), batch = Batch {}, waiting = 0s
+  batch_size = plan.batch_size()
+  var writer = Writer(plan.destination, plan.leaves_holes), end = ring.End {}
   while writer.size() < length {
-    waiting += ring.receive(edit batch)
-    if batch.at > writer.size() { writer.add_zeros(batch.at - writer.size()) }
-    writer.add(batch.bytes)
+    dropped = end.receive() * batch_size - writer.size()
+    if dropped > 0 { writer.add_zeros(dropped) }
+    writer.add(end.buffer)
   }
 
   counts = writer.finish()
-  Writing { counts, times: times_since(start, waiting) }
+  Writing { counts, times: times_since(start, end.waiting) }
 }
 
 fn times_since(start: MonotonicTime, waiting: Duration) -> Times {

@@ -50,6 +50,7 @@ data Stretch { is_zero: Bool, size: StretchSize }
 type StretchSize = Size where it <= 200
 type ImageSector = Int where 0 <= it < 200
 type LargeRing = ByteCount where it <= 400
+type CoreCount = Int where 1 <= it <= 5
 
 fn image_of(stretches: [Stretch]) -> List<u8> {
   var image = List<u8>()
@@ -69,12 +70,13 @@ test "a disk image gets the plain copy's bytes, bad ranges and counts" (
   to: SmallGeometry,
   ring_size: LargeRing,
   leaves_holes: Bool,
+  core_count: CoreCount,
 ) {
   (bytes, bad_sectors) = (image_of(stretches), bad.map(n => Int(n)))
   plan = Plan { source: from.geometry(), destination: to.geometry(), ring_size, leaves_holes }
   with Source = MemorySource { geometry: plan.source, bytes, bad_sectors },
       Destination = MemoryDestination { geometry: plan.destination } {
-    report = run(plan, bytes.size)
+    report = run(plan, bytes.size, core_count)
     expect Answers.of(report, Destination.bytes)
       == plain_copy(bytes, bad_sectors, plan.source, plan.destination, leaves_holes)
   }
@@ -85,7 +87,7 @@ const writes = Geometry { sector: 2, block: 4 }
 const alphabet = "abcdefghijklmnopqrstuvwxyz"
 
 fn copy_alphabet(ring_size: Int) {
-  _ = run(Plan { source: reads, destination: writes, ring_size }, alphabet.size)
+  _ = run(Plan { source: reads, destination: writes, ring_size }, alphabet.size, 4)
 }
 
 test "the two sides can take their steps in any order"
@@ -96,11 +98,43 @@ test "the two sides can take their steps in any order"
   expect Destination.bytes == alphabet.bytes
 }
 
+// A destination whose file is slow, though the plan gives it no delay.
+data Stalling {}
+
+Stalling is Destination {
+  fn write(self, at: Int, bytes: [u8]) -> Destination.write {
+    if Timer.sleep(1m) is :woke { Destination.write(at, bytes) } else { :canceled }
+  }
+
+  forward finish
+}
+
+test "several threads can read at once, and run out of slots or buffers behind a stalled writer" {
+  geometry = Geometry { sector: 1, block: 1 }
+  plan = Plan { source: geometry, destination: writes, ring_size: 7 }
+  bytes = concat(["abcdefg", List.filled(each(3, 300), u8(0)), "ijklmnop", [u8(0); 9]])
+  bad_sectors: List<Int> = [2, 3, 4, 9]
+  with Source = MemorySource { geometry, bytes, bad_sectors },
+      Destination = MemoryDestination { geometry: writes } {
+    expect plan.reading_threads(bytes.size, 4) == 3
+    report = simulate(only: [], () => with Destination = Stalling {} { run(plan, bytes.size, 4) })
+    expect Answers.of(report, Destination.bytes)
+      == plain_copy(bytes, bad_sectors, geometry, writes, true)
+  }
+}
+
+test "a slow source is only read by one thread" {
+  speed = each(Speed { latency: 1us }, Speed { bytes_per_second: 1 << 40 })
+  plan = Plan { source: reads, destination: writes, ring_size: 1 << 30, source_speed: speed }
+  expect plan.reading_threads(1 << 30, 4) == 1
+}
+
 test "a failed write stops a reader that's waiting for room"
     with Source = MemorySource { geometry: reads, bytes: alphabet.bytes },
       Destination = MemoryDestination { geometry: writes } {
   Destination.write.answer_next(:failed(io.error("out", :full)))
-  expect simulate(only: [], () => copy_alphabet(1)) fails io.Error { reason: :full, .. }
+  ring_size = each(1, 12)
+  expect simulate(only: [], () => copy_alphabet(ring_size)) fails io.Error { reason: :full, .. }
   expect Destination.finish never called
 }
 
@@ -108,7 +142,8 @@ test "a failed read stops a writer that's waiting for a block"
     with Source = MemorySource { geometry: reads, bytes: alphabet.bytes },
       Destination = MemoryDestination { geometry: writes } {
   Source.read.answer_next(:failed(io.error("in", :changed)))
-  expect simulate(only: [], () => copy_alphabet(1)) fails io.Error { reason: :changed, .. }
+  ring_size = each(1, 12)
+  expect simulate(only: [], () => copy_alphabet(ring_size)) fails io.Error { reason: :changed, .. }
   expect Destination.finish never called
 }
 

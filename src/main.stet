@@ -1,5 +1,6 @@
 // overcopy SOURCE DEST [OPTIONS]
 import cli
+import cores
 import file_changes
 import io
 import system
@@ -47,7 +48,7 @@ fn copy_file(plan: Plan, from: Path, to: Path) -> Report {
     destination = file_changes.create(to)
     with Source = SourceFile { file: source, length },
         Destination = DestinationFile { file: destination } {
-      copier.run(plan, length)
+      copier.run(plan, length, cores.count())
     }
   }) catch e {
     fail Failure.incomplete("{e}")

@@ -10,6 +10,26 @@ pub data Reading { counts: reader.Counts, bad: RangeSet, times: Times }
 pub data Writing { counts: writer.Counts, times: Times }
 pub data Report { length: Size, elapsed: Duration, reading: Reading, writing: Writing }
 
+// Adds up what the reader's threads did. Its times are their averages.
+pub fn Reading.joined(parts: [Reading]) -> Reading {
+  require not parts.is_empty()
+
+  var working = 0s, waiting = 0s
+  for part in parts {
+    working += part.times.working
+    waiting += part.times.waiting
+  }
+
+  Reading {
+    counts: reader.Counts {
+      reads: parts.sum(part => part.counts.reads),
+      failed: parts.sum(part => part.counts.failed),
+    },
+    bad: RangeSet.of(parts.flat_map(part => part.bad.ranges)),
+    times: Times { working: working / parts.size, waiting: waiting / parts.size },
+  }
+}
+
 pub fn Report.has_lost_bytes(self) -> Bool { not @reading.bad.ranges.is_empty() }
 
 pub fn Report.text(self) -> Text {

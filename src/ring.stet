@@ -1,102 +1,156 @@
 // The fixed ring between the reader and the writer.
 //
-// A slot holds a buffer. Each side has one more, and trades it for a slot's: the reader gives a
-// full one for a used one, and the writer does the opposite. So no bytes are copied under the lock,
-// a buffer that a device is using is never in the ring, and after the first lap nothing is
-// allocated.
+// Each of the reader's threads reserves a slot for the source's next batch, reads the batch, and
+// then fills the slot, or drops it if it's all zeros. They may finish in any order, but the writer
+// takes the batches in the source's.
+//
+// Only a filled slot has a buffer, so it's the number of buffers that gives the ring its size. Each
+// thread has one more, and trades it: the reader gives a full one for a used one, and the writer
+// does the opposite. So no bytes are copied under the lock, a buffer that a device is using is
+// never in the ring, and after the first lap nothing is allocated.
 import tasks
 
-// Some of the source's bytes, and their offset. Whatever lies between two batches is zeros.
-pub data Batch { at: Size = 0, bytes: List<u8> = [] }
+// Enough for the reader to get past a long stretch of zeros while the writer still has work.
+const slots_for_zeros = 256
 
-type Ring { slots: List<Batch>, oldest: Size = 0, count: Size = 0 }
-  where oldest < slots.size and count <= slots.size
+type Slot = unfinished | dropped | filled(List<u8>)
 
-// Returns the index of the slot that's `n` places after the oldest.
-fn Ring.slot(self, n: Size) -> Size {
-  require n <= @slots.size
+// The batches from `oldest` up to `next` have slots.
+type Ring { slots: List<Slot>, oldest: Size = 0, next: Size = 0 }
+  where slots.size > 0 and oldest <= next <= oldest + slots.size
 
-  index = @oldest + n
-  if index < @slots.size { index } else { index - @slots.size }
+spec fn Ring.slot(self, number: Int) -> Slot { @slots[number % @slots.size] }
+
+// The ring has moved on from `before` past nothing but dropped batches, and `changed`.
+spec fn Ring.follows(self, before: Ring, changed: Int) -> Bool {
+  @next == before.next
+    and @slots.size == before.slots.size
+    and @oldest >= before.oldest
+    and every n in before.oldest..@next {
+      n == changed
+        or if n < @oldest { before.slot(n) is :dropped } else { @slot(n) == before.slot(n) }
+    }
 }
 
-// The batch that has `n` others ahead of it.
-spec fn Ring.queued(self, n: Int) -> Batch {
-  @slots[if @oldest + n < @slots.size { @oldest + n } else { @oldest + n - @slots.size }]
+fn Ring.is_full(self) -> Bool { @next - @oldest == @slots.size }
+
+fn Ring.has_batch(self) -> Bool {
+  @oldest < @next and @slots[@oldest % @slots.size] is :filled(_)
 }
 
-// Adds a batch behind the others, unless the ring is full.
-fn Ring.push(edit self, edit batch: Batch) -> Bool {
-  tested claim result == (old @count < @slots.size) and @slots.size == old @slots.size
-  tested claim if not result { identical(self, old self) and batch == old batch }
-  tested claim if result {
-    @count == old @count + 1 and @queued(old @count) == old batch
+// Returns the number of the next batch, unless the ring is full.
+fn Ring.reserve(edit self) -> Size? {
+  tested claim result == if old @next - @oldest < @slots.size { old @next } else { none }
+  tested claim @next == old @next + Int(result is not none)
+  tested claim @slots == old @slots and @oldest == old @oldest
+
+  if @is_full() { return none }
+  @next += 1
+  @next - 1
+}
+
+fn Ring.finish(edit self, number: Size, take slot: Slot) {
+  require @oldest <= number < @next
+  tested claim @follows(old self, number)
+  tested claim if number < @oldest { old slot is :dropped } else { @slot(number) == old slot }
+
+  @slots[number % @slots.size] = slot
+  @pass_dropped()
+}
+
+// Takes the oldest batch that wasn't dropped, with its number, unless it's unfinished.
+fn Ring.pop(edit self) -> (Size, List<u8>)? {
+  tested claim (result is none)
+    == (old @oldest == @next or (old self).slot(old @oldest) is not :filled(_))
+  tested claim if result is none { identical(self, old self) }
+  tested claim if result is some((number, bytes)) {
+    number == old @oldest
+      and number < @oldest
+      and (old self).slot(number) == :filled(bytes)
+      and @follows(old self, number)
   }
 
-  tested claim every n in 0..old @count { @queued(n) == (old self).queued(n) }
-
-  if @count == @slots.size { return false }
-  index = @slot(@count)
-  swap(edit @slots[index], edit batch)
-  @count += 1
-  true
+  if not @has_batch() { return none }
+  number = @oldest
+  slot = replace(edit @slots[number % @slots.size], :unfinished)
+  :filled(bytes) = slot else panic("the oldest slot is filled")
+  @oldest += 1
+  @pass_dropped()
+  (number, bytes)
 }
 
-// Takes the oldest batch, unless the ring is empty.
-fn Ring.pop(edit self, edit batch: Batch) -> Bool {
-  tested claim result == (old @count > 0) and @slots.size == old @slots.size
-  tested claim if not result { identical(self, old self) and batch == old batch }
-  tested claim if result { @count == old @count - 1 and batch == (old self).queued(0) }
-  tested claim every n in 0..@count { @queued(n) == (old self).queued(n + 1) }
-
-  if @count == 0 { return false }
-  index = @oldest
-  swap(edit @slots[index], edit batch)
-  @oldest = @slot(1)
-  @count -= 1
-  true
+fn Ring.pass_dropped(edit self) {
+  while @oldest < @next and @slots[@oldest % @slots.size] is :dropped {
+    @slots[@oldest % @slots.size] = :unfinished
+    @oldest += 1
+  }
 }
 
-const has_batch = tasks.Notify.new()
-const has_room = tasks.Notify.new()
+const batch_ready = tasks.Notify.new()
+const slot_freed = tasks.Notify.new()
+const buffer_freed = tasks.Notify.new()
 
-pub locked port Handoff = SharedRing { try_send, try_receive }
+pub locked port Handoff = SharedRing { try_reserve, finish, try_take_spare, try_receive }
 
-pub type SharedRing { ring: Ring }
+pub type SharedRing { ring: Ring, spares: List<List<u8>> }
 
-pub fn SharedRing.new(slot_count: Size) -> SharedRing {
-  require slot_count > 0
-
-  SharedRing { ring: Ring { slots: List.filled(slot_count, Batch {}) } }
+pub fn SharedRing.new(buffer_count: Size) -> SharedRing {
+  SharedRing {
+    ring: Ring { slots: List.filled(buffer_count + slots_for_zeros, Slot.unfinished) },
+    spares: List.filled(buffer_count, List<u8>()),
+  }
 }
 
-// The writer only waits on an empty ring, so only the first batch has to wake it.
-fn SharedRing.try_send(edit self, edit batch: Batch) -> Bool {
-  if @ring.count == 0 { has_batch.wake_all() }
-  @ring.push(edit batch)
+fn SharedRing.try_reserve(edit self) -> Size? { @ring.reserve() }
+
+fn SharedRing.finish(edit self, number: Size, take slot: Slot) {
+  (was_full, had_batch) = (@ring.is_full(), @ring.has_batch())
+  @ring.finish(number, slot)
+  if was_full and not @ring.is_full() { slot_freed.wake_all() }
+  if not had_batch and @ring.has_batch() { batch_ready.wake_all() }
 }
 
-// The reader only waits on a full ring, so only the first free slot has to wake it.
-fn SharedRing.try_receive(edit self, edit batch: Batch) -> Bool {
-  if @ring.count == @ring.slots.size { has_room.wake_all() }
-  @ring.pop(edit batch)
+fn SharedRing.try_take_spare(edit self) -> List<u8>? { @spares.pop() }
+
+fn SharedRing.try_receive(edit self, edit buffer: List<u8>) -> Size? {
+  was_full = @ring.is_full()
+  (number, bytes) = try @ring.pop()
+  if was_full { slot_freed.wake_all() }
+  if @spares.is_empty() { buffer_freed.wake_all() }
+  @spares.push(replace(edit buffer, bytes))
+  number
 }
 
-// Puts the batch in the ring, and leaves a used buffer in its place. Returns how long it
-// waited for room.
-pub fn send(edit batch: Batch) -> Duration {
-  timed_wait(has_room, () => Handoff.try_send(edit batch))
+// One thread's end of the ring.
+pub data End { buffer: List<u8> = [], waiting: Duration = 0s }
+
+// Returns the number of a batch that no other thread will read.
+pub fn End.reserve(edit self) -> Size {
+  timed_wait(edit @waiting, slot_freed, () => Handoff.try_reserve())
 }
 
-// Replaces the batch with the oldest one. Returns how long it waited for one.
-pub fn receive(edit batch: Batch) -> Duration {
-  timed_wait(has_batch, () => Handoff.try_receive(edit batch))
+// Puts the buffer in the batch's slot, and waits for a used one to replace it.
+pub fn End.send(edit self, number: Size) {
+  Handoff.finish(number, :filled(replace(edit @buffer, [])))
+  @buffer = timed_wait(edit @waiting, buffer_freed, () => Handoff.try_take_spare())
 }
 
-// Fails if the task is canceled, as it is when the other side has failed.
-fn timed_wait(change: tasks.Notify, attempt: nonblocking fn() -> Bool) -> Duration {
-  if attempt() { return 0s }
+pub fn drop(number: Size) { Handoff.finish(number, :dropped) }
+
+// Replaces the buffer with the oldest batch that wasn't dropped, and returns its number.
+pub fn End.receive(edit self) -> Size {
+  timed_wait(edit @waiting, batch_ready, () => Handoff.try_receive(edit @buffer))
+}
+
+// Fails if the task is canceled, as it is when another thread has failed.
+fn timed_wait<T: Owned>(
+  edit waiting: Duration,
+  change: tasks.Notify,
+  attempt: nonblocking fn() -> T?,
+) -> T {
+  if attempt() is some(item) { return item }
   start = Clock.monotonic()
-  if not change.wait_until(forever, attempt) { fail NoAnswer {} }
-  Clock.monotonic() - start
+  :ok(item) = change.wait_for_item(attempt) else fail NoAnswer {}
+  waiting += Clock.monotonic() - start
+  item
 }
