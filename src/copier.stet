@@ -2,6 +2,7 @@
 import cores
 import ./byte_ranges { RangeSet }
 import ./device { ByteCount, Destination, Geometry, Source }
+import ./flusher { Backlog, Unflushed }
 import ./reader { Reader }
 import ./report { Reading, Report, Times, Writing }
 import ./ring { Handoff, SharedRing }
@@ -17,6 +18,7 @@ pub data Plan {
   source_speed: Speed = Speed {},
   destination_speed: Speed = Speed {},
   bad_spots: RangeSet = RangeSet(),
+  bytes_per_flush: ByteCount = 8 << 20,
 }
 
 // A batch should be large enough to spread the cost of a system call and a handoff, and small
@@ -73,18 +75,23 @@ fn Collected.parts(self) -> (List<Reading>, Writing?) { (@readings, @writing) }
 pub fn run(plan: Plan, length: Size, core_count: Int = 1) -> Report {
   start = Clock.monotonic()
   readers = plan.reading_threads(length, core_count)
+  flushers = Int(length > plan.bytes_per_flush)
 
   // The reader's other threads take their buffers out of the ring's share.
-  with Handoff = SharedRing(plan.buffer_count(length) - (readers - 1)), Results = Collected {} {
-    cores.each(readers + 1, thread => {
+  with Handoff = SharedRing(plan.buffer_count(length) - (readers - 1)),
+      Backlog = Unflushed(plan.bytes_per_flush),
+      Results = Collected {} {
+    cores.each(readers + 1 + flushers, thread => {
       if thread < readers {
         with Source = SimulatedSource(plan.source, plan.source_speed, plan.bad_spots) {
           Results.add_reading(read_all(plan, length))
         }
-      } else {
+      } else if thread == readers {
         with Destination = SimulatedDestination(plan.destination, plan.destination_speed) {
           Results.set_writing(write_all(plan, length))
         }
+      } else {
+        flusher.run()
       }
     })
 
@@ -128,8 +135,10 @@ fn write_all(plan: Plan, length: Size) -> Writing {
     dropped = end.receive() * batch_size - writer.size()
     if dropped > 0 { writer.add_zeros(dropped) }
     writer.add(end.buffer)
+    Backlog.add(end.buffer.size)
   }
 
+  Backlog.close()
   counts = writer.finish()
   Writing { counts, times: times_since(start, end.waiting) }
 }

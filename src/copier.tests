@@ -87,7 +87,11 @@ const writes = Geometry { sector: 2, block: 4 }
 const alphabet = "abcdefghijklmnopqrstuvwxyz"
 
 fn copy_alphabet(ring_size: Int) {
-  _ = run(Plan { source: reads, destination: writes, ring_size }, alphabet.size, 4)
+  _ = run(
+    Plan { source: reads, destination: writes, ring_size, bytes_per_flush: 5 },
+    alphabet.size,
+    4,
+  )
 }
 
 test "the two sides can take their steps in any order"
@@ -106,7 +110,7 @@ Stalling is Destination {
     if Timer.sleep(1m) is :woke { Destination.write(at, bytes) } else { :canceled }
   }
 
-  forward finish
+  forward flush, finish
 }
 
 test "several threads can read at once, and run out of slots or buffers behind a stalled writer" {
@@ -212,4 +216,49 @@ test "a slow destination writes a block as soon as zeros complete it" {
       Destination = MemoryDestination { geometry: plan.destination } {
     expect run(plan, 6).elapsed == 60ms
   }
+}
+
+fn copy_with_flushes() {
+  sim.set_max_delay(0ms)
+  plan = Plan {
+    source: reads,
+    destination: writes,
+    ring_size: 6,
+    source_speed: Speed { latency: 1s },
+    bytes_per_flush: 10,
+  }
+
+  _ = run(plan, alphabet.size)
+}
+
+test "the copy is flushed as it goes, and a failed flush fails it"
+    with Source = MemorySource { geometry: reads, bytes: alphabet.bytes },
+      Destination = MemoryDestination { geometry: writes } {
+  copy_with_flushes()
+  expect Destination.flush.calls.size == 2 and Destination.bytes == alphabet.bytes
+
+  Destination.flush.answer_next(:failed(io.error("out", :other)))
+  expect copy_with_flushes() fails io.Error { reason: :other, .. }
+}
+
+// A destination that only finds that a flush has failed once the writer has finished.
+data LateFailure {}
+
+LateFailure is Destination {
+  fn flush(self) -> Destination.flush {
+    _ = Timer.sleep(1h)
+    :failed(io.error("out", :other))
+  }
+
+  forward write, finish
+}
+
+test "a flush that fails after the final sync still fails the copy"
+    with Source = MemorySource { geometry: reads, bytes: alphabet.bytes },
+      Destination = MemoryDestination { geometry: writes } {
+  with Destination = LateFailure {} {
+    expect copy_with_flushes() fails io.Error { reason: :other, .. }
+  }
+
+  expect Destination.finish.calls.size > 0
 }

@@ -35,6 +35,9 @@ pub port Destination {
   // Writes a run of blocks.
   write(at: Int, bytes: [u8]) within forever -> done | failed(io.Error)
 
+  // Makes what's been written so far durable. Another thread may write meanwhile.
+  flush() within forever -> done | failed(io.Error)
+
   // Sets the exact length, and makes the copy durable.
   finish(length: Int) within forever -> done | failed(io.Error)
 }

@@ -45,6 +45,8 @@ pub MemoryDestination is Destination {
     :done
   }
 
+  fn flush(self) -> Destination.flush { :done }
+
   fn finish(edit self, length: Int) -> Destination.finish {
     @bytes.grow_to(length, 0)
     @bytes.truncate(length)

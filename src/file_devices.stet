@@ -30,6 +30,11 @@ pub DestinationFile is Destination {
     :done
   }
 
+  fn flush(self) -> Destination.flush {
+    if Disk.sync(@file.handle, false) is :failed(reason) { return :failed(@file.error(reason)) }
+    :done
+  }
+
   fn finish(self, length: Int) -> Destination.finish {
     @file.resize(length) catch e { return :failed(e) }
     @file.sync() catch e { return :failed(e) }

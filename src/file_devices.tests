@@ -20,3 +20,13 @@ test "only a failing disk makes a read unreadable, and a short file is an error"
     expect Source.read(0, edit buffer) is :failed(io.Error { reason: :changed, .. })
   }
 }
+
+test "a flush syncs the file, and reports a failure" {
+  file = io.open_to_write("out")
+  with Destination = DestinationFile { file } {
+    expect Destination.flush() is :done
+
+    Disk.sync.answer_next(:failed(:full))
+    expect Destination.flush() is :failed(io.Error { reason: :full, .. })
+  }
+}

@@ -74,5 +74,5 @@ pub SimulatedDestination is Destination {
     Destination.write(at, bytes)
   }
 
-  forward finish
+  forward flush, finish
 }
