@@ -1,24 +1,26 @@
 // Recognizes empty blocks.
 
-const zero_page = [u8(0); 4096]
+const stride = 1024
 
-// Comparing slices is vectorized and stops at the first difference, so a block of data costs almost
-// nothing, and an empty one is scanned at the speed of memory.
-pub fn is_all_zero(bytes: [u8]) -> Bool {
-  claim result == every i in 0..bytes.size { bytes[i] == 0 }
+// It stops at the first stride that has data, so a block of data costs almost nothing, and an empty
+// one is scanned at the speed of the cache.
+pub simd fn is_all_zero(bytes: [u8]) -> Bool {
+  tested claim result == every i in 0..bytes.size { bytes[i] == 0 }
 
-  var at = 0
-  while at < bytes.size {
-    size = min(zero_page.size, bytes.size - at)
-    if bytes[at..at + size] != zero_page[..size] { return false }
-    at += size
+  if bytes.first() is some(first) and first != 0 { return false }
+  var at: Size = 0
+  while at + stride <= bytes.size {
+    var bits: u8 = 0
+    for byte in bytes[at..at + stride] { bits |= byte }
+    if bits != 0 { return false }
+    at += stride
   }
 
-  true
+  bytes[at..].all(byte => byte == 0)
 }
 
 test "one set bit is noticed, wherever it is" {
-  size = each(1, 4095, 4096, 4097, 8193)
+  size = each(1, 1023, 1024, 1025, 4095, 4096, 4097, 8193)
   var bytes = List.filled(size, u8(0))
   expect is_all_zero(bytes)
   for i in 0..size {
