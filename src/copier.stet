@@ -84,7 +84,7 @@ pub fn run(plan: Plan, length: Size, core_count: Int = 1) -> Report {
     cores.each(readers + 1 + flushers, thread => {
       if thread < readers {
         with Source = SimulatedSource(plan.source, plan.source_speed, plan.bad_spots) {
-          Results.add_reading(read_all(plan, length))
+          Results.add_reading(read_all(plan, length, thread))
         }
       } else if thread == readers {
         with Destination = SimulatedDestination(plan.destination, plan.destination_speed) {
@@ -106,7 +106,7 @@ pub fn run(plan: Plan, length: Size, core_count: Int = 1) -> Report {
 }
 
 // Reads batches until there are none left for this thread.
-fn read_all(plan: Plan, length: Size) -> Reading {
+fn read_all(plan: Plan, length: Size, thread: Int) -> Reading {
   start = Clock.monotonic()
   batch_size = plan.batch_size()
   var reader = Reader(plan.source, length), end = ring.End {}
@@ -120,7 +120,7 @@ fn read_all(plan: Plan, length: Size) -> Reading {
     if plan.drops_zeros() and at + batch_size < length and is_all_zero(end.buffer) {
       ring.drop(number)
     } else {
-      end.send(number)
+      end.send(number, thread)
     }
   }
 

@@ -92,7 +92,7 @@ const buffer_freed = tasks.Notify.new()
 
 pub locked port Handoff = SharedRing { try_reserve, finish, try_take_spare, try_receive }
 
-pub type SharedRing { ring: Ring, spares: List<List<u8>> }
+pub type SharedRing { ring: Ring, spares: List<List<u8>>, idle_threads: List<Int> = [] }
 
 pub fn SharedRing.new(buffer_count: Size) -> SharedRing {
   SharedRing {
@@ -110,13 +110,19 @@ fn SharedRing.finish(edit self, number: Size, take slot: Slot) {
   if not had_batch and @ring.has_batch() { batch_ready.wake_all() }
 }
 
-fn SharedRing.try_take_spare(edit self) -> List<u8>? { @spares.pop() }
+fn SharedRing.try_take_spare(edit self, thread: Int) -> List<u8>? {
+  @idle_threads.retain(other => other != thread)
+  if @spares.is_empty() { @idle_threads.push(thread) }
+  @spares.pop()
+}
 
 fn SharedRing.try_receive(edit self, edit buffer: List<u8>) -> Size? {
   was_full = @ring.is_full()
   (number, bytes) = try @ring.pop()
   if was_full { slot_freed.wake_all() }
-  if @spares.is_empty() { buffer_freed.wake_all() }
+
+  // One buffer is only enough for one thread, and the last to stop is the cheapest to wake.
+  if @idle_threads.pop() is some(thread) { buffer_freed.derive(thread).wake_all() }
   @spares.push(replace(edit buffer, bytes))
   number
 }
@@ -130,9 +136,10 @@ pub fn End.reserve(edit self) -> Size {
 }
 
 // Puts the buffer in the batch's slot, and waits for a used one to replace it.
-pub fn End.send(edit self, number: Size) {
+pub fn End.send(edit self, number: Size, thread: Int) {
   Handoff.finish(number, :filled(replace(edit @buffer, [])))
-  @buffer = timed_wait(edit @waiting, buffer_freed, () => Handoff.try_take_spare())
+  @buffer =
+    timed_wait(edit @waiting, buffer_freed.derive(thread), () => Handoff.try_take_spare(thread))
 }
 
 pub fn drop(number: Size) { Handoff.finish(number, :dropped) }
