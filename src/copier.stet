@@ -5,7 +5,7 @@ import ./device { ByteCount, Destination, Geometry, Source }
 import ./flusher { Backlog, Unflushed }
 import ./reader { Reader }
 import ./report { Reading, Report, Times, Writing }
-import ./ring { Handoff, SharedRing }
+import ./ring { Handoff, SharedRing, Span }
 import ./simulated { SimulatedDestination, SimulatedSource, Speed }
 import ./writer { Writer }
 import ./zeros { is_all_zero }
@@ -19,6 +19,7 @@ pub data Plan {
   destination_speed: Speed = Speed {},
   bad_spots: RangeSet = RangeSet(),
   bytes_per_flush: ByteCount = 8 << 20,
+  max_span: ring.Count = 256,  // the most batches that a reading thread takes at once
 }
 
 // A batch should be large enough to spread the cost of a system call and a handoff, and small
@@ -61,6 +62,14 @@ fn Plan.reading_threads(self, length: Size, core_count: Int) -> Int {
   max(1, min(min(core_count, max_reading_threads), @buffer_count(length) / 2))
 }
 
+// The reader's other threads take their buffers out of the ring's share. There are extra slots for
+// zeros, which need no buffer, so that each thread can get a whole span ahead of the others.
+fn Plan.new_ring(self, length: Size, readers: Int) -> SharedRing {
+  batches = length.ceil_div(@batch_size())
+  buffers = @buffer_count(length)
+  SharedRing(batches, buffers + min(batches, 2 * readers * @max_span), buffers - (readers - 1))
+}
+
 // Carries each thread's part of the report back from it.
 locked port Results = Collected { add_reading, set_writing, parts }
 
@@ -76,9 +85,7 @@ pub fn run(plan: Plan, length: Size, core_count: Int = 1) -> Report {
   start = Clock.monotonic()
   readers = plan.reading_threads(length, core_count)
   flushers = Int(length > plan.bytes_per_flush)
-
-  // The reader's other threads take their buffers out of the ring's share.
-  with Handoff = SharedRing(plan.buffer_count(length) - (readers - 1)),
+  with Handoff = plan.new_ring(length, readers),
       Backlog = Unflushed(plan.bytes_per_flush),
       Results = Collected {} {
     cores.each(readers + 1 + flushers, thread => {
@@ -88,7 +95,7 @@ pub fn run(plan: Plan, length: Size, core_count: Int = 1) -> Report {
         }
       } else if thread == readers {
         with Destination = SimulatedDestination(plan.destination, plan.destination_speed) {
-          Results.set_writing(write_all(plan, length))
+          Results.set_writing(write_all(plan, length, thread))
         }
       } else {
         flusher.run()
@@ -105,32 +112,39 @@ pub fn run(plan: Plan, length: Size, core_count: Int = 1) -> Report {
   }
 }
 
-// Reads batches until there are none left for this thread.
+// Reads batches until there are none left for this thread. The more zeros it has seen in a row, the
+// more batches it takes at once, since threads that read side by side in a sparse file on a disk
+// wait for each other's pages.
 fn read_all(plan: Plan, length: Size, thread: Int) -> Reading {
   start = Clock.monotonic()
   batch_size = plan.batch_size()
-  var reader = Reader(plan.source, length), end = ring.End {}
+  var reader = Reader(plan.source, length), end = ring.End { thread }, dropped = 0
   loop {
-    number = end.reserve()
-    at = number * batch_size
-    if at >= length { break }
-    reader.read_batch(at, batch_size, edit end.buffer)
+    span = end.reserve(min(1 + dropped / 4, plan.max_span))
+    if span.start == span.end { break }
+    for number in span.start..span.end {
+      at = number * batch_size
+      reader.read_batch(at, batch_size, edit end.buffer)
 
-    // The last batch is always sent, since it ends the copy.
-    if plan.drops_zeros() and at + batch_size < length and is_all_zero(end.buffer) {
+      // The last batch is always sent, since it ends the copy.
+      if not (plan.drops_zeros() and at + batch_size < length and is_all_zero(end.buffer)) {
+        end.send(Span { start: number, end: span.end })
+        dropped = 0
+        break
+      }
+
       ring.drop(number)
-    } else {
-      end.send(number, thread)
+      dropped += 1
     }
   }
 
   Reading { counts: reader.counts, bad: reader.bad, times: times_since(start, end.waiting) }
 }
 
-fn write_all(plan: Plan, length: Size) -> Writing {
+fn write_all(plan: Plan, length: Size, thread: Int) -> Writing {
   start = Clock.monotonic()
   batch_size = plan.batch_size()
-  var writer = Writer(plan.destination, plan.leaves_holes), end = ring.End {}
+  var writer = Writer(plan.destination, plan.leaves_holes), end = ring.End { thread }
   while writer.size() < length {
     dropped = end.receive() * batch_size - writer.size()
     if dropped > 0 { writer.add_zeros(dropped) }

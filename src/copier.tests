@@ -115,8 +115,8 @@ Stalling is Destination {
 
 test "several threads can read at once, and run out of slots or buffers behind a stalled writer" {
   geometry = Geometry { sector: 1, block: 1 }
-  plan = Plan { source: geometry, destination: writes, ring_size: 7 }
-  bytes = concat(["abcdefg", List.filled(each(3, 300), u8(0)), "ijklmnop", [u8(0); 9]])
+  plan = Plan { source: geometry, destination: writes, ring_size: 7, max_span: 4 }
+  bytes = concat(["abcdefg", List.filled(each(3, 60), u8(0)), "ijklmnopqrstuvwx", [u8(0); 9]])
   bad_sectors: List<Int> = [2, 3, 4, 9]
   with Source = MemorySource { geometry, bytes, bad_sectors },
       Destination = MemoryDestination { geometry: writes } {

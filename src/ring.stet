@@ -1,7 +1,7 @@
 // The fixed ring between the reader and the writer.
 //
-// Each of the reader's threads reserves a slot for the source's next batch, reads the batch, and
-// then fills the slot, or drops it if it's all zeros. They may finish in any order, but the writer
+// Each of the reader's threads reserves slots for the source's next batches, reads each batch, and
+// then fills its slot, or drops it if it's all zeros. They may finish in any order, but the writer
 // takes the batches in the source's.
 //
 // Only a filled slot has a buffer, so it's the number of buffers that gives the ring its size. Each
@@ -10,8 +10,10 @@
 // never in the ring, and after the first lap nothing is allocated.
 import tasks
 
-// Enough for the reader to get past a long stretch of zeros while the writer still has work.
-const slots_for_zeros = 256
+pub type Count = Size where it >= 1
+
+// The batches whose numbers are from `start` up to, but not including, `end`.
+pub data Span { start: Size, end: Size } where start <= end
 
 type Slot = unfinished | dropped | filled(List<u8>)
 
@@ -38,15 +40,15 @@ fn Ring.has_batch(self) -> Bool {
   @oldest < @next and @slots[@oldest % @slots.size] is :filled(_)
 }
 
-// Returns the number of the next batch, unless the ring is full.
-fn Ring.reserve(edit self) -> Size? {
-  tested claim result == if old @next - @oldest < @slots.size { old @next } else { none }
-  tested claim @next == old @next + Int(result is not none)
+// Gives slots to the next `count` batches, or to as many as there's room for.
+fn Ring.reserve(edit self, count: Size) -> Span {
+  tested claim result.start == old @next and result.end == @next
+  tested claim @next == min(old @next + count, @oldest + @slots.size)
   tested claim @slots == old @slots and @oldest == old @oldest
 
-  if @is_full() { return none }
-  @next += 1
-  @next - 1
+  start = @next
+  @next = min(start + count, @oldest + @slots.size)
+  Span { start, end: @next }
 }
 
 fn Ring.finish(edit self, number: Size, take slot: Slot) {
@@ -90,18 +92,44 @@ const batch_ready = tasks.Notify.new()
 const slot_freed = tasks.Notify.new()
 const buffer_freed = tasks.Notify.new()
 
-pub locked port Handoff = SharedRing { try_reserve, finish, try_take_spare, try_receive }
+pub locked port Handoff = SharedRing { try_reserve, fill, finish, try_take_spare, try_receive }
 
-pub type SharedRing { ring: Ring, spares: List<List<u8>>, idle_threads: List<Int> = [] }
+pub type SharedRing {
+  ring: Ring,
+  batch_count: Size,
+  spares: List<List<u8>>,
+  given_back: List<Span> = [],  // reserved, but no thread's, with the earliest last
+  idle_threads: List<Int> = [],
+}
 
-pub fn SharedRing.new(buffer_count: Size) -> SharedRing {
+pub fn SharedRing.new(batch_count: Size, slot_count: Count, spare_count: Size) -> SharedRing {
   SharedRing {
-    ring: Ring { slots: List.filled(buffer_count + slots_for_zeros, Slot.unfinished) },
-    spares: List.filled(buffer_count, List<u8>()),
+    ring: Ring { slots: List.filled(slot_count, Slot.unfinished) },
+    batch_count,
+    spares: List.filled(spare_count, List<u8>()),
   }
 }
 
-fn SharedRing.try_reserve(edit self) -> Size? { @ring.reserve() }
+fn SharedRing.try_reserve(edit self, most: Count) -> Span? {
+  if @given_back.pop() is some(span) {
+    end = min(span.start + most, span.end)
+    if end < span.end { @given_back.push(Span { start: end, end: span.end }) }
+    return Span { start: span.start, end }
+  }
+
+  if @ring.next < @batch_count and @ring.is_full() { return none }
+  @ring.reserve(min(most, @batch_count - @ring.next))
+}
+
+fn SharedRing.fill(edit self, span: Span, take bytes: List<u8>) {
+  if span.start + 1 < span.end {
+    place = @given_back.count(other => other.start > span.start)
+    @given_back.insert(place, Span { start: span.start + 1, end: span.end })
+    slot_freed.wake_all()
+  }
+
+  @finish(span.start, :filled(bytes))
+}
 
 fn SharedRing.finish(edit self, number: Size, take slot: Slot) {
   (was_full, had_batch) = (@ring.is_full(), @ring.has_batch())
@@ -128,16 +156,20 @@ fn SharedRing.try_receive(edit self, edit buffer: List<u8>) -> Size? {
 }
 
 // One thread's end of the ring.
-pub data End { buffer: List<u8> = [], waiting: Duration = 0s }
+pub data End { thread: Int, buffer: List<u8> = [], waiting: Duration = 0s }
 
-// Returns the number of a batch that no other thread will read.
-pub fn End.reserve(edit self) -> Size {
-  timed_wait(edit @waiting, slot_freed, () => Handoff.try_reserve())
+// Returns at most this many batches, which no other thread will read. It's only empty if there are
+// none left.
+pub fn End.reserve(edit self, most: Count) -> Span {
+  timed_wait(edit @waiting, slot_freed, () => Handoff.try_reserve(most))
 }
 
-// Puts the buffer in the batch's slot, and waits for a used one to replace it.
-pub fn End.send(edit self, number: Size, thread: Int) {
-  Handoff.finish(number, :filled(replace(edit @buffer, [])))
+// Puts the buffer in the slot of the span's first batch, and waits for a used one to replace it.
+// The rest of the span is given back first. Otherwise later batches could take every buffer, while
+// the writer waited for this thread's next one.
+pub fn End.send(edit self, span: Span) {
+  Handoff.fill(span, replace(edit @buffer, []))
+  thread = @thread
   @buffer =
     timed_wait(edit @waiting, buffer_freed.derive(thread), () => Handoff.try_take_spare(thread))
 }
