@@ -59,7 +59,7 @@ const max_reading_threads = 4
 // threads can share it.
 fn Plan.reading_threads(self, length: Size, core_count: Int) -> Int {
   if not @source_speed.is_unlimited() { return 1 }
-  max(1, min(min(core_count, max_reading_threads), @buffer_count(length) / 2))
+  max(1, min(min(core_count, max_reading_threads), @buffer_count(length)))
 }
 
 // The reader's other threads take their buffers out of the ring's share. There are extra slots for

@@ -120,7 +120,7 @@ test "several threads can read at once, and run out of slots or buffers behind a
   bad_sectors: List<Int> = [2, 3, 4, 9]
   with Source = MemorySource { geometry, bytes, bad_sectors },
       Destination = MemoryDestination { geometry: writes } {
-    expect plan.reading_threads(bytes.size, 4) == 3
+    expect plan.reading_threads(bytes.size, 4) == 4
     report = simulate(only: [], () => with Destination = Stalling {} { run(plan, bytes.size, 4) })
     expect Answers.of(report, Destination.bytes)
       == plain_copy(bytes, bad_sectors, geometry, writes, true)

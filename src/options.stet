@@ -8,7 +8,6 @@ import ./simulated { Speed }
 
 const default_sector = 512
 const default_block = 64 << 10
-const default_ring = 4 << 20
 
 // Copies SOURCE to DEST through simulated devices, reading and writing at once.
 // A SIZE is in bytes, or has a binary unit, as in 4K or 1M.
@@ -25,7 +24,7 @@ pub data Options {
   dest_latency: Duration = 0s,    // the delay for each write
   dest_rate: SizeOption?,         // bytes written per second (default: no limit)
   no_holes: Bool,                 // write blocks of zeros too
-  ring: SizeOption?,              // the ring's size (default: 4M, or four of the larger block)
+  ring: SizeOption?,              // the ring's size (default: 1536K, or 4M with delays)
 }
 
 pub Options is cli.Cli {
@@ -76,15 +75,24 @@ pub data InvalidOptions { message: Text }
 pub fn Options.plan(self) -> Plan {
   source = geometry("--source", @source_sector, @source_block)
   destination = geometry("--dest", @dest_sector, @dest_block)
+  source_speed = Speed { latency: @source_latency, bytes_per_second: @source_rate?.bytes }
+  destination_speed = Speed { latency: @dest_latency, bytes_per_second: @dest_rate?.bytes }
+  larger_block = max(source.block, destination.block)
   Plan {
     source,
     destination,
-    ring_size: @ring?.bytes else max(default_ring, 4 * max(source.block, destination.block)),
+    ring_size: @ring?.bytes else default_ring(larger_block, [source_speed, destination_speed]),
     leaves_holes: not @no_holes,
-    source_speed: Speed { latency: @source_latency, bytes_per_second: @source_rate?.bytes },
-    destination_speed: Speed { latency: @dest_latency, bytes_per_second: @dest_rate?.bytes },
+    source_speed,
+    destination_speed,
     bad_spots: RangeSet.of(@bad.map(spot => spot.range)),
   }
+}
+
+// A larger ring evens out slow devices, but without delays it makes a copy no faster.
+fn default_ring(larger_block: ByteCount, speeds: [Speed]) -> Int {
+  usual = if speeds.all(speed => speed.is_unlimited()) { 1536 << 10 } else { 4 << 20 }
+  max(usual, 4 * larger_block)
 }
 
 fn geometry(prefix: Str, sector_option: SizeOption?, block_option: SizeOption?) -> Geometry {
