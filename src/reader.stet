@@ -46,19 +46,19 @@ spec fn saved_byte(image: [u8], bad: RangeSet, offset: Int) -> u8 {
 // source has left. Batches have to be read in order.
 pub fn Reader.read_batch(edit self, at: Size, batch_size: ByteCount, edit buffer: List<u8>) {
   require at < @length, at % @geometry.block == 0, batch_size % @geometry.block == 0
-  tested claim before Source.read(from, into) { (old @geometry).allows_read(from, into.size) }
-  tested claim if fails { source_broke() }
-  tested claim if succeeds { buffer.size == min(batch_size, @length - at) }
-  tested claim every image: List<u8> {
+  claim before Source.read(from, into) { (old @geometry).allows_read(from, into.size) }
+  claim if fails { source_broke() }
+  claim if succeeds { buffer.size == min(batch_size, @length - at) }
+  claim every image: List<u8> {
     if succeeds and source_holds(image) and (old @bad).ends_by(at) {
       every i in 0..buffer.size { buffer[i] == saved_byte(image, @bad, at + i) }
     }
   }
 
-  tested claim if succeeds and (old @bad).ends_by(at) { @bad.ends_by(at + buffer.size) }
+  claim if succeeds and (old @bad).ends_by(at) { @bad.ends_by(at + buffer.size) }
 
   // A byte is only given up if its own sector is bad, and nothing is ever taken off the list.
-  tested claim every offset: Int {
+  claim every offset: Int {
     if @bad.has(offset) != (old @bad).has(offset) {
       @bad.has(offset) and offset >= at and failed_alone(offset, @geometry.sector)
     }
@@ -75,10 +75,10 @@ pub fn Reader.read_batch(edit self, at: Size, batch_size: ByteCount, edit buffer
 // single sectors, so one bad sector among a block's n costs about 2 log2(n) more reads.
 fn Reader.rescue(edit self, at: Int, edit into: [u8]) {
   proved require @geometry.allows_read(at, into.size)
-  tested claim before Source.read(from, part) { (old @geometry).allows_read(from, part.size) }
-  tested claim if fails { source_broke() }
-  tested claim @geometry == old @geometry and @length == old @length
-  tested claim every image: List<u8> {
+  claim before Source.read(from, part) { (old @geometry).allows_read(from, part.size) }
+  claim if fails { source_broke() }
+  claim @geometry == old @geometry and @length == old @length
+  claim every image: List<u8> {
     if succeeds and source_holds(image) and (old @bad).ends_by(at) {
       every i in 0..into.size {
         if at + i < @length { into[i] == saved_byte(image, @bad, at + i) }
@@ -86,7 +86,7 @@ fn Reader.rescue(edit self, at: Int, edit into: [u8]) {
     }
   }
 
-  tested claim every offset: Int {
+  claim every offset: Int {
     if @bad.has(offset) != (old @bad).has(offset) {
       @bad.has(offset)
         and at <= offset < min(at + into.size, @length)

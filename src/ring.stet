@@ -42,9 +42,9 @@ fn Ring.has_batch(self) -> Bool {
 
 // Gives slots to the next `count` batches, or to as many as there's room for.
 fn Ring.reserve(edit self, count: Size) -> Span {
-  tested claim result.start == old @next and result.end == @next
-  tested claim @next == min(old @next + count, @oldest + @slots.size)
-  tested claim @slots == old @slots and @oldest == old @oldest
+  claim result.start == old @next and result.end == @next
+  claim @next == min(old @next + count, @oldest + @slots.size)
+  claim @slots == old @slots and @oldest == old @oldest
 
   start = @next
   @next = min(start + count, @oldest + @slots.size)
@@ -53,8 +53,8 @@ fn Ring.reserve(edit self, count: Size) -> Span {
 
 fn Ring.finish(edit self, number: Size, take slot: Slot) {
   require @oldest <= number < @next
-  tested claim @follows(old self, number)
-  tested claim if number < @oldest { old slot is :dropped } else { @slot(number) == old slot }
+  claim @follows(old self, number)
+  claim if number < @oldest { old slot is :dropped } else { @slot(number) == old slot }
 
   @slots[number % @slots.size] = slot
   @pass_dropped()
@@ -62,10 +62,9 @@ fn Ring.finish(edit self, number: Size, take slot: Slot) {
 
 // Takes the oldest batch that wasn't dropped, with its number, unless it's unfinished.
 fn Ring.pop(edit self) -> (Size, List<u8>)? {
-  tested claim (result is none)
-    == (old @oldest == @next or (old self).slot(old @oldest) is not :filled(_))
-  tested claim if result is none { identical(self, old self) }
-  tested claim if result is some((number, bytes)) {
+  claim (result is none) == (old @oldest == @next or (old self).slot(old @oldest) is not :filled(_))
+  claim if result is none { identical(self, old self) }
+  claim if result is some((number, bytes)) {
     number == old @oldest
       and number < @oldest
       and (old self).slot(number) == :filled(bytes)

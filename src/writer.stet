@@ -48,16 +48,14 @@ spec fn skips_only_zeros(start: Int, stream: [u8], count: Int) -> Bool {
 // Takes the next bytes of the copy. Whole blocks are written straight from `bytes`, so only a block
 // that's split between calls is copied in memory.
 pub fn Writer.add(edit self, bytes: [u8]) {
-  tested claim before Destination.write(at, block) {
-    (old @output.geometry).allows_run(at, block.size)
-  }
+  claim before Destination.write(at, block) { (old @output.geometry).allows_run(at, block.size) }
 
   spec start = old @output.position
   spec stream = old @partial + bytes
-  tested claim writes_match(start, stream)
-  tested claim @output.geometry == old @output.geometry
-  tested claim if fails { a_write_failed() }
-  tested claim if succeeds {
+  claim writes_match(start, stream)
+  claim @output.geometry == old @output.geometry
+  claim if fails { a_write_failed() }
+  claim if succeeds {
     start <= @output.position <= start + stream.size
       and skips_only_zeros(start, stream, @output.position - start)
       and @partial == stream[@output.position - start..]
@@ -83,6 +81,17 @@ pub fn Writer.add(edit self, bytes: [u8]) {
 // Takes this many zeros as `add` would, but without looking at the holes that they make.
 pub fn Writer.add_zeros(edit self, count: Size) {
   require @output.leaves_holes
+  claim before Destination.write(at, block) { (old @output.geometry).allows_run(at, block.size) }
+  spec start = old @output.position
+  spec stream = old @partial + List.filled(count, u8(0))
+  claim writes_match(start, stream)
+  claim @output.geometry == old @output.geometry
+  claim if fails { a_write_failed() }
+  claim if succeeds {
+    start <= @output.position <= start + stream.size
+      and skips_only_zeros(start, stream, @output.position - start)
+      and @partial == stream[@output.position - start..]
+  }
 
   size = @output.geometry.block
   var left = count
@@ -104,19 +113,17 @@ pub fn Writer.add_zeros(edit self, count: Size) {
 // Writes the last, short block. The device only takes whole sectors, so the block is padded, and
 // the padding is then cut off. Setting the length also covers any holes at the end.
 pub fn Writer.finish(take self) -> Counts {
-  tested claim before Destination.write(at, block) {
-    (old @output.geometry).allows_run(at, block.size)
-  }
+  claim before Destination.write(at, block) { (old @output.geometry).allows_run(at, block.size) }
 
   spec start = old @output.position
   spec tail = old @partial
-  tested claim before Destination.write(at, block) { at == start and tail.is_prefix_of(block) }
-  tested claim before Destination.finish(length) {
+  claim before Destination.write(at, block) { at == start and tail.is_prefix_of(block) }
+  claim before Destination.finish(length) {
     length == start + tail.size and skips_only_zeros(start, tail, tail.size)
   }
 
-  tested claim if succeeds { Destination.finish returned :done }
-  tested claim if fails {
+  claim if succeeds { Destination.finish returned :done }
+  claim if fails {
     a_write_failed() or any Destination.finish(_) returned answer { answer is not :done }
   }
 
@@ -137,6 +144,8 @@ pub fn Writer.finish(take self) -> Counts {
 // Takes consecutive blocks, of which only the last may be short, and writes those between the holes
 // as runs.
 fn Output.put(edit self, blocks: [u8]) {
+  claim if succeeds { @position == old @position + blocks.size }
+
   var run_start = 0
   if @leaves_holes {
     for at in 0..blocks.size by @geometry.block {

@@ -5,7 +5,7 @@ const stride = 1024
 // It stops at the first stride that has data, so a block of data costs almost nothing, and an empty
 // one is scanned at the speed of the cache.
 pub simd fn is_all_zero(bytes: [u8]) -> Bool {
-  tested claim result == every i in 0..bytes.size { bytes[i] == 0 }
+  claim result == every i in 0..bytes.size { bytes[i] == 0 }
 
   if bytes.first() is some(first) and first != 0 { return false }
   var at: Size = 0
