@@ -122,6 +122,8 @@ fn read_all(plan: Plan, length: Size, thread: Int) -> Reading {
   loop {
     span = end.reserve(min(1 + dropped / 4, plan.max_span))
     if span.start == span.end { break }
+
+    reader.move_to(span.start * batch_size)
     for number in span.start..span.end {
       at = number * batch_size
       reader.read_batch(at, batch_size, edit end.buffer)
@@ -138,7 +140,7 @@ fn read_all(plan: Plan, length: Size, thread: Int) -> Reading {
     }
   }
 
-  Reading { counts: reader.counts, bad: reader.bad, times: times_since(start, end.waiting) }
+  Reading { counts: reader.counts, bad: reader.all_bad(), times: times_since(start, end.waiting) }
 }
 
 fn write_all(plan: Plan, length: Size, thread: Int) -> Writing {

@@ -262,3 +262,30 @@ test "a flush that fails after the final sync still fails the copy"
 
   expect Destination.finish.calls.size > 0
 }
+
+// A source whose file takes an uneven time to read, so that threads overtake each other.
+data Uneven {}
+
+Uneven is Source {
+  fn read(self, at: Int, edit into: [u8]) -> Source.read {
+    if Timer.sleep(1ms * (1 + at * at % 7)) is :woke {
+      Source.read(at, edit into)
+    } else {
+      :canceled
+    }
+  }
+}
+
+test "a thread can find bad sectors in a span that's behind the last one it read" {
+  geometry = Geometry { sector: 1, block: 1 }
+  plan = Plan { source: geometry, destination: writes, ring_size: each(4, 7), max_span: 8 }
+  period = each(62, 74, 100)
+  bytes = List.filled_by(400, i => u8(Int(i % period == period - 1)))
+  bad_sectors = List.filled_by(200, i => 2 * i)
+  with Source = MemorySource { geometry, bytes, bad_sectors },
+      Destination = MemoryDestination { geometry: writes } {
+    report = with Source = Uneven {} { run(plan, bytes.size, 4) }
+    expect Answers.of(report, Destination.bytes)
+      == plain_copy(bytes, bad_sectors, geometry, writes, true)
+  }
+}

@@ -8,6 +8,7 @@ pub type Reader {
   length: Size,
   pub readonly counts: Counts = Counts {},
   pub readonly bad: RangeSet,
+  set_aside: List<Range> = [],  // what was in `bad` when the reader went back
 }
 
 pub data Counts { reads: Int = 0, failed: Int = 0 }
@@ -15,6 +16,20 @@ pub data Counts { reads: Int = 0, failed: Int = 0 }
 pub fn Reader.new(geometry: Geometry, length: Size) -> Reader {
   Reader { geometry, length, bad: RangeSet() }
 }
+
+// Gets ready to read on from `at`. That may be behind a bad range, which is then set aside, since a
+// RangeSet only grows at its end.
+pub fn Reader.move_to(edit self, at: Size) {
+  claim @bad.ends_by(at)
+  claim @set_aside + @bad.ranges == old @set_aside + old @bad.ranges
+
+  if @bad.ranges.last() is some(last) and last.end > at {
+    @set_aside.extend(@bad.ranges)
+    @bad = RangeSet()
+  }
+}
+
+pub fn Reader.all_bad(self) -> RangeSet { RangeSet.of(@set_aside + @bad.ranges) }
 
 // Every read that succeeded gave what `image` has at that offset.
 spec fn source_holds(image: [u8]) -> Bool {
@@ -43,7 +58,7 @@ spec fn saved_byte(image: [u8], bad: RangeSet, offset: Int) -> u8 {
 }
 
 // Replaces the buffer's contents with the `batch_size` bytes that start at `at`, or as many as the
-// source has left. Batches have to be read in order.
+// source has left. Batches have to be read in order, unless `move_to` comes between them.
 pub fn Reader.read_batch(edit self, at: Size, batch_size: ByteCount, edit buffer: List<u8>) {
   require at < @length, at % @geometry.block == 0, batch_size % @geometry.block == 0
   claim before Source.read(from, into) { (old @geometry).allows_read(from, into.size) }
