@@ -73,6 +73,33 @@ def damaged_source():
         assert read_copy() == expected, options
 
 
+def damaged_sparse_source():
+    """The reading threads take long spans, give parts back, and meet bad spots in any order."""
+    rng = random.Random(3)
+    length, sector, block = 1024 * MIB, 512, 4096
+    marks = {rng.randrange(length) for _ in range(40)}
+    bad_sectors = {rng.randrange(length // sector // 2) * 2 for _ in range(3000)}
+    with open("in", "wb") as file:
+        file.truncate(length)
+        for at in marks:
+            os.pwrite(file.fileno(), b"x", at)
+
+    assert not any(at // sector in bad_sectors for at in marks)
+    spots = [(n * sector, (n + 1) * sector) for n in sorted(bad_sectors)]
+    bad_options = " ".join(f"--bad {start}..{end}" for start, end in spots)
+    report = copy(f"--source-block 4K --dest-block 4K {bad_options}", exit_code=1)
+    listed = [(int(start), int(end)) for start, end in re.findall(r"(\d+)\.\.(\d+)", report)]
+    assert listed == spots
+    subprocess.run(["cmp", "in", "out"], check=True)
+
+    # Each failed read of 8, 4 or 2 sectors leads to two more.
+    splits = sum(len({n // size for n in bad_sectors}) for size in (8, 4, 2))
+    reads, failed = length // block + 2 * splits, splits + len(bad_sectors)
+    writes = len({at // block for at in marks})
+    assert f"{reads:,} reads, {failed:,} failed" in report, report
+    assert f"{writes} writes, {length // block - writes:,} holes" in report, report
+
+
 def slow_devices():
     """Each device needs 2 s. A busy machine slows both, so the test compares measured times."""
     contents = random.Random(2).randbytes(40 << 16)
@@ -87,4 +114,5 @@ def slow_devices():
 
 large_sparse_source()
 damaged_source()
+damaged_sparse_source()
 slow_devices()

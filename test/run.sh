@@ -35,3 +35,11 @@ disk_kib() { du -k "$1" | cut -f1; }
 expect_exit 0 mostly-empty out
 cmp mostly-empty out
 [ "$(disk_kib out)" -lt 1024 ]
+
+# A failed write stops a reader that only finds zeros, and so never has to wait for the writer.
+head -c 100K /dev/urandom > endless
+truncate -s 1T endless
+code=0
+(trap '' XFSZ; ulimit -f 1; exec timeout 10 "$PROGRAM" endless out) 2> errors || code=$?
+rm endless
+[ "$code" = 3 ]
