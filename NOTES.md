@@ -2,7 +2,11 @@
 
 ## Open questions
 - SPEC.md doesn't say what a simulated device is. Here it's an ordinary file, with a sector size, a
-  block size, a speed and unreadable spots that the command line gives it.
+  block size, a speed and unreadable spots that the command line gives it. Its block size limits the
+  simulated requests, which are what's counted and delayed. The file behind it gets consecutive
+  blocks in one system call.
+- SPEC.md has "a reader and a writer". Here the reader is up to four threads if the source has no
+  delay, and its times in the report are their averages.
 - "Each side's waiting time" could mean waiting for the other side or for its own device. The report
   gives the first as waiting, and the rest as working.
 - SPEC.md doesn't say what a failed copy leaves. As with `dd`, the destination is written in place,
@@ -13,7 +17,7 @@
 2. My copy is exactly as long as the source.
 3. Every sector that can't be read is zeros in my copy and is listed, and nothing else is listed.
 4. A block becomes a hole only when all of it is zero.
-5. Neither device is ever asked for a transfer that's misaligned or larger than its block.
+5. Neither simulated device is ever asked for a transfer that's misaligned or larger than its block.
 6. Neither side waits for the other while the ring has work for it, and a copy never hangs.
 7. My source is never changed, and a copy that failed is never reported as finished.
 
@@ -22,6 +26,9 @@
   than its size says, as in /proc, is refused.
 - A real I/O error from the source's file counts as a failed read, like a simulated one. Any other
   error, and any failed write, fails the copy.
+- Several blocks are first read from the real file together. If that fails, it isn't counted or
+  delayed, and is halved down to single blocks, which are.
+- A real read or write has no time limit, so a dead network mount holds up the copy.
 - A sector is given up after one failed read of it alone. There are no retries.
 - A bad range is whole source sectors, but stops at the end of the source. A `--bad` range beyond
   the last sector does nothing.

@@ -23,8 +23,8 @@ pub fn Geometry.allows_read(self, at: Int, size: Int) -> Bool {
 pub fn Geometry.block_count(self, size: Size) -> Size { size.ceil_div(@block) }
 
 pub port Source {
-  // Makes one request, or a run of them.
-  // If the source ends inside its last sector, the rest of that sector reads as zeros.
+  // Makes one request, or a run of them. If the source ends inside its last sector, the rest of
+  // that sector reads as zeros.
   // `unreadable` means that some sector is bad. It doesn't say which, and may leave anything in
   // `into`. `failed` means that the copy can't go on.
   read(at: Int, edit into: [u8]) within forever -> done | unreadable | failed(io.Error)

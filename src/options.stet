@@ -24,7 +24,7 @@ pub data Options {
   dest_latency: Duration = 0s,    // the delay for each write
   dest_rate: SizeOption?,         // bytes written per second (default: no limit)
   no_holes: Bool,                 // write blocks of zeros too
-  ring: SizeOption?,              // the ring's size (default: 1536K, or 4M with delays)
+  ring: SizeOption?,              // the ring's size (default: 1536K, 4M with delays, or 4 blocks)
 }
 
 pub Options is cli.Cli {
