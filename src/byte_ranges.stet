@@ -15,9 +15,11 @@ pub fn RangeSet.new() -> RangeSet {
   RangeSet {}
 }
 
-pub spec fn RangeSet.has(self, offset: Int) -> Bool {
-  any range in @ranges { range.start <= offset < range.end }
+pub spec fn is_in(ranges: [Range], offset: Int) -> Bool {
+  any range in ranges { range.start <= offset < range.end }
 }
+
+pub spec fn RangeSet.has(self, offset: Int) -> Bool { is_in(@ranges, offset) }
 
 pub spec fn RangeSet.ends_by(self, end: Int) -> Bool {
   every offset: Int {
@@ -43,12 +45,26 @@ pub fn RangeSet.byte_count(self) -> Int { @ranges.sum(range => range.end - range
 
 // The ranges may overlap, and may be in any order.
 pub fn RangeSet.of(ranges: [Range]) -> RangeSet {
+  claim every offset: Int { result.has(offset) == is_in(ranges, offset) }
+
   var set = RangeSet()
-  for range in ranges.sorted_by(range => range.start) { set.add(range) }
+  in_order = ranges.sorted_by(range => range.start)
+  for done, range in in_order {
+    invariant every offset: Int { set.has(offset) == is_in(in_order[..done], offset) }
+
+    set.add(range)
+  }
+
   set
 }
 
 pub fn RangeSet.overlaps(self, other: Range) -> Bool {
+  claim result == any offset in other.start..other.end { @has(offset) }
+
   next = @ranges.partition_point(range => range.end <= other.start)
+  prove if @ranges.get(next) is some(range) and range.start < other.end {
+    @has(max(range.start, other.start))
+  }
+
   @ranges.get(next) is some(range) and range.start < other.end
 }

@@ -73,6 +73,13 @@ fn parse_size(text: Str) -> Int? { settings.SizeBase.binary.parse_size(text) }
 pub data InvalidOptions { message: Text }
 
 pub fn Options.plan(self) -> Plan {
+  claim every offset: Int {
+    if succeeds {
+      result.bad_spots.has(offset)
+        == any spot in @bad { spot.range.start <= offset < spot.range.end }
+    }
+  }
+
   source = geometry("--source", @source_sector, @source_block)
   destination = geometry("--dest", @dest_sector, @dest_block)
   source_speed = Speed { latency: @source_latency, bytes_per_second: @source_rate?.bytes }

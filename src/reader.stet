@@ -1,6 +1,6 @@
 // The reading side, which takes the source a batch of blocks at a time, and saves what it can of a
 // block that can't be read whole.
-import ./byte_ranges { Range, RangeSet }
+import ./byte_ranges { Range, RangeSet, is_in }
 import ./device { ByteCount, Geometry, Source }
 
 pub type Reader {
@@ -17,11 +17,16 @@ pub fn Reader.new(geometry: Geometry, length: Size) -> Reader {
   Reader { geometry, length, bad: RangeSet() }
 }
 
+pub spec fn Reader.has_lost(self, offset: Int) -> Bool {
+  @bad.has(offset) or is_in(@set_aside, offset)
+}
+
 // Gets ready to read on from `at`. That may be behind a bad range, which is then set aside, since a
 // RangeSet only grows at its end.
 pub fn Reader.move_to(edit self, at: Size) {
   claim @bad.ends_by(at)
   claim @set_aside + @bad.ranges == old @set_aside + old @bad.ranges
+  claim every offset: Int { @has_lost(offset) == (old self).has_lost(offset) }
 
   if @bad.ranges.last() is some(last) and last.end > at {
     @set_aside.extend(@bad.ranges)
@@ -29,7 +34,11 @@ pub fn Reader.move_to(edit self, at: Size) {
   }
 }
 
-pub fn Reader.all_bad(self) -> RangeSet { RangeSet.of(@set_aside + @bad.ranges) }
+pub fn Reader.all_bad(self) -> RangeSet {
+  claim every offset: Int { result.has(offset) == @has_lost(offset) }
+
+  RangeSet.of(@set_aside + @bad.ranges)
+}
 
 // Every read that succeeded gave what `image` has at that offset.
 spec fn source_holds(image: [u8]) -> Bool {

@@ -13,6 +13,9 @@ pub data Report { length: Size, elapsed: Duration, reading: Reading, writing: Wr
 // Adds up what the reader's threads did. Its times are their averages.
 pub fn Reading.joined(parts: [Reading]) -> Reading {
   require not parts.is_empty()
+  claim every offset: Int {
+    result.bad.has(offset) == any part in parts { part.bad.has(offset) }
+  }
 
   var working = 0s, waiting = 0s
   for part in parts {
@@ -30,7 +33,12 @@ pub fn Reading.joined(parts: [Reading]) -> Reading {
   }
 }
 
-pub fn Report.has_lost_bytes(self) -> Bool { not @reading.bad.ranges.is_empty() }
+pub fn Report.has_lost_bytes(self) -> Bool {
+  claim result == any offset: Int { @reading.bad.has(offset) }
+
+  prove if @reading.bad.ranges.first() is some(range) { @reading.bad.has(range.start) }
+  not @reading.bad.ranges.is_empty()
+}
 
 pub fn Report.text(self) -> Text {
   "copied {@length.with_noun("byte", "bytes")} in {seconds(@elapsed)}\n"
