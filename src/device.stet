@@ -22,6 +22,37 @@ pub fn Geometry.allows_read(self, at: Int, size: Int) -> Bool {
 
 pub fn Geometry.block_count(self, size: Size) -> Size { size.ceil_div(@block) }
 
+pub spec data Request { at: Int, size: Int }
+
+// Rule 5. This is kept apart from `allows`, so that a slip in the code can't change the rule too.
+pub spec fn Geometry.is_legal(self, request: Request) -> Bool {
+  request.at % @sector == 0 and request.size % @sector == 0 and 0 < request.size <= @block
+}
+
+// The requests that one call stands for. They take its bytes in order, each once.
+pub spec fn Geometry.requests(self, at: Int, size: Int) -> [Request] {
+  decreases max(size, 0)
+
+  if size <= 0 { return [] }
+  first = Request { at, size: min(size, @block) }
+  [first] + @requests(at + first.size, size - first.size)
+}
+
+// A call for whole sectors stands for legal requests, and `block_count` says how many.
+pub proof fn requests_are_legal(geometry: Geometry, at: Int, size: Size) {
+  require at % geometry.sector == 0, size % geometry.sector == 0
+  decreases size
+
+  spec requests = geometry.requests(at, size)
+  claim every request in requests { geometry.is_legal(request) }
+  claim requests.size == geometry.block_count(size)
+  claim requests.sum(request => request.size) == size
+
+  if size > geometry.block {
+    requests_are_legal(geometry, at + geometry.block, size - geometry.block)
+  }
+}
+
 pub port Source {
   // Makes one request, or a run of them. If the source ends inside its last sector, the rest of
   // that sector reads as zeros.
