@@ -30,6 +30,7 @@ pub spec fn RangeSet.ends_by(self, end: Int) -> Bool {
 // Adds a range that doesn't start before the last one does.
 pub fn RangeSet.add(edit self, range: Range) {
   require if @ranges.last() is some(last) { last.start <= range.start }
+  proved require if @ranges.last() is some(last) { last.start <= range.start }
   claim every offset: Int {
     @has(offset) == ((old self).has(offset) or range.start <= offset < range.end)
   }

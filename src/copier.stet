@@ -1,13 +1,13 @@
 // Runs the reader and the writer at once, on threads of their own, with the ring between them.
 import cores
 import ./byte_ranges { RangeSet }
-import ./device { ByteCount, Destination, Geometry, Source }
+import ./device { ByteCount, Destination, Geometry, Source, byte_at, has_only_zeros, is_part_of }
 import ./flusher { Backlog, Unflushed }
-import ./reader { Reader }
+import ./reader { Reader, failed_alone, source_holds }
 import ./report { Reading, Report, Times, Writing }
 import ./ring { Handoff, SharedRing, Span }
 import ./simulated { SimulatedDestination, SimulatedSource, Speed }
-import ./writer { Writer }
+import ./writer { Writer, is_right, skips_only_zeros, writes_made }
 import ./zeros { is_all_zero }
 
 pub data Plan {
@@ -30,6 +30,8 @@ const max_batch_delay = 1ms
 // A slot holds a batch of whole source blocks, and is at most a quarter of the ring if it has more
 // than one.
 fn Plan.batch_size(self) -> ByteCount {
+  claim result % @source.block == 0
+
   var blocks = max(1, min(max_batch_bytes, @ring_size / 4) / @source.block)
   while blocks > 1 and @longest_delay(blocks * @source.block) > max_batch_delay { blocks /= 2 }
   blocks * @source.block
@@ -58,6 +60,9 @@ const max_reading_threads = 4
 // A slow device takes one request at a time. Without delays, reading is work for the processor, so
 // threads can share it.
 fn Plan.reading_threads(self, length: Size, core_count: Int) -> Int {
+  claim 1 <= result <= @buffer_count(length)
+  claim if not @source_speed.is_unlimited() { result == 1 }
+
   if not @source_speed.is_unlimited() { return 1 }
   max(1, min(min(core_count, max_reading_threads), @buffer_count(length)))
 }
@@ -65,6 +70,12 @@ fn Plan.reading_threads(self, length: Size, core_count: Int) -> Int {
 // The reader's other threads take their buffers out of the ring's share. There are extra slots for
 // zeros, which need no buffer, so that each thread can get a whole span ahead of the others.
 fn Plan.new_ring(self, length: Size, readers: Int) -> SharedRing {
+  proved require readers <= @buffer_count(length)
+
+  // Its batches just cover the source, and it has a buffer to trade for the first that's filled.
+  claim (result.batch_count - 1) * @batch_size() < length <= result.batch_count * @batch_size()
+  claim not result.spares.is_empty()
+
   batches = length.ceil_div(@batch_size())
   buffers = @buffer_count(length)
   SharedRing(batches, buffers + min(batches, 2 * readers * @max_span), buffers - (readers - 1))
@@ -112,19 +123,128 @@ pub fn run(plan: Plan, length: Size, core_count: Int = 1) -> Report {
   }
 }
 
+spec fn was_dropped(offset: Int, batch_size: Int) -> Bool {
+  any Handoff.drop(number) returned _ { number * batch_size <= offset < (number + 1) * batch_size }
+}
+
+spec fn was_sent_as_zero(offset: Int, batch_size: Int) -> Bool {
+  any Handoff.fill(span, bytes) returned _ { bytes.get(offset - span.start * batch_size) == 0 }
+}
+
+spec fn was_reserved(number: Int) -> Bool {
+  any ring.End.reserve returned span { span.has(number) }
+}
+
+// This thread has dropped the batch, sent it or given it back.
+spec fn let_go_of(number: Int) -> Bool {
+  any Handoff.drop(dropped) returned _ { dropped == number }
+    or any Handoff.fill(span, _) returned _ { span.has(number) }
+}
+
 // Reads batches until there are none left for this thread. The more zeros it has seen in a row, the
 // more batches it takes at once, since threads that read side by side in a sparse file on a disk
 // wait for each other's pages.
 fn read_all(plan: Plan, length: Size, thread: Int) -> Reading {
+  spec sector = plan.source.sector
+  claim before Source.read(at, into) { plan.source.allows_read(at, into.size) }
+
+  // It lists exactly the bytes whose own sectors couldn't be read.
+  claim every offset: Int {
+    if succeeds {
+      result.bad.has(offset) == (offset < length and failed_alone(offset, sector))
+    }
+  }
+
+  // Each batch that it sends is whole, and has the image's bytes wherever they could be read.
+  claim before Handoff.fill(span, bytes) {
+    at = span.start * plan.batch_size()
+    bytes.size == min(plan.batch_size(), length - at) and every image: List<u8> {
+      if source_holds(image) {
+        every i in 0..bytes.size {
+          bytes[i] == byte_at(image, at + i) or failed_alone(at + i, sector)
+        }
+      }
+    }
+  }
+
+  // It only drops a batch that may be a hole, and has nothing readable in it but zeros.
+  claim before Handoff.drop(number) {
+    (at, end) = (number * plan.batch_size(), (number + 1) * plan.batch_size())
+    plan.leaves_holes and end < length and every image: List<u8> {
+      if source_holds(image) {
+        every offset in at..end { byte_at(image, offset) == 0 or failed_alone(offset, sector) }
+      }
+    }
+  }
+
+  // Each byte that it lists goes to the writer as a zero.
+  claim every image: List<u8> {
+    if succeeds and source_holds(image) {
+      every offset: Int {
+        if result.bad.has(offset) {
+          was_dropped(offset, plan.batch_size()) or was_sent_as_zero(offset, plan.batch_size())
+        }
+      }
+    }
+  }
+
+  // It only hands in what it has reserved, keeps none of that, and goes on until there's no more.
+  claim before Handoff.drop(number) { last ring.End.reserve returned held and held.has(number) }
+  claim before Handoff.fill(span, _) {
+    last ring.End.reserve returned held and held.has(span.start) and held.end == span.end
+  }
+
+  claim if succeeds {
+    (last ring.End.reserve returned held and held.start == held.end)
+      and every n: Int { not was_reserved(n) or let_go_of(n) }
+  }
+
   start = Clock.monotonic()
   batch_size = plan.batch_size()
   var reader = Reader(plan.source, length), end = ring.End { thread }, dropped = 0
   loop {
+    invariant every n: Int { not was_reserved(n) or let_go_of(n) }
+    invariant reader.geometry == plan.source and reader.length == length
+    invariant every offset: Int {
+      reader.has_lost(offset) == (offset < length and failed_alone(offset, plan.source.sector))
+    }
+
+    invariant every image: List<u8> {
+      if source_holds(image) {
+        every offset: Int {
+          if reader.has_lost(offset) {
+            was_dropped(offset, batch_size) or was_sent_as_zero(offset, batch_size)
+          }
+        }
+      }
+    }
+
     span = end.reserve(min(1 + dropped / 4, plan.max_span))
     if span.start == span.end { break }
 
     reader.move_to(span.start * batch_size)
     for number in span.start..span.end {
+      invariant every n: Int {
+        not was_reserved(n) or let_go_of(n) or number <= n < span.end
+      }
+
+      invariant reader.geometry == plan.source
+        and reader.length == length
+        and reader.bad.ends_by(number * batch_size)
+      invariant every offset: Int {
+        reader.has_lost(offset) == (offset < length and failed_alone(offset, plan.source.sector))
+      }
+
+      invariant every image: List<u8> {
+        if source_holds(image) {
+          every offset: Int {
+            if reader.has_lost(offset) {
+              was_dropped(offset, batch_size) or was_sent_as_zero(offset, batch_size)
+            }
+          }
+        }
+      }
+
       at = number * batch_size
       reader.read_batch(at, batch_size, edit end.buffer)
 
@@ -143,12 +263,66 @@ fn read_all(plan: Plan, length: Size, thread: Int) -> Reading {
   Reading { counts: reader.counts, bad: reader.all_bad(), times: times_since(start, end.waiting) }
 }
 
+// Each batch that the ring has delivered is that part of `image`, and each that it passed is zeros
+// there.
+spec fn ring_delivers(image: [u8], batch_size: Int) -> Bool {
+  every Handoff.try_receive(bytes) returned answer {
+    if answer is some(delivery) {
+      at = delivery.last * batch_size
+      has_only_zeros(image, delivery.first * batch_size, at)
+        and is_part_of(image, at, bytes)
+        and bytes.size == min(batch_size, image.size - at)
+    }
+  }
+}
+
 fn write_all(plan: Plan, length: Size, thread: Int) -> Writing {
+  claim before Destination.write(at, run) {
+    plan.destination.allows_run(at, run.size) and Destination.finish never called
+  }
+
+  // Each write puts the image's bytes at their own offsets, and leaves its empty blocks as holes.
+  claim before Destination.write(at, run) {
+    every image: List<u8> {
+      if image.size == length and ring_delivers(image, plan.batch_size()) {
+        is_right(image, plan.destination.block, plan.leaves_holes, at, run)
+      }
+    }
+  }
+
+  // The copy gets the image's length, and only once all but its zeros have been written.
+  claim before Destination.finish(size) {
+    every image: List<u8> {
+      if image.size == length and ring_delivers(image, plan.batch_size()) {
+        size == length and skips_only_zeros(image, 0, length, plan.leaves_holes)
+      }
+    }
+  }
+
+  claim if succeeds { Destination.finish returned :done }
+  claim if succeeds { result.counts.written == writes_made(plan.destination) }
+
   start = Clock.monotonic()
   batch_size = plan.batch_size()
   var writer = Writer(plan.destination, plan.leaves_holes), end = ring.End { thread }
   while writer.size() < length {
-    dropped = end.receive() * batch_size - writer.size()
+    invariant writer.output.counts.written == writes_made(plan.destination)
+    invariant writer.output.geometry == plan.destination
+      and writer.output.leaves_holes == plan.leaves_holes
+    invariant every image: List<u8> {
+      if image.size == length and ring_delivers(image, batch_size) {
+        writer.given() <= length
+          and writer.holds_part_of(image)
+          and skips_only_zeros(image, 0, writer.output.position, plan.leaves_holes)
+      }
+    }
+
+    delivery = end.receive()
+    if delivery.first * batch_size != writer.size() {
+      panic("the ring delivers each batch in turn")
+    }
+
+    dropped = delivery.last * batch_size - writer.size()
     if dropped > 0 { writer.add_zeros(dropped) }
     writer.add(end.buffer)
     Backlog.add(end.buffer.size)

@@ -53,6 +53,18 @@ pub proof fn requests_are_legal(geometry: Geometry, at: Int, size: Size) {
   }
 }
 
+// What a device that holds `image` has at this offset. It has zeros after its end.
+pub spec fn byte_at(image: [u8], offset: Int) -> u8 { image.get(offset) else 0 }
+
+// These are the bytes that `image` has from `at` on.
+pub spec fn is_part_of(image: [u8], at: Int, bytes: [u8]) -> Bool {
+  every i in 0..bytes.size { bytes[i] == byte_at(image, at + i) }
+}
+
+pub spec fn has_only_zeros(image: [u8], start: Int, end: Int) -> Bool {
+  every offset in start..end { byte_at(image, offset) == 0 }
+}
+
 pub port Source {
   // Makes one request, or a run of them. If the source ends inside its last sector, the rest of
   // that sector reads as zeros.

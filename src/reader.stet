@@ -4,11 +4,11 @@ import ./byte_ranges { Range, RangeSet, is_in }
 import ./device { ByteCount, Geometry, Source }
 
 pub type Reader {
-  geometry: Geometry,
-  length: Size,
+  pub readonly geometry: Geometry,
+  pub readonly length: Size,
   pub readonly counts: Counts = Counts {},
   pub readonly bad: RangeSet,
-  set_aside: List<Range> = [],  // what was in `bad` when the reader went back
+  pub readonly set_aside: List<Range> = [],  // what was in `bad` when the reader went back
 }
 
 pub data Counts { reads: Int = 0, failed: Int = 0 }
@@ -41,7 +41,7 @@ pub fn Reader.all_bad(self) -> RangeSet {
 }
 
 // Every read that succeeded gave what `image` has at that offset.
-spec fn source_holds(image: [u8]) -> Bool {
+pub spec fn source_holds(image: [u8]) -> Bool {
   every Source.read(at, into) returned answer {
     if answer is :done {
       every i in 0..into.size { into[i] == (image.get(at + i) else 0) }
@@ -50,7 +50,7 @@ spec fn source_holds(image: [u8]) -> Bool {
 }
 
 // The sector that has this byte was tried by itself, and couldn't be read.
-spec fn failed_alone(offset: Int, sector: Int) -> Bool {
+pub spec fn failed_alone(offset: Int, sector: Int) -> Bool {
   any Source.read(at, into) returned :unreadable {
     into.size == sector and at <= offset < at + sector
   }
@@ -70,26 +70,33 @@ spec fn saved_byte(image: [u8], bad: RangeSet, offset: Int) -> u8 {
 // source has left. Batches have to be read in order, unless `move_to` comes between them.
 pub fn Reader.read_batch(edit self, at: Size, batch_size: ByteCount, edit buffer: List<u8>) {
   require at < @length, at % @geometry.block == 0, batch_size % @geometry.block == 0
+  proved require @bad.ends_by(at)
+  claim @geometry == old @geometry and @length == old @length and @set_aside == old @set_aside
   claim before Source.read(from, into) { (old @geometry).allows_read(from, into.size) }
   claim if fails { source_broke() }
   claim if succeeds { buffer.size == min(batch_size, @length - at) }
   claim every image: List<u8> {
-    if succeeds and source_holds(image) and (old @bad).ends_by(at) {
+    if succeeds and source_holds(image) {
       every i in 0..buffer.size { buffer[i] == saved_byte(image, @bad, at + i) }
     }
   }
 
-  claim if succeeds and (old @bad).ends_by(at) { @bad.ends_by(at + buffer.size) }
+  claim if succeeds { @bad.ends_by(at + buffer.size) }
 
-  // A byte is only given up if its own sector is bad, and nothing is ever taken off the list.
+  // A byte is given up exactly if its own sector is bad, and nothing is ever taken off the list.
   claim every offset: Int {
-    if @bad.has(offset) != (old @bad).has(offset) {
-      @bad.has(offset) and offset >= at and failed_alone(offset, @geometry.sector)
-    }
+    @bad.has(offset)
+      == ((old @bad).has(offset) or (offset < @length and failed_alone(offset, @geometry.sector)))
+  }
+
+  claim every offset: Int {
+    if failed_alone(offset, @geometry.sector) { offset >= at }
   }
 
   size = min(batch_size, @length - at)
   padded_size = size.round_up(@geometry.sector)
+  prove batch_size % @geometry.sector == 0
+  prove min(at + padded_size, @length) == at + size
   buffer.grow_to(padded_size, 0)
   @rescue(at, edit buffer[..padded_size])
   buffer.truncate(size)
@@ -98,12 +105,12 @@ pub fn Reader.read_batch(edit self, at: Size, batch_size: ByteCount, edit buffer
 // Reads whole sectors. If that fails, it tries each half in turn, down to single blocks and then to
 // single sectors, so one bad sector among a block's n costs about 2 log2(n) more reads.
 fn Reader.rescue(edit self, at: Int, edit into: [u8]) {
-  proved require @geometry.allows_read(at, into.size)
+  proved require @geometry.allows_read(at, into.size) and @bad.ends_by(at)
   claim before Source.read(from, part) { (old @geometry).allows_read(from, part.size) }
   claim if fails { source_broke() }
-  claim @geometry == old @geometry and @length == old @length
+  claim @geometry == old @geometry and @length == old @length and @set_aside == old @set_aside
   claim every image: List<u8> {
-    if succeeds and source_holds(image) and (old @bad).ends_by(at) {
+    if succeeds and source_holds(image) {
       every i in 0..into.size {
         if at + i < @length { into[i] == saved_byte(image, @bad, at + i) }
       }
@@ -111,31 +118,24 @@ fn Reader.rescue(edit self, at: Int, edit into: [u8]) {
   }
 
   claim every offset: Int {
-    if @bad.has(offset) != (old @bad).has(offset) {
-      @bad.has(offset)
-        and at <= offset < min(at + into.size, @length)
-        and failed_alone(offset, @geometry.sector)
-    }
+    @bad.has(offset)
+      == ((old @bad).has(offset) or (offset < @length and failed_alone(offset, @geometry.sector)))
   }
+
+  claim every offset: Int {
+    if failed_alone(offset, @geometry.sector) { at <= offset < at + into.size }
+  }
+
+  claim every offset: Int {
+    if @bad.has(offset) != (old @bad).has(offset) { at <= offset < min(at + into.size, @length) }
+  }
+
+  if try_read(@geometry, at, edit into, edit @counts) { return }
 
   blocks = @geometry.block_count(into.size)
-  match Source.read(at, edit into) {
-    :done => {
-      @counts.reads += blocks
-      return
-    }
-    :unreadable => {}
-    :failed(e) => fail e
-    :timed_out | :canceled | :malformed => fail NoAnswer {}
-  }
-
-  if blocks == 1 {
-    @counts.reads += 1
-    @counts.failed += 1
-  }
-
   if into.size == @geometry.sector {
     into.fill(0)
+    prove if @bad.ranges.last() is some(last) { @bad.has(last.start) }
     @bad.add(Range { start: at, end: min(at + into.size, @length) })
   } else {
     half = if blocks > 1 {
@@ -147,4 +147,37 @@ fn Reader.rescue(edit self, at: Int, edit into: [u8]) {
     @rescue(at, edit into[..half])
     @rescue(at + half, edit into[half..])
   }
+}
+
+// Makes one request, or a run of them, and counts them. Returns false if they're unreadable.
+inline fn try_read(geometry: Geometry, at: Int, edit into: [u8], edit counts: Counts) -> Bool {
+  proved require geometry.allows_read(at, into.size)
+  claim Source.read.calls.size == 1 and if succeeds { result == (Source.read returned :done) }
+
+  // Each block counts as a read, but a run that fails doesn't count at all.
+  claim if succeeds {
+    failed = Int(not result and into.size <= geometry.block)
+    counts.failed == old counts.failed + failed
+      and counts.reads
+        == old counts.reads + if result { geometry.requests(at, into.size).size } else { failed }
+  }
+
+  proof device.requests_are_legal(geometry, at, into.size)
+  blocks = geometry.block_count(into.size)
+  match Source.read(at, edit into) {
+    :done => {
+      counts.reads += blocks
+      return true
+    }
+    :unreadable => {}
+    :failed(e) => fail e
+    :timed_out | :canceled | :malformed => fail NoAnswer {}
+  }
+
+  if blocks == 1 {
+    counts.reads += 1
+    counts.failed += 1
+  }
+
+  false
 }

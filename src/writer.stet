@@ -1,16 +1,19 @@
 // The writing side, which cuts a stream of bytes into the destination's blocks.
-import ./device { Destination, Geometry }
+import ./device { Destination, Geometry, byte_at, has_only_zeros, is_part_of }
 import ./zeros { is_all_zero }
 
-pub type Writer { output: Output, partial: List<u8> = [] }  // `partial` starts the next block.
+pub type Writer {
+  pub readonly output: Output,
+  partial: List<u8> = [],  // the start of the next block
+}
   claim @partial.size < @output.geometry.block and @output.position % @output.geometry.block == 0
 
 // Sends blocks to the destination, in order.
-type Output {
-  geometry: Geometry,
-  leaves_holes: Bool,
-  position: Int = 0,
-  counts: Counts = Counts {},
+pub type Output {
+  pub readonly geometry: Geometry,
+  pub readonly leaves_holes: Bool,
+  pub readonly position: Int = 0,
+  pub readonly counts: Counts = Counts {},
 }
   claim @position >= 0
 
@@ -21,44 +24,94 @@ pub fn Writer.new(geometry: Geometry, leaves_holes: Bool) -> Writer {
 }
 
 // How many bytes it has been given.
-pub fn Writer.size(self) -> Int { @output.position + @partial.size }
+pub spec fn Writer.given(self) -> Int { @output.position + @partial.size }
 
-// Every write so far has put bytes of `stream`, which starts at `start`, at their own offsets.
-spec fn writes_match(start: Int, stream: [u8]) -> Bool {
-  every Destination.write(at, block) returned _ {
-    start <= at
-      and at + block.size <= start + stream.size
-      and block == stream[at - start..at - start + block.size]
-  }
+pub fn Writer.size(self) -> Int {
+  claim result == @given()
+
+  @output.position + @partial.size
 }
 
-spec fn is_written(offset: Int) -> Bool {
-  any Destination.write(at, block) returned :done { at <= offset < at + block.size }
+// The claims below are about any `image` that has the writer's bytes at their offsets.
+
+// The bytes that are waiting for the rest of their block are those of `image`.
+pub spec fn Writer.holds_part_of(self, image: [u8]) -> Bool {
+  is_part_of(image, @output.position, @partial)
 }
 
-spec fn a_write_failed() -> Bool {
+pub spec fn is_written(offset: Int) -> Bool {
+  any Destination.write(at, run) returned :done { at <= offset < at + run.size }
+}
+
+pub spec fn a_write_failed() -> Bool {
   any Destination.write(_, _) returned answer { answer is not :done }
 }
 
-// Among the first `count` bytes of `stream`, only zeros were left unwritten.
-spec fn skips_only_zeros(start: Int, stream: [u8], count: Int) -> Bool {
-  every i in 0..count { stream[i] == 0 or is_written(start + i) }
+// How many requests the writes so far stand for.
+pub spec fn writes_made(geometry: Geometry) -> Int {
+  Destination.write.calls.sum(call => call.args.bytes.size.ceil_div(geometry.block))
+}
+
+// From `start` up to `end`, nothing was left unwritten but zeros, and those only to leave holes.
+pub spec fn skips_only_zeros(image: [u8], start: Int, end: Int, leaves_holes: Bool) -> Bool {
+  every offset in start..end {
+    is_written(offset) or (leaves_holes and byte_at(image, offset) == 0)
+  }
+}
+
+// This write puts bytes of `image` at their own offsets, and touches no block that should be a
+// hole.
+pub spec fn is_right(image: [u8], block: Int, leaves_holes: Bool, at: Int, run: [u8]) -> Bool {
+  is_part_of(image, at, run)
+    and if leaves_holes { has_no_empty_block(image, at, at + run.size, block) }
+}
+
+spec fn Output.may_write(self, image: [u8], at: Int, run: [u8]) -> Bool {
+  is_right(image, @geometry.block, @leaves_holes, at, run)
+}
+
+// A block starts at `start`, and each one from there up to `end` has data.
+pub spec fn has_no_empty_block(image: [u8], start: Int, end: Int, block: Int) -> Bool {
+  block > 0 and start % block == 0 and every at in start..end {
+    if at % block == 0 { not has_only_zeros(image, at, at + block) }
+  }
+}
+
+// It has written all that it has to of `image` since it was `before`.
+spec fn Output.has_written(self, before: Output, image: [u8]) -> Bool {
+  skips_only_zeros(image, before.position, @position, @leaves_holes)
+}
+
+spec fn Output.has_counted(self, before: Output) -> Bool {
+  @counts.written == before.counts.written + writes_made(before.geometry)
+}
+
+spec fn Output.follows(self, before: Output) -> Bool {
+  @geometry == before.geometry
+    and @leaves_holes == before.leaves_holes
+    and @position >= before.position
 }
 
 // Takes the next bytes of the copy. Whole blocks are written straight from `bytes`, so only a block
 // that's split between calls is copied in memory.
 pub fn Writer.add(edit self, bytes: [u8]) {
-  claim before Destination.write(at, block) { (old @output.geometry).allows_run(at, block.size) }
+  spec was = old self
+  claim before Destination.write(at, run) { was.output.geometry.allows_run(at, run.size) }
+  claim before Destination.write(at, run) {
+    every image: List<u8> {
+      if was.holds_part_of(image) and is_part_of(image, was.given(), bytes) {
+        was.output.may_write(image, at, run)
+      }
+    }
+  }
 
-  spec start = old @output.position
-  spec stream = old @partial + bytes
-  claim writes_match(start, stream)
-  claim @output.geometry == old @output.geometry
-  claim if fails { a_write_failed() }
-  claim if succeeds {
-    start <= @output.position <= start + stream.size
-      and skips_only_zeros(start, stream, @output.position - start)
-      and @partial == stream[@output.position - start..]
+  claim @output.follows(was.output)
+  claim if fails { a_write_failed() } else { @given() == was.given() + bytes.size }
+  claim if succeeds { @output.has_counted(was.output) }
+  claim every image: List<u8> {
+    if succeeds and was.holds_part_of(image) and is_part_of(image, was.given(), bytes) {
+      @output.has_written(was.output, image) and @holds_part_of(image)
+    }
   }
 
   size = @output.geometry.block
@@ -81,16 +134,24 @@ pub fn Writer.add(edit self, bytes: [u8]) {
 // Takes this many zeros as `add` would, but without looking at the holes that they make.
 pub fn Writer.add_zeros(edit self, count: Size) {
   require @output.leaves_holes
-  claim before Destination.write(at, block) { (old @output.geometry).allows_run(at, block.size) }
-  spec start = old @output.position
-  spec stream = old @partial + List.filled(count, u8(0))
-  claim writes_match(start, stream)
-  claim @output.geometry == old @output.geometry
-  claim if fails { a_write_failed() }
-  claim if succeeds {
-    start <= @output.position <= start + stream.size
-      and skips_only_zeros(start, stream, @output.position - start)
-      and @partial == stream[@output.position - start..]
+  spec was = old self
+  spec end = was.given() + count
+  claim before Destination.write(at, run) { was.output.geometry.allows_run(at, run.size) }
+  claim before Destination.write(at, run) {
+    every image: List<u8> {
+      if was.holds_part_of(image) and has_only_zeros(image, was.given(), end) {
+        was.output.may_write(image, at, run)
+      }
+    }
+  }
+
+  claim @output.follows(was.output)
+  claim if fails { a_write_failed() } else { @given() == end }
+  claim if succeeds { @output.has_counted(was.output) }
+  claim every image: List<u8> {
+    if succeeds and was.holds_part_of(image) and has_only_zeros(image, was.given(), end) {
+      @output.has_written(was.output, image) and @holds_part_of(image)
+    }
   }
 
   size = @output.geometry.block
@@ -113,16 +174,29 @@ pub fn Writer.add_zeros(edit self, count: Size) {
 // Writes the last, short block. The device only takes whole sectors, so the block is padded, and
 // the padding is then cut off. Setting the length also covers any holes at the end.
 pub fn Writer.finish(take self) -> Counts {
-  claim before Destination.write(at, block) { (old @output.geometry).allows_run(at, block.size) }
+  claim before Destination.write(at, run) {
+    @output.geometry.allows_run(at, run.size) and Destination.finish never called
+  }
 
-  spec start = old @output.position
-  spec tail = old @partial
-  claim before Destination.write(at, block) { at == start and tail.is_prefix_of(block) }
+  claim before Destination.write(at, run) {
+    every image: List<u8> {
+      if @holds_part_of(image) and image.size == @given() { @output.may_write(image, at, run) }
+    }
+  }
+
   claim before Destination.finish(length) {
-    length == start + tail.size and skips_only_zeros(start, tail, tail.size)
+    length == @given() and every image: List<u8> {
+      if @holds_part_of(image) {
+        skips_only_zeros(image, @output.position, length, @output.leaves_holes)
+      }
+    }
   }
 
   claim if succeeds { Destination.finish returned :done }
+  claim if succeeds {
+    result.written == @output.counts.written + writes_made(@output.geometry)
+  }
+
   claim if fails {
     a_write_failed() or any Destination.finish(_) returned answer { answer is not :done }
   }
@@ -144,17 +218,55 @@ pub fn Writer.finish(take self) -> Counts {
 // Takes consecutive blocks, of which only the last may be short, and writes those between the holes
 // as runs.
 fn Output.put(edit self, blocks: [u8]) {
-  claim if succeeds { @position == old @position + blocks.size }
+  proved require @position % @geometry.block == 0 and blocks.size % @geometry.sector == 0
+  claim before Destination.write(at, run) { (old @geometry).allows_run(at, run.size) }
+  claim before Destination.write(at, run) {
+    every image: List<u8> {
+      if is_part_of(image, old @position, blocks) { (old self).may_write(image, at, run) }
+    }
+  }
+
+  claim @follows(old self)
+  claim if succeeds { @has_counted(old self) }
+  claim if fails {
+    a_write_failed() and @position % @geometry.block == 0
+  } else {
+    @position == old @position + blocks.size
+  }
+
+  claim every image: List<u8> {
+    if succeeds and is_part_of(image, old @position, blocks) { @has_written(old self, image) }
+  }
 
   var run_start = 0
   if @leaves_holes {
     for at in 0..blocks.size by @geometry.block {
+      invariant @has_counted(old self)
+      invariant @follows(old self) and @position == old @position + run_start
+      invariant 0 <= run_start <= at
+        and run_start % @geometry.block == 0
+        and at % @geometry.block == 0
+      invariant every image: List<u8> {
+        if is_part_of(image, old @position, blocks) {
+          @has_written(old self, image)
+            and has_no_empty_block(image, @position, old @position + at, @geometry.block)
+        }
+      }
+
       end = min(at + @geometry.block, blocks.size)
       if is_all_zero(blocks[at..end]) {
         @write(blocks[run_start..at])
         @counts.holes += 1
         @position += end - at
         run_start = end
+      } else {
+        prove every image: List<u8> {
+          if is_part_of(image, old @position, blocks) {
+            has_no_empty_block(image, @position, old @position + end, @geometry.block)
+          }
+        } by {
+          one_more_block(image, @position, old @position + at, old @position + end, @geometry.block)
+        }
       }
     }
   }
@@ -171,4 +283,11 @@ fn Output.write(edit self, run: [u8]) {
   }
 
   @position += run.size
+}
+
+// A run can take one more block that has data.
+proof fn one_more_block(image: [u8], start: Int, last: Int, end: Int, block: Int) {
+  require has_no_empty_block(image, start, last, block), last % block == 0, end <= last + block
+  require not has_only_zeros(image, last, end)
+  claim has_no_empty_block(image, start, end, block)
 }
