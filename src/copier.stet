@@ -86,32 +86,51 @@ locked port Results = Collected { add_reading, set_writing, parts }
 
 type Collected { readings: List<Reading> = [], writing: Writing? = none }
 
-fn Collected.add_reading(edit self, take reading: Reading) { @readings.push(reading) }
+fn Collected.add_reading(edit self, take reading: Reading) {
+  claim @readings == old @readings + [reading]
+
+  @readings.push(reading)
+}
+
 fn Collected.set_writing(edit self, writing: Writing) { @writing = writing }
-fn Collected.parts(self) -> (List<Reading>, Writing?) { (@readings, @writing) }
+
+fn Collected.parts(self) -> (List<Reading>, Writing?) {
+  claim result.0 == @readings
+
+  (@readings, @writing)
+}
 
 // Copies a Source of this length to the Destination, each through the simulated device that the
 // plan describes. If any thread fails, the others are canceled.
 pub fn run(plan: Plan, length: Size, core_count: Int = 1) -> Report {
+  // Each side works to the same plan and length, on a device with the plan's sizes and speed.
+  claim before read_all(its_plan, its_length, _) { its_plan == plan and its_length == length }
+  claim before write_all(its_plan, its_length, _) { its_plan == plan and its_length == length }
+  claim before SimulatedSource.new(geometry, speed, bad_spots) {
+    geometry == plan.source and speed == plan.source_speed and bad_spots == plan.bad_spots
+  }
+
+  claim before SimulatedDestination.new(geometry, speed) {
+    geometry == plan.destination and speed == plan.destination_speed
+  }
+
+  // The report has every bad range that the threads left in Results, and no other.
+  claim if succeeds {
+    result.length == length
+      and any Collected.parts(_) returned parts {
+        every offset: Int {
+          result.reading.bad.has(offset) == any reading in parts.0 { reading.bad.has(offset) }
+        }
+      }
+  }
+
   start = Clock.monotonic()
   readers = plan.reading_threads(length, core_count)
   flushers = Int(length > plan.bytes_per_flush)
   with Handoff = plan.new_ring(length, readers),
       Backlog = Unflushed(plan.bytes_per_flush),
       Results = Collected {} {
-    cores.each(readers + 1 + flushers, thread => {
-      if thread < readers {
-        with Source = SimulatedSource(plan.source, plan.source_speed, plan.bad_spots) {
-          Results.add_reading(read_all(plan, length, thread))
-        }
-      } else if thread == readers {
-        with Destination = SimulatedDestination(plan.destination, plan.destination_speed) {
-          Results.set_writing(write_all(plan, length, thread))
-        }
-      } else {
-        flusher.run()
-      }
-    })
+    cores.each(readers + 1 + flushers, thread => run_thread(plan, length, readers, thread))
 
     (readings, some(writing)) = Results.parts() else panic("both sides have finished")
     Report {
@@ -120,6 +139,30 @@ pub fn run(plan: Plan, length: Size, core_count: Int = 1) -> Report {
       reading: Reading.joined(readings),
       writing,
     }
+  }
+}
+
+// The first threads read, the next one writes, and any other flushes.
+fn run_thread(plan: Plan, length: Size, readers: Int, thread: Int) {
+  // A thread only succeeds if its work did, and it leaves just that work's results.
+  claim before Results.add_reading(reading) { read_all returned reading }
+  claim before Results.set_writing(writing) { write_all returned writing }
+  claim if succeeds {
+    (Results.add_reading called) == (thread < readers)
+      and (Results.set_writing called) == (thread == readers)
+      and (flusher.run returned _) == (thread > readers)
+  }
+
+  if thread < readers {
+    with Source = SimulatedSource(plan.source, plan.source_speed, plan.bad_spots) {
+      Results.add_reading(read_all(plan, length, thread))
+    }
+  } else if thread == readers {
+    with Destination = SimulatedDestination(plan.destination, plan.destination_speed) {
+      Results.set_writing(write_all(plan, length, thread))
+    }
+  } else {
+    flusher.run()
   }
 }
 

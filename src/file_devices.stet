@@ -7,6 +7,20 @@ pub data SourceFile { file: read io.File, length: Size }
 
 pub SourceFile is Source {
   fn read(self, at: Int, edit into: [u8]) -> Source.read {
+    // It gives what the file has up to the source's length, and then zeros.
+    claim if result is :done {
+      any Disk.read_at(handle, from, bytes) returned :ok(count) {
+        handle == @file.handle
+          and from == at
+          and count == min(into.size, @length - at)
+          and every i in 0..into.size {
+            into[i] == if i < count { bytes[i] } else { 0 }
+          }
+      }
+    }
+
+    claim (result is :unreadable) == (Disk.read_at returned :failed(:other))
+
     // The reader has its thread to itself, so it can block. `File.read_at` would hand each read
     // of a file in memory to a helper thread, which costs far more than the read.
     count = match Disk.read_at(@file.handle, at, edit into) {
@@ -26,16 +40,27 @@ pub data DestinationFile { file: read io.File }
 
 pub DestinationFile is Destination {
   fn write(self, at: Int, bytes: [u8]) -> Destination.write {
+    claim before io.File.write_at(_, to, run) { to == at and run == bytes }
+    claim (result is :done) == (io.File.write_at returned _)
+
     @file.write_at(at, bytes) catch e { return :failed(e) }
     :done
   }
 
   fn flush(self) -> Destination.flush {
+    claim if result is :done {
+      any Disk.sync(_, _) returned answer { answer is not :failed(_) }
+    }
+
     if Disk.sync(@file.handle, false) is :failed(reason) { return :failed(@file.error(reason)) }
     :done
   }
 
   fn finish(self, length: Int) -> Destination.finish {
+    claim before io.File.resize(_, size) { size == length }
+    claim before io.File.sync(_) { io.File.resize returned _ }
+    claim (result is :done) == (io.File.sync returned _)
+
     @file.resize(length) catch e { return :failed(e) }
     @file.sync() catch e { return :failed(e) }
     :done

@@ -34,6 +34,10 @@ fn Unflushed.try_take(edit self) -> Order? {
 // Flushes until the Backlog is closed. A failed flush fails the copy, since a disk may report a
 // lost write only once.
 pub fn run() {
+  claim if succeeds {
+    every Destination.flush() returned answer { answer is :done }
+  }
+
   loop {
     :ok(order) = changed.wait_for_item(() => Backlog.try_take()) else fail NoAnswer {}
     if order is :stop { return }

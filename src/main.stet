@@ -22,6 +22,9 @@ fn refuse_special_file(path: Path) {
 }
 
 fn open_source(from: Path, to: Path) -> io.File {
+  claim never uses files except [files.read]
+  claim if succeeds { io.is_same_file(from, to) returned false }
+
   {
     refuse_special_file(from)
     refuse_special_file(to)
@@ -42,6 +45,11 @@ fn open_source(from: Path, to: Path) -> io.File {
 }
 
 fn copy_file(plan: Plan, from: Path, to: Path) -> Report {
+  // The destination is only touched once it's known not to be the source.
+  claim before file_changes.create(path) { path == to and open_source(from, to) returned _ }
+  claim if fails :not_started(_) { file_changes.create never called }
+  claim if succeeds { copier.run(plan) returned result }
+
   source = open_source(from, to)
   source.fail_if_changed(() => {
     length = source.size()
@@ -60,6 +68,20 @@ fn report_error(exit_code: u8, message: Str) -> u8 {
 }
 
 fn main() -> u8 {
+  // Only a copy that has finished is reported, and the exit code says whether it lost any bytes.
+  claim before io.write_stdout(text) {
+    any copy_file(_, _, _) returned report { text == report.text().bytes }
+  }
+
+  claim if result == 1 {
+    any copy_file(_, _, _) returned report { report.has_lost_bytes() }
+  }
+
+  claim if result == 0 {
+    Options.plan never called
+      or any copy_file(_, _, _) returned report { not report.has_lost_bytes() }
+  }
+
   options = cli.read<Options>("overcopy") catch e { return cli.report(e) }
   plan = options.plan() catch e { return report_error(2, e.message) }
   report = copy_file(plan, options.source.path(), options.dest.path()) catch failure {
