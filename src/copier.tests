@@ -82,6 +82,58 @@ test "a disk image gets the plain copy's bytes, bad ranges and counts" (
   }
 }
 
+type MaxSpan = ring.Count where it <= 8
+type SpotStart = Int where 0 <= it < 600
+type SpotSize = Int where 1 <= it <= 12
+type Stretches = List<Stretch> where it.size <= 4
+
+// Generated bad spots overlap, come in any order, and may be past the end.
+data Damaged { stretches: Stretches, spots: List<(SpotStart, SpotSize)>, setup: Setup }
+
+fn Damaged.plan(self) -> Plan {
+  ranges = @spots.map(((start, size)) => Range { start, end: start + size })
+  Plan { ..@setup.plan(), bad_spots: RangeSet.of(ranges) }
+}
+
+fn Damaged.expected(self, plan: Plan) -> Answers {
+  var bad_sectors = List<Int>()
+  for (start, size) in @spots {
+    for offset in start..start + size { bad_sectors.push_unique(offset / plan.source.sector) }
+  }
+
+  plain_copy(image_of(@stretches), bad_sectors, plan.source, plan.destination, plan.leaves_holes)
+}
+
+test "threads that overtake each other still make the plain copy" (
+  damaged: Damaged,
+  max_span: MaxSpan,
+  core_count: CoreCount,
+) {
+  plan = Plan { ..damaged.plan(), max_span, bytes_per_flush: 100 }
+  bytes = image_of(damaged.stretches)
+  with Source = MemorySource { geometry: plan.source, bytes },
+      Destination = MemoryDestination { geometry: plan.destination } {
+    report = with Source = Uneven {} { run(plan, bytes.size, core_count) }
+    expect Answers.of(report, Destination.bytes) == damaged.expected(plan)
+  }
+}
+
+test "each device takes one latency for each of the plain copy's requests" (damaged: Damaged) {
+  sim.set_max_delay(0ms)
+
+  // This is short enough for a batch to be a run. A test's timer only counts milliseconds.
+  speed = Speed { latency: 125us }
+  plan = Plan { ..damaged.plan(), source_speed: speed, destination_speed: speed }
+  bytes = image_of(damaged.stretches)
+  with Source = MemorySource { geometry: plan.source, bytes },
+      Destination = MemoryDestination { geometry: plan.destination } {
+    (report, expected) = (run(plan, bytes.size), damaged.expected(plan))
+    expect Answers.of(report, Destination.bytes) == expected
+    expect report.reading.times.working == 1ms * expected.reading.reads.ceil_div(8)
+    expect report.writing.times.working == 1ms * expected.writing.written.ceil_div(8)
+  }
+}
+
 const reads = Geometry { sector: 1, block: 3 }
 const writes = Geometry { sector: 2, block: 4 }
 const alphabet = "abcdefghijklmnopqrstuvwxyz"
