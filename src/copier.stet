@@ -166,12 +166,20 @@ fn run_thread(plan: Plan, length: Size, readers: Int, thread: Int) {
   }
 }
 
-spec fn was_dropped(offset: Int, batch_size: Int) -> Bool {
+// This thread has handed in a zero for this offset, by dropping its batch or by sending it.
+spec fn became_zero(offset: Int, batch_size: Int) -> Bool {
   any Handoff.drop(number) returned _ { number * batch_size <= offset < (number + 1) * batch_size }
+    or any Handoff.fill(span, bytes) returned _ { bytes.get(offset - span.start * batch_size) == 0 }
 }
 
-spec fn was_sent_as_zero(offset: Int, batch_size: Int) -> Bool {
-  any Handoff.fill(span, bytes) returned _ { bytes.get(offset - span.start * batch_size) == 0 }
+spec fn lost_bytes_became_zeros(reader: Reader, batch_size: Int) -> Bool {
+  every image: List<u8> {
+    if source_holds(image) {
+      every offset: Int {
+        if reader.has_lost(offset) { became_zero(offset, batch_size) }
+      }
+    }
+  }
 }
 
 spec fn was_reserved(number: Int) -> Bool {
@@ -224,9 +232,7 @@ fn read_all(plan: Plan, length: Size, thread: Int) -> Reading {
   claim every image: List<u8> {
     if succeeds and source_holds(image) {
       every offset: Int {
-        if result.bad.has(offset) {
-          was_dropped(offset, plan.batch_size()) or was_sent_as_zero(offset, plan.batch_size())
-        }
+        if result.bad.has(offset) { became_zero(offset, plan.batch_size()) }
       }
     }
   }
@@ -246,20 +252,11 @@ fn read_all(plan: Plan, length: Size, thread: Int) -> Reading {
   batch_size = plan.batch_size()
   var reader = Reader(plan.source, length), end = ring.End { thread }, dropped = 0
   loop {
+    // Between spans, the claims above already hold of what the reader has lost so far.
     invariant every n: Int { not was_reserved(n) or let_go_of(n) }
-    invariant reader.geometry == plan.source and reader.length == length
+    invariant lost_bytes_became_zeros(reader, batch_size)
     invariant every offset: Int {
       reader.has_lost(offset) == (offset < length and failed_alone(offset, plan.source.sector))
-    }
-
-    invariant every image: List<u8> {
-      if source_holds(image) {
-        every offset: Int {
-          if reader.has_lost(offset) {
-            was_dropped(offset, batch_size) or was_sent_as_zero(offset, batch_size)
-          }
-        }
-      }
     }
 
     span = end.reserve(min(1 + dropped / 4, plan.max_span))
@@ -267,25 +264,9 @@ fn read_all(plan: Plan, length: Size, thread: Int) -> Reading {
 
     reader.move_to(span.start * batch_size)
     for number in span.start..span.end {
+      invariant lost_bytes_became_zeros(reader, batch_size)
       invariant every n: Int {
         not was_reserved(n) or let_go_of(n) or number <= n < span.end
-      }
-
-      invariant reader.geometry == plan.source
-        and reader.length == length
-        and reader.bad.ends_by(number * batch_size)
-      invariant every offset: Int {
-        reader.has_lost(offset) == (offset < length and failed_alone(offset, plan.source.sector))
-      }
-
-      invariant every image: List<u8> {
-        if source_holds(image) {
-          every offset: Int {
-            if reader.has_lost(offset) {
-              was_dropped(offset, batch_size) or was_sent_as_zero(offset, batch_size)
-            }
-          }
-        }
       }
 
       at = number * batch_size

@@ -96,7 +96,6 @@ pub fn Reader.read_batch(edit self, at: Size, batch_size: ByteCount, edit buffer
   size = min(batch_size, @length - at)
   padded_size = size.round_up(@geometry.sector)
   prove batch_size % @geometry.sector == 0
-  prove min(at + padded_size, @length) == at + size
   buffer.grow_to(padded_size, 0)
   @rescue(at, edit buffer[..padded_size])
   buffer.truncate(size)

@@ -91,16 +91,9 @@ fn Ring.pop(edit self) -> (Size, List<u8>)? {
 }
 
 fn Ring.pass_dropped(edit self) {
-  claim @follows(old self, -1)
+  claim @follows(old self, -1)  // No batch has that number, so none has changed.
 
-  while @oldest < @next and @slots[@oldest % @slots.size] is :dropped {
-    invariant @oldest >= old @oldest and @next == old @next and @slots.size == old @slots.size
-    invariant every n in old @oldest..@oldest { (old self).slot(n) is :dropped }
-    invariant every n in @oldest..(old self).lap_end() { @slot(n) == (old self).slot(n) }
-    invariant every n in (old self).lap_end()..@lap_end() { @slot(n) is :unfinished }
-
-    _ = @pass_oldest()
-  }
+  while @oldest < @next and @slots[@oldest % @slots.size] is :dropped { _ = @pass_oldest() }
 }
 
 // Moves on by one batch, and returns what its slot held.
