@@ -1,12 +1,13 @@
 // Runs the reader and the writer at once, on threads of their own, with the ring between them.
 import cores
 import ./byte_ranges { RangeSet }
-import ./device { ByteCount, Destination, Geometry, Source, byte_at, has_only_zeros, is_part_of }
+import ./device { ByteCount, Destination, Geometry, Source, byte_at }
 import ./flusher { Backlog, Unflushed }
 import ./reader { Reader, failed_alone, source_holds }
 import ./report { Reading, Report, Times, Writing }
 import ./ring { Handoff, SharedRing, Span }
 import ./simulated { SimulatedDestination, SimulatedSource, Speed }
+import ./whole_copy
 import ./writer { Writer, is_right, skips_only_zeros, writes_made }
 import ./zeros { is_all_zero }
 
@@ -103,7 +104,8 @@ fn Collected.parts(self) -> (List<Reading>, Writing?) {
 // Copies a Source of this length to the Destination, each through the simulated device that the
 // plan describes. If any thread fails, the others are canceled.
 pub fn run(plan: Plan, length: Size, core_count: Int = 1) -> Report {
-  // Each side works to the same plan and length, on a device with the plan's sizes and speed.
+  // The ring, both sides and their devices all go by this plan and this length.
+  claim before Plan.new_ring(its_plan, its_length, _) { its_plan == plan and its_length == length }
   claim before read_all(its_plan, its_length, _) { its_plan == plan and its_length == length }
   claim before write_all(its_plan, its_length, _) { its_plan == plan and its_length == length }
   claim before SimulatedSource.new(geometry, speed, bad_spots) {
@@ -287,16 +289,10 @@ fn read_all(plan: Plan, length: Size, thread: Int) -> Reading {
   Reading { counts: reader.counts, bad: reader.all_bad(), times: times_since(start, end.waiting) }
 }
 
-// Each batch that the ring has delivered is that part of `image`, and each that it passed is zeros
-// there.
+// All that the ring has delivered is part of `image`.
 spec fn ring_delivers(image: [u8], batch_size: Int) -> Bool {
   every Handoff.try_receive(bytes) returned answer {
-    if answer is some(delivery) {
-      at = delivery.last * batch_size
-      has_only_zeros(image, delivery.first * batch_size, at)
-        and is_part_of(image, at, bytes)
-        and bytes.size == min(batch_size, image.size - at)
-    }
+    if answer is some(delivery) { whole_copy.carries(image, batch_size, delivery, bytes) }
   }
 }
 

@@ -48,6 +48,10 @@ fn copy_file(plan: Plan, from: Path, to: Path) -> Report {
   // The destination is only touched once it's known not to be the source.
   claim before file_changes.create(path) { path == to and open_source(from, to) returned _ }
   claim if fails :not_started(_) { file_changes.create never called }
+  claim before copier.run(_, length, _) {
+    any io.File.size(_) returned size { size == length }
+  }
+
   claim if succeeds { copier.run(plan) returned result }
 
   source = open_source(from, to)

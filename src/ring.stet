@@ -21,7 +21,14 @@ pub spec fn Span.has(self, number: Int) -> Bool { @start <= number < @end }
 // dropped.
 pub data Delivery { first: Size, last: Size } where first <= last
 
-type Slot = unfinished | dropped | filled(List<u8>)
+pub type Slot = unfinished | dropped | filled(List<u8>)
+
+// These bytes were handed in for the delivery's last batch, and its others were dropped.
+pub spec fn is_delivery_of(handed_in: [Slot], delivery: Delivery, bytes: [u8]) -> Bool {
+  delivery.last < handed_in.size
+    and (handed_in[delivery.last] is :filled(sent) and sent == bytes)
+    and every n in delivery.first..delivery.last { handed_in[n] is :dropped }
+}
 
 // The batches from `oldest` up to `next` have slots.
 type Ring { slots: List<Slot>, oldest: Size = 0, next: Size = 0 }
@@ -291,8 +298,7 @@ fn SharedRing.try_receive(edit self, edit buffer: List<u8>) -> Delivery? {
   claim if result is some(delivery) {
     delivery.first == old @received
       and @received == delivery.last + 1
-      and @handed_in[delivery.last] == :filled(buffer)
-      and every n in delivery.first..delivery.last { @handed_in[n] is :dropped }
+      and is_delivery_of(@handed_in, delivery, buffer)
   }
 
   // Its used buffer becomes a spare, and a thread that's waiting for one is woken.

@@ -174,6 +174,7 @@ pub fn Writer.add_zeros(edit self, count: Size) {
 // Writes the last, short block. The device only takes whole sectors, so the block is padded, and
 // the padding is then cut off. Setting the length also covers any holes at the end.
 pub fn Writer.finish(take self) -> Counts {
+  claim before Destination.write(at, run) { at == @output.position and @partial.is_prefix_of(run) }
   claim before Destination.write(at, run) {
     @output.geometry.allows_run(at, run.size) and Destination.finish never called
   }
