@@ -327,8 +327,6 @@ fn write_all(plan: Plan, length: Size, thread: Int) -> Writing {
   var writer = Writer(plan.destination, plan.leaves_holes), end = ring.End { thread }
   while writer.size() < length {
     invariant writer.output.counts.written == writes_made(plan.destination)
-    invariant writer.output.geometry == plan.destination
-      and writer.output.leaves_holes == plan.leaves_holes
     invariant every image: List<u8> {
       if image.size == length and ring_delivers(image, batch_size) {
         writer.given() <= length

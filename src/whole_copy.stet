@@ -53,7 +53,6 @@ pub proof fn ring_delivers_the_rescued_copy(
     byte_at(image, offset) == 0
   } by {
     n = offset / batch_size
-    prove delivery.first <= n < delivery.last
     prove handed_in[n] is :dropped
   }
 }
