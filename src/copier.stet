@@ -8,7 +8,7 @@ import ./report { Reading, Report, Times, Writing }
 import ./ring { Handoff, SharedRing, Span }
 import ./simulated { SimulatedDestination, SimulatedSource, Speed }
 import ./whole_copy
-import ./writer { Writer, is_right, skips_only_zeros, writes_made }
+import ./writer { Writer, a_write_failed, is_right, skips_only_zeros, writes_made }
 import ./zeros { is_all_zero }
 
 pub data Plan {
@@ -319,7 +319,7 @@ fn write_all(plan: Plan, length: Size, thread: Int) -> Writing {
     }
   }
 
-  claim if succeeds { Destination.finish returned :done }
+  claim if succeeds { Destination.finish returned :done and not a_write_failed() }
   claim if succeeds { result.counts.written == writes_made(plan.destination) }
 
   start = Clock.monotonic()

@@ -89,6 +89,10 @@ pub SimulatedSource is Source {
       @pacer.has_served(old @pacer, at, into.size) and Pacer.wait_for returned true
     }
 
+    claim if result is :unreadable and into.size > @pacer.geometry.block {
+      Pacer.wait_for never called
+    }
+
     // It's unreadable if it touches a bad spot. Otherwise it gives what the file gave.
     spec touches_spot = any offset in at..at + into.size { (old @bad_spots).has(offset) }
     claim @bad_spots == old @bad_spots and @pacer.geometry == old @pacer.geometry

@@ -107,7 +107,7 @@ pub fn Writer.add(edit self, bytes: [u8]) {
 
   claim @output.follows(was.output)
   claim if fails { a_write_failed() } else { @given() == was.given() + bytes.size }
-  claim if succeeds { @output.has_counted(was.output) }
+  claim if succeeds { @output.has_counted(was.output) and not a_write_failed() }
   claim every image: List<u8> {
     if succeeds and was.holds_part_of(image) and is_part_of(image, was.given(), bytes) {
       @output.has_written(was.output, image) and @holds_part_of(image)
@@ -147,7 +147,7 @@ pub fn Writer.add_zeros(edit self, count: Size) {
 
   claim @output.follows(was.output)
   claim if fails { a_write_failed() } else { @given() == end }
-  claim if succeeds { @output.has_counted(was.output) }
+  claim if succeeds { @output.has_counted(was.output) and not a_write_failed() }
   claim every image: List<u8> {
     if succeeds and was.holds_part_of(image) and has_only_zeros(image, was.given(), end) {
       @output.has_written(was.output, image) and @holds_part_of(image)
@@ -193,7 +193,7 @@ pub fn Writer.finish(take self) -> Counts {
     }
   }
 
-  claim if succeeds { Destination.finish returned :done }
+  claim if succeeds { Destination.finish returned :done and not a_write_failed() }
   claim if succeeds {
     result.written == @output.counts.written + writes_made(@output.geometry)
   }
@@ -228,7 +228,7 @@ fn Output.put(edit self, blocks: [u8]) {
   }
 
   claim @follows(old self)
-  claim if succeeds { @has_counted(old self) }
+  claim if succeeds { @has_counted(old self) and not a_write_failed() }
   claim if fails {
     a_write_failed() and @position % @geometry.block == 0
   } else {
