@@ -65,30 +65,62 @@ read like any other zeros.
 
 ## What's proved
 
-These are proved of each step, for any data and any sector and block sizes.
+These hold for any data, and any sector and block sizes. Each rule's number is from NOTES.md.
 
-- **Reading a batch** gives the source's byte at each offset, or else a zero that's in the list of
-  bad ranges. A byte is only listed after a read of its sector alone has failed. A bad sector never
-  stops the copy, and each thread's list stays sorted and merged.
-- **The ring** gives back the batches that went in, in the order of their slots, and only passes
-  over those that were dropped. It only refuses a slot when it has none free, and only has nothing
-  to give when its oldest slot isn't filled.
-- **The test for zeros** says yes exactly when every byte is zero.
-- **The writer** puts each byte that it's given at its own offset, leaves out nothing but zeros, and
-  ends by setting the length to the number of bytes that it was given.
-- **Every read or write** is aligned to its device's sectors. It's either no larger than a block, or
-  a run of blocks that starts where a block does.
+- **Each reading thread** (rules 1, 3 and 4) hands in the source's own byte wherever that could be
+  read. It lists a byte exactly if a read of its sector alone has failed, and hands that in as a
+  zero. It only drops a batch whose readable bytes are all zeros, and never with `--no-holes`. It
+  hands in or gives back every batch that it reserves, and no other. A bad sector never makes a
+  batch's read fail.
+- **The ring** (rules 1 and 6) hands each batch to one thread at a time, earliest first, including
+  those that are given back. The writer gets what was handed in, once and in order, and only misses
+  what was dropped. A thread only has to wait if there's no slot, buffer or batch for it. A call
+  that ends a wait for a slot or a batch wakes the waiters, and a returned buffer wakes one thread.
+- **The writer's loop** (rules 1, 2 and 4) puts each byte that the ring delivers at its own offset,
+  leaves out nothing but zeros, and then sets the exact length. Every block of zeros is left as a
+  hole, and with `--no-holes` every byte is written.
+- **Those three fit together:** given what they claim, the image that the writer gets is the source,
+  with zeros in the listed ranges (src/whole_copy.stet).
+- **The simulated devices** (rule 5) serve each call as requests that are aligned and no larger than
+  a block, and those requests are what they count and sleep for. A run of reads that's unreadable
+  isn't served, and costs nothing. The reader and the writer only make calls that the devices allow.
+  The writer counts one write for each block, and a good read adds its blocks to the reader's count.
+- **Bad ranges** (rule 3). A read that touches a `--bad` range is never answered with data, and any
+  other is only unreadable if the file says so. The report's list is sorted and merged, and has just
+  the bytes that the threads listed.
+- **Finishing** (rule 7). The writer only succeeds once the copy's length has been set and then
+  synced. A failed write or flush fails its thread. The report is only printed for a copy that
+  returned, which exits with 0 only if nothing is listed, and with 1 only if something is. The
+  destination isn't opened until it's been found not to be the source.
 
-## What's only tested, or checked as it runs
+### Where the proofs stop
 
-- The loops and threads that join those steps into a whole copy are tested against a plain copier,
-  with generated devices and bad sectors, and on real files of over 4 GiB. That covers sharing out
-  the batches and buffers, dropping only batches of zeros, and joining the threads' bad ranges.
-- That a run is counted and delayed as one request for each block is tested.
-- That a copy never hangs is tested with the threads' steps in many orders. The overlap and the
-  waiting times are tested exactly on a simulated clock, and roughly on a real one.
-- That every block of zeros does become a hole is tested, as are the options and the report's text.
-- That a copy is only reported as finished once it's whole and durable is tested with failing disks,
-  kills and power cuts. A failed flush is tested with a fake destination.
-- Each run checks that the source isn't the destination, and that its size and modification time
-  didn't change during the copy.
+- **Between threads.** No proof follows a batch from one thread to another. Each side is proved of
+  its own calls, and the ring of any order of calls. The lemma that joins them restates the reader's
+  claims as its conditions, and nothing checks that restatement. That the threads share one ring,
+  all run, hear the wakes that are meant for them, and pass on their results and failures is tested.
+- **At the files.** The reader's claims suppose that the source's bytes don't change. The code on
+  the files is proved to pass on the right offsets, bytes and length. That it has the right files,
+  and that a new destination reads as zeros, is tested.
+- **At a panic or a hang.** Nothing is proved never to panic, or to end. A copier that failed every
+  time would meet most of these claims, so that a copy succeeds is tested.
+
+## What's checked as it runs
+
+- The ring refuses a batch that no thread holds, and the writer refuses a delivery that doesn't
+  follow the last one. Each simulated device refuses a call that it doesn't allow. These are panics.
+- The source can only be opened to read, by the limits in package.stet. A copy fails if the source's
+  size or modification time changes.
+
+## What's only tested
+
+- Whole copies are compared with a plain copier's, with generated devices and bad sectors, with
+  threads that overtake each other, and on real files of over 4 GiB. That includes the report's
+  totals of reads and holes, and that both sides go through their simulated devices.
+- That a copy never hangs is tested with every order of up to three readers' and the writer's calls
+  on a ring of a few slots, and with the whole copier's steps in many orders.
+- The overlap, the waiting times and the delay for a rate are tested exactly on a simulated clock.
+  The overlap is also tested roughly on a real one.
+- Reading the options and writing the report's text are tested.
+- That a finished copy is whole and durable is tested with failing disks, kills and power cuts. A
+  failed flush is tested with a fake destination.
