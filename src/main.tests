@@ -1,4 +1,6 @@
 // These tests run the real main on a simulated machine.
+import file_details
+import sim
 import tasks
 import server/scenarios {
   CommandResult, main_host, power_loss, read_file, read_file_bytes, run_command, start_command,
@@ -155,5 +157,28 @@ test "when one side fails, the other doesn't sit out its device's delay" with sc
     main_host().edit_disk(disk => { disk.free_bytes = 0 })
     devices = "--source-sector 8 --source-block 8 --dest-sector 8 --dest-block 8"
     expect start_command("in out {devices} --source-latency 1h").wait_for_exit(61m) == 3
+  })
+}
+
+// Runs the command, and `meanwhile` just before one of its file operations, trying each in turn.
+fn run_interrupted(arguments: Str, meanwhile: concurrent fn()) -> CommandResult {
+  operation = each(1..=40)
+  (outcome, interruption) =
+    sim.pause_at_file_operation(operation, 1m, () => run_command(arguments), _ => meanwhile())
+  if operation == 40 { expect interruption is none }  // So no operation was left out.
+  outcome
+}
+
+fn link_out_to_in() {
+  main_host().run_function(() => {
+    io.remove("out")
+    file_details.make_hard_link("in", "out")
+  })
+}
+
+test "the source survives if the destination becomes a link to it, at any moment" with scenarios {
+  with_tool(() => {
+    _ = run_interrupted("in out", link_out_to_in)
+    expect read_file("in") == sample
   })
 }
