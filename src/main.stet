@@ -3,7 +3,7 @@ import cli
 import cores
 import file_changes
 import io
-import system
+import system { Disk }
 import ./copier { Plan }
 import ./device { Destination, Source }
 import ./file_devices { DestinationFile, SourceFile }
@@ -44,10 +44,49 @@ fn open_source(from: Path, to: Path) -> io.File {
   }
 }
 
+// The open files themselves were compared, whatever their names lead to by now.
+spec fn are_different_files(first: io.File, second: io.File) -> Bool {
+  any io.File.stat(file) returned stat {
+    file.handle == first.handle and any io.File.stat(other) returned other_stat {
+      other.handle == second.handle and not stat.is_same_file(other_stat)
+    }
+  }
+}
+
+// Opens the file that the copy may overwrite, and leaves its bytes alone.
+fn open_destination(to: Path, source: io.File) -> io.File {
+  claim never uses files except [files.read, io.open_to_write]
+  claim if succeeds { are_different_files(result, source) }
+
+  file_changes.create(to) catch e { fail Failure.incomplete("{e}") }
+}
+
+spec fn is_destination(file: io.File) -> Bool {
+  any open_destination(_, _) returned destination { file.handle == destination.handle }
+}
+
 fn copy_file(plan: Plan, from: Path, to: Path) -> Report {
   // The destination is only touched once it's known not to be the source.
-  claim before file_changes.create(path) { path == to and open_source(from, to) returned _ }
-  claim if fails :not_started(_) { file_changes.create never called }
+  claim before open_destination(path, file) {
+    path == to and any open_source(its_from, its_to) returned source {
+      its_from == from and its_to == to and file.handle == source.handle
+    }
+  }
+
+  claim before io.File.resize(file, _) { is_destination(file) }
+  claim before io.File.write_at(file, _, _) { is_destination(file) }
+  claim never uses files except [
+    files.read,
+    open_destination,
+    io.File.resize,
+    io.File.write_at,
+    io.File.sync,
+    Disk.sync,
+  ]
+
+  // The copy starts with an empty file, and a refusal leaves the old one as it was.
+  claim before copier.run(_, _, _) { io.File.resize(size: 0) returned _ }
+  claim if fails :not_started(_) { io.File.resize never called and copier.run never called }
   claim before copier.run(_, length, _) {
     any io.File.size(_) returned size { size == length }
   }
@@ -55,9 +94,9 @@ fn copy_file(plan: Plan, from: Path, to: Path) -> Report {
   claim if succeeds { copier.run(plan) returned result }
 
   source = open_source(from, to)
+  destination = open_destination(to, source)
   source.fail_if_changed(() => {
     length = source.size()
-    destination = file_changes.create(to)
     with Source = SourceFile { file: source, length },
         Destination = DestinationFile { file: destination } {
       copier.run(plan, length, cores.count())
