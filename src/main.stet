@@ -1,7 +1,6 @@
 // overcopy SOURCE DEST [OPTIONS]
 import cli
 import cores
-import file_changes
 import io
 import system { Disk }
 import ./copier { Plan }
@@ -13,6 +12,8 @@ import ./report { Report }
 type Failure =
   | not_started(Text)  // The destination's contents haven't been touched.
   | incomplete(Text)
+
+const same_file = "the source and the destination are the same file"
 
 // A pipe has no offsets and a real device has no size, so only regular files will do.
 fn refuse_special_file(path: Path) {
@@ -28,9 +29,7 @@ fn open_source(from: Path, to: Path) -> io.File {
   {
     refuse_special_file(from)
     refuse_special_file(to)
-    if io.is_same_file(from, to) {
-      fail Failure.not_started("the source and the destination are the same file")
-    }
+    if io.is_same_file(from, to) { fail Failure.not_started(same_file) }
 
     // Files in /proc have a size of 0, whatever they hold.
     source = io.open(from)
@@ -58,7 +57,15 @@ fn open_destination(to: Path, source: io.File) -> io.File {
   claim never uses files except [files.read, io.open_to_write]
   claim if succeeds { are_different_files(result, source) }
 
-  file_changes.create(to) catch e { fail Failure.incomplete("{e}") }
+  {
+    destination = io.open_to_write(to)
+
+    // The name may have come to lead to the source since `open_source` looked.
+    if destination.stat().is_same_file(source.stat()) { fail Failure.not_started(same_file) }
+    destination
+  } catch io.Error(e) {
+    fail Failure.not_started("{e}")
+  }
 }
 
 spec fn is_destination(file: io.File) -> Bool {
@@ -97,6 +104,7 @@ fn copy_file(plan: Plan, from: Path, to: Path) -> Report {
   destination = open_destination(to, source)
   source.fail_if_changed(() => {
     length = source.size()
+    destination.resize(0)
     with Source = SourceFile { file: source, length },
         Destination = DestinationFile { file: destination } {
       copier.run(plan, length, cores.count())

@@ -42,6 +42,7 @@ test "a wrong file is refused before anything is changed" with scenarios {
     expect_refusal("missing out", `"missing": no such file or folder`)
     expect_refusal("folder out", `"folder": it's a folder`)
     expect_refusal("in folder", `"folder": it's a folder`)
+    expect_refusal("in missing/out", `"missing/out": no such file or folder`)
     expect_refusal("in ./in", "the source and the destination are the same file")
   })
 }
