@@ -29,6 +29,11 @@ expect_exit 2 pipe out
 if [ -e /proc/version ]; then expect_exit 2 /proc/version out; fi
 cmp in out
 
+# The report isn't printed over the copy.
+code=0
+"$PROGRAM" in /dev/stdout > out 2> errors || code=$?
+[ "$code" = 2 ]
+
 # Zeros take no room in the copy, even at its end, and an old file's bytes don't show through.
 disk_kib() { du -k "$1" | cut -f1; }
 { head -c 8M /dev/zero; printf x; head -c 8M /dev/zero; } > mostly-empty
