@@ -22,6 +22,15 @@ fn refuse_special_file(path: Path) {
   }
 }
 
+// The report would be printed over this file's bytes, or after them.
+fn refuse_standard_output(file: io.File, role: Str) {
+  // Standard output may be in a folder that this user can't look into, as under sudo.
+  output = io.stat("/dev/stdout") catch io.Error { reason: :denied, .. } { return }
+  if output is some(stat) and stat.is_same_file(file.stat()) {
+    fail Failure.not_started("the {role} is also standard output, where the report goes")
+  }
+}
+
 fn open_source(from: Path, to: Path) -> io.File {
   claim never uses files except [files.read]
   claim if succeeds { io.is_same_file(from, to) returned false }
@@ -31,8 +40,10 @@ fn open_source(from: Path, to: Path) -> io.File {
     refuse_special_file(to)
     if io.is_same_file(from, to) { fail Failure.not_started(same_file) }
 
-    // Files in /proc have a size of 0, whatever they hold.
     source = io.open(from)
+    refuse_standard_output(source, "source")
+
+    // Files in /proc have a size of 0, whatever they hold.
     if source.read_exact(source.size(), 1) is not none {
       fail Failure.not_started("the source has more bytes than its size says")
     }
@@ -62,6 +73,7 @@ fn open_destination(to: Path, source: io.File) -> io.File {
 
     // The name may have come to lead to the source since `open_source` looked.
     if destination.stat().is_same_file(source.stat()) { fail Failure.not_started(same_file) }
+    refuse_standard_output(destination, "destination")
     destination
   } catch io.Error(e) {
     fail Failure.not_started("{e}")
