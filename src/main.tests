@@ -183,3 +183,19 @@ test "the source survives if the destination becomes a link to it, at any moment
     expect read_file("in") == sample
   })
 }
+
+const slow_reads = "--source-sector 8 --source-block 8 --source-latency 1s"
+const small_writes = "--dest-sector 8 --dest-block 8"
+
+test "a second copy to the same destination doesn't spoil the first" with scenarios {
+  with_tool(() => {
+    first = start_command("in out {slow_reads} {small_writes}")
+    _ = tasks.sleep(2500ms)
+    second = run_command("folder/file out")
+    expect first.wait_for_exit(1m) == 0 and read_file("out") == sample
+    expect second == CommandResult {
+      exit_code: 2,
+      stderr: "overcopy: the destination is locked by another copy, or another program\n",
+    }
+  })
+}
