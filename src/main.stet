@@ -63,10 +63,18 @@ spec fn are_different_files(first: io.File, second: io.File) -> Bool {
   }
 }
 
+// No other copy can get this file until it's closed, unless its disk has no locks.
+spec fn keeps_other_copies_out(file: io.File) -> Bool {
+  any io.File.lock(locked, _, is_shared) returned _ {
+    locked.handle == file.handle and not is_shared
+  } or io.File.lock failed io.Error { reason: :unsupported, .. }
+}
+
 // Opens the file that the copy may overwrite, and leaves its bytes alone.
 fn open_destination(to: Path, source: io.File) -> io.File {
-  claim never uses files except [files.read, io.open_to_write]
+  claim never uses files except [files.read, io.open_to_write, io.File.lock]
   claim if succeeds { are_different_files(result, source) }
+  claim if succeeds { keeps_other_copies_out(result) }
 
   {
     destination = io.open_to_write(to)

@@ -199,3 +199,21 @@ test "a second copy to the same destination doesn't spoil the first" with scenar
     }
   })
 }
+
+test "two copies to one destination are never mixed, whenever the second starts" with scenarios {
+  other = each("short", sample.upper_ascii().repeat(2))
+  with_tool(() => {
+    write_file("other", other)
+    first = run_interrupted("in out {slow_reads} {small_writes}", () => {
+      second = run_command("other out")
+      if second.exit_code == 0 {
+        expect read_file("out") == other
+      } else {
+        expect second.exit_code == 2
+      }
+    })
+
+    expect first.exit_code == 0
+    expect read_file("out") == sample or read_file("out") == other
+  })
+}
