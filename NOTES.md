@@ -26,6 +26,8 @@
   than its size says, as in /proc, is refused.
 - Neither file may be standard output, since the report goes there. Errors go to standard error
   wherever that leads, even into one of the two files.
+- A copy holds an flock on its destination, and is refused if anyone else has one. On a disk without
+  locks it goes ahead unlocked.
 - A real I/O error from the source's file counts as a failed read, like a simulated one. Any other
   error, and any failed write, fails the copy.
 - Several blocks are first read from the real file together. If that fails, it isn't counted or

@@ -14,6 +14,7 @@ type Failure =
   | incomplete(Text)
 
 const same_file = "the source and the destination are the same file"
+const in_use = "the destination is locked by another copy, or another program"
 
 // A pipe has no offsets and a real device has no size, so only regular files will do.
 fn refuse_special_file(path: Path) {
@@ -82,6 +83,14 @@ fn open_destination(to: Path, source: io.File) -> io.File {
     // The name may have come to lead to the source since `open_source` looked.
     if destination.stat().is_same_file(source.stat()) { fail Failure.not_started(same_file) }
     refuse_standard_output(destination, "destination")
+    destination.lock(wait: 0s) catch e {
+      match e.reason {
+        :busy => fail Failure.not_started(in_use)
+        :unsupported => {}  // A disk without locks can still take a copy.
+        else => fail e
+      }
+    }
+
     destination
   } catch io.Error(e) {
     fail Failure.not_started("{e}")

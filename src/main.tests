@@ -217,3 +217,10 @@ test "two copies to one destination are never mixed, whenever the second starts"
     expect read_file("out") == sample or read_file("out") == other
   })
 }
+
+test "a disk without locks still takes a copy" with scenarios {
+  with_tool(() => {
+    main_host().edit_disk(disk => { disk.has_flock = false })
+    expect run_command("in out").exit_code == 0 and read_file("out") == sample
+  })
+}
