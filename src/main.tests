@@ -224,3 +224,18 @@ test "a disk without locks still takes a copy" with scenarios {
     expect run_command("in out").exit_code == 0 and read_file("out") == sample
   })
 }
+
+test "a copy that's made through a link survives a power cut" with scenarios {
+  target: Path = each("copies/old", "new", "copies/new")
+  with_tool(() => {
+    main_host().run_function(() => {
+      io.make_folders("copies")
+      io.save("copies/old", "old")
+      file_details.make_symlink(target, "out")
+    })
+
+    expect run_command("in out").exit_code == 0
+    main_host().edit_disk(disk => disk.restart(each(0..10)))
+    expect main_host().run_function(() => io.read_text(target)) == sample
+  })
+}
