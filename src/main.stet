@@ -1,6 +1,7 @@
 // overcopy SOURCE DEST [OPTIONS]
 import cli
 import cores
+import file_details
 import io
 import system { Disk }
 import ./copier { Plan }
@@ -78,7 +79,9 @@ fn open_destination(to: Path, source: io.File) -> io.File {
   claim if succeeds { keeps_other_copies_out(result) }
 
   {
-    destination = io.open_to_write(to)
+    // A new file's name is synced in the folder that the path gives, so that mustn't be a link's.
+    is_new = io.stat(to) is none
+    destination = io.open_to_write(if is_new { file_details.resolve_link(to) } else { to })
 
     // The name may have come to lead to the source since `open_source` looked.
     if destination.stat().is_same_file(source.stat()) { fail Failure.not_started(same_file) }

@@ -1,5 +1,4 @@
 // These tests run the real main on a simulated machine.
-import file_details
 import sim
 import tasks
 import server/scenarios {

@@ -34,6 +34,14 @@ code=0
 "$PROGRAM" in /dev/stdout > out 2> errors || code=$?
 [ "$code" = 2 ]
 
+# A link is followed, to a new file or to an open one.
+ln -s new to-new
+expect_exit 0 in to-new
+cmp in new
+ln -s /dev/fd/7 to-open
+expect_exit 0 in to-open 7> out
+cmp in out
+
 # Zeros take no room in the copy, even at its end, and an old file's bytes don't show through.
 disk_kib() { du -k "$1" | cut -f1; }
 { head -c 8M /dev/zero; printf x; head -c 8M /dev/zero; } > mostly-empty
