@@ -1,4 +1,5 @@
 import system { FakeDisk }
+import unix { FileInfo }
 
 with Fs, Disk, FileInfo, FileControl = FakeDisk.new()
 
@@ -29,4 +30,19 @@ test "a flush syncs the file, and reports a failure" {
     Disk.sync.answer_next(:failed(:full))
     expect Destination.flush() is :failed(io.Error { reason: :full, .. })
   }
+}
+
+// Reads the file while the system fails with the error that has this number.
+fn read_during_error(number: Int) -> Source.read {
+  Fs.files["in"] = copy "abc".bytes
+  file = io.open("in")
+  var buffer = [u8(0); 4]
+  Disk.read_at.answer_next(:failed(:other))
+  FileInfo.take_cause.answer_next(unix.SystemError { number })
+  with Source = SourceFile { file, length: 3 } { Source.read(0, edit buffer) }
+}
+
+test "a mount that has gone away isn't taken for a bad sector" {
+  not_connected = 107
+  expect read_during_error(not_connected) is :failed(io.Error { reason: :other, .. })
 }
