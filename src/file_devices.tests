@@ -46,3 +46,14 @@ test "a mount that has gone away isn't taken for a bad sector" {
   not_connected = 107
   expect read_during_error(not_connected) is :failed(io.Error { reason: :other, .. })
 }
+
+test "of all the system's errors, only those about the stored bytes give any up" {
+  number = each(1..=133)
+
+  // EIO, ENODATA (the medium), EBADMSG (a checksum), EILSEQ (integrity) and EUCLEAN (corruption).
+  if number is 5 | 61 | 74 | 84 | 117 {
+    expect read_during_error(number) is :unreadable
+  } else {
+    expect read_during_error(number) is :failed(_)
+  }
+}
