@@ -28,8 +28,9 @@
   wherever that leads, even into one of the two files.
 - A copy holds an flock on its destination, and is refused if anyone else has one. On a disk without
   locks it goes ahead unlocked.
-- A real I/O error from the source's file counts as a failed read, like a simulated one. Any other
-  error, and any failed write, fails the copy.
+- A real I/O error from the source's file counts as a failed read, like a simulated one. That's EIO,
+  or ENODATA, EBADMSG, EILSEQ or EUCLEAN, which also mean damage. Any other error, such as a lost
+  mount's, and any failed write, fails the copy.
 - Several blocks are first read from the real file together. If that fails, it isn't counted or
   delayed, and is halved down to single blocks, which are.
 - A real read or write has no time limit, so a dead network mount holds up the copy.

@@ -1,7 +1,21 @@
 // The files that hold the two devices' bytes.
 import io
 import system { Disk }
+import unix { FileInfo }
 import ./device { Destination, Source }
+
+// How a disk or a file system says that stored bytes are damaged.
+const damage_errors: List<Text> = ["EIO", "ENODATA", "EBADMSG", "EILSEQ", "EUCLEAN"]
+
+// Whether the read that has just failed for this reason met damage. `other` is how a failing disk
+// is reported, but so is a lost mount or a lack of memory, so the system is asked which it was.
+fn met_damage(reason: system.FsError) -> Bool {
+  claim if result { reason is :other }
+
+  if reason is not :other { return false }
+  cause = FileInfo.take_cause(reason) else return true
+  cause.name() is some(name) and damage_errors.has(name)
+}
 
 pub data SourceFile { file: read io.File, length: Size }
 
@@ -19,13 +33,14 @@ pub SourceFile is Source {
       }
     }
 
-    claim (result is :unreadable) == (Disk.read_at returned :failed(:other))
+    claim (result is :unreadable)
+      == (Disk.read_at returned :failed(:other) and met_damage returned true)
 
     // The reader has its thread to itself, so it can block. `File.read_at` would hand each read
     // of a file in memory to a helper thread, which costs far more than the read.
     count = match Disk.read_at(@file.handle, at, edit into) {
       :ok(count) => count
-      :failed(:other) => return :unreadable  // This is how a failing disk is reported.
+      :failed(reason) if met_damage(reason) => return :unreadable
       :failed(reason) => return :failed(@file.error(reason))
     }
 
