@@ -1,10 +1,14 @@
 // These tests run the real main on a simulated machine.
 import sim
+import system { FakeDisk }
 import tasks
+import unix { FileControl, FileInfo }
 import server/scenarios {
   CommandResult, main_host, power_loss, read_file, read_file_bytes, run_command, start_command,
   write_file,
 }
+
+import ./device { Geometry }
 
 const sample = "The quick brown fox jumps over the lazy dog"
 
@@ -237,4 +241,18 @@ test "a copy that's made through a link survives a power cut" with scenarios {
     main_host().edit_disk(disk => disk.restart(each(0..10)))
     expect main_host().run_function(() => io.read_text(target)) == sample
   })
+}
+
+const tiny_plan = Plan {
+  source: Geometry { sector: 8, block: 16 },
+  destination: Geometry { sector: 8, block: 8 },
+  ring_size: 64,
+}
+
+test "a source isn't refused because the disk can't read at its end"
+    with Fs, Disk, FileInfo, FileControl = FakeDisk.new() {
+  Fs.files["in"] = copy sample.bytes
+  Disk.read_at.answer_next(:failed(:other))
+  _ = copy_file(tiny_plan, "in", "out")
+  expect Fs.files.get("out") == sample.bytes
 }
