@@ -8,6 +8,7 @@ import server/scenarios {
   write_file,
 }
 
+import ./byte_ranges { Range }
 import ./device { Geometry }
 
 const sample = "The quick brown fox jumps over the lazy dog"
@@ -255,4 +256,43 @@ test "a source isn't refused because the disk can't read at its end"
   Disk.read_at.answer_next(:failed(:other))
   _ = copy_file(tiny_plan, "in", "out")
   expect Fs.files.get("out") == sample.bytes
+}
+
+// A disk that fails every read that touches these bytes of a file, whichever code makes it.
+data Scratched { bad: Range }
+
+Scratched is Disk {
+  fn read_at(self, file: system.OpenFile, at: Int, edit into: [u8]) -> Disk.read_at {
+    if at < @bad.end and @bad.start < at + into.size { return :failed(:other) }
+    Disk.read_at(file, at, edit into)
+  }
+
+  fn read_at_yielding(
+    self,
+    file: system.OpenFile,
+    at: Int,
+    edit into: [u8],
+  ) -> Disk.read_at_yielding {
+    if at < @bad.end and @bad.start < at + into.size { return :failed(:other) }
+    Disk.read_at_yielding(file, at, edit into)
+  }
+
+  forward open, open_like, open_to_change, open_above, save_target, draft, draft_in_turn, draft_like
+  forward create_to_replace, publish, copy_range, write_at, sync, sync_yielding, resize, reserve
+  forward truncate_and_reopen, size, stat_file, lock, is_locked, sync_parent, unlink, keep_open
+  forward free_space, close, real_path
+}
+
+test "a real disk's bad sectors cost just their own bytes, wherever they are"
+    with Fs, Disk, FileInfo, FileControl = FakeDisk.new() {
+  length = each(1, 8, 17, 40, 43)
+  first = each(0..length.ceil_div(8))
+  bad = Range { start: 8 * first, end: 8 * each(first + 1..=length.ceil_div(8)) }
+  Fs.files["in"] = copy sample.bytes[..length]
+  report = with Disk = Scratched { bad } { copy_file(tiny_plan, "in", "out") }
+
+  lost = Range { start: bad.start, end: min(bad.end, length) }
+  var expected = copy sample.bytes[..length]
+  expected[lost.start..lost.end].fill(0)
+  expect report.reading.bad.ranges == [lost] and Fs.files.get("out") == expected
 }
