@@ -17,6 +17,18 @@ fn met_damage(reason: system.FsError) -> Bool {
   cause.name() is some(name) and damage_errors.has(name)
 }
 
+// Files in /proc have a size of 0, whatever they hold.
+pub fn has_more_than_its_size(file: io.File) -> Bool {
+  size = file.size()
+  extra = file.read_exact(size, 1) catch e {
+    // This read may touch the last sector, which the reader will list if it's bad.
+    if size > 0 and met_damage(e.reason) { return false }
+    fail e
+  }
+
+  extra is not none
+}
+
 pub data SourceFile { file: read io.File, length: Size }
 
 pub SourceFile is Source {

@@ -44,9 +44,7 @@ fn open_source(from: Path, to: Path) -> io.File {
 
     source = io.open(from)
     refuse_standard_output(source, "source")
-
-    // Files in /proc have a size of 0, whatever they hold.
-    if source.read_exact(source.size(), 1) is not none {
+    if file_devices.has_more_than_its_size(source) {
       fail Failure.not_started("the source has more bytes than its size says")
     }
 

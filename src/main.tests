@@ -296,3 +296,10 @@ test "a real disk's bad sectors cost just their own bytes, wherever they are"
   expected[lost.start..lost.end].fill(0)
   expect report.reading.bad.ranges == [lost] and Fs.files.get("out") == expected
 }
+
+test "a file that has no size and can't be read isn't copied as an empty one"
+    with Fs, Disk, FileInfo, FileControl = FakeDisk.new() {
+  Fs.files["in"] = []
+  Disk.read_at.answer_next(:failed(:other))
+  expect copy_file(tiny_plan, "in", "out") fails :not_started(_)
+}
