@@ -1,12 +1,12 @@
 // overcopy SOURCE DEST [OPTIONS]
 import cli
 import cores
-import file_details
 import io
 import system { Disk }
 import ./copier { Plan }
 import ./device { Destination, Source }
 import ./file_devices { DestinationFile, SourceFile }
+import ./opening
 import ./options { Options }
 import ./report { Report }
 
@@ -14,98 +14,14 @@ type Failure =
   | not_started(Text)  // The destination's contents haven't been touched.
   | incomplete(Text)
 
-const same_file = "the source and the destination are the same file"
-const in_use = "the destination is locked by another copy, or another program"
-
-// A pipe has no offsets and a real device has no size, so only regular files will do.
-fn refuse_special_file(path: Path) {
-  if io.stat(path) is some(stat) and stat.kind is not :file {
-    fail io.error(path, if stat.kind is :folder { :is_folder } else { :not_file })
-  }
-}
-
-// The report would be printed over this file's bytes, or after them.
-fn refuse_standard_output(file: io.File, role: Str) {
-  // Standard output may be in a folder that this user can't look into, as under sudo.
-  output = io.stat("/dev/stdout") catch io.Error { reason: :denied, .. } { return }
-  if output is some(stat) and stat.is_same_file(file.stat()) {
-    fail Failure.not_started("the {role} is also standard output, where the report goes")
-  }
-}
-
-fn open_source(from: Path, to: Path) -> io.File {
-  claim never uses files except [files.read]
-  claim if succeeds { io.is_same_file(from, to) returned false }
-
-  {
-    refuse_special_file(from)
-    refuse_special_file(to)
-    if io.is_same_file(from, to) { fail Failure.not_started(same_file) }
-
-    source = io.open(from)
-    refuse_standard_output(source, "source")
-    if file_devices.has_more_than_its_size(source) {
-      fail Failure.not_started("the source has more bytes than its size says")
-    }
-
-    source
-  } catch io.Error(e) {
-    fail Failure.not_started("{e}")
-  }
-}
-
-// The open files themselves were compared, whatever their names lead to by now.
-spec fn are_different_files(first: io.File, second: io.File) -> Bool {
-  any io.File.stat(file) returned stat {
-    file.handle == first.handle and any io.File.stat(other) returned other_stat {
-      other.handle == second.handle and not stat.is_same_file(other_stat)
-    }
-  }
-}
-
-// No other copy can get this file until it's closed, unless its disk has no locks.
-spec fn keeps_other_copies_out(file: io.File) -> Bool {
-  any io.File.lock(locked, _, is_shared) returned _ {
-    locked.handle == file.handle and not is_shared
-  } or io.File.lock failed io.Error { reason: :unsupported, .. }
-}
-
-// Opens the file that the copy may overwrite, and leaves its bytes alone.
-fn open_destination(to: Path, source: io.File) -> io.File {
-  claim never uses files except [files.read, io.open_to_write, io.File.lock]
-  claim if succeeds { are_different_files(result, source) }
-  claim if succeeds { keeps_other_copies_out(result) }
-
-  {
-    // A new file's name is synced in the folder that the path gives, so that mustn't be a link's.
-    is_new = io.stat(to) is none
-    destination = io.open_to_write(if is_new { file_details.resolve_link(to) } else { to })
-
-    // The name may have come to lead to the source since `open_source` looked.
-    if destination.stat().is_same_file(source.stat()) { fail Failure.not_started(same_file) }
-    refuse_standard_output(destination, "destination")
-    destination.lock(wait: 0s) catch e {
-      match e.reason {
-        :busy => fail Failure.not_started(in_use)
-        :unsupported => {}  // A disk without locks can still take a copy.
-        else => fail e
-      }
-    }
-
-    destination
-  } catch io.Error(e) {
-    fail Failure.not_started("{e}")
-  }
-}
-
 spec fn is_destination(file: io.File) -> Bool {
-  any open_destination(_, _) returned destination { file.handle == destination.handle }
+  any opening.open_destination(_, _) returned destination { file.handle == destination.handle }
 }
 
 fn copy_file(plan: Plan, from: Path, to: Path) -> Report {
   // The destination is only touched once it's known not to be the source.
-  claim before open_destination(path, file) {
-    path == to and any open_source(its_from, its_to) returned source {
+  claim before opening.open_destination(path, file) {
+    path == to and any opening.open_source(its_from, its_to) returned source {
       its_from == from and its_to == to and file.handle == source.handle
     }
   }
@@ -114,7 +30,7 @@ fn copy_file(plan: Plan, from: Path, to: Path) -> Report {
   claim before io.File.write_at(file, _, _) { is_destination(file) }
   claim never uses files except [
     files.read,
-    open_destination,
+    opening.open_destination,
     io.File.resize,
     io.File.write_at,
     io.File.sync,
@@ -130,8 +46,8 @@ fn copy_file(plan: Plan, from: Path, to: Path) -> Report {
 
   claim if succeeds { copier.run(plan) returned result }
 
-  source = open_source(from, to)
-  destination = open_destination(to, source)
+  source = opening.open_source(from, to) catch e { fail Failure.not_started(e.message) }
+  destination = opening.open_destination(to, source) catch e { fail Failure.not_started(e.message) }
   source.fail_if_changed(() => {
     length = source.size()
     destination.resize(0)

@@ -1,4 +1,5 @@
-// These tests run the real main on a simulated machine.
+// These tests run the real main on a simulated machine, or its copy on a simulated disk.
+import file_details
 import sim
 import system { FakeDisk }
 import tasks

@@ -1,0 +1,90 @@
+// Opens the two files, and refuses any pair that a copy could harm or get wrong.
+import file_details
+import io
+import ./file_devices
+
+pub data Refusal { message: Text }
+
+const same_file = "the source and the destination are the same file"
+const in_use = "the destination is locked by another copy, or another program"
+
+// A pipe has no offsets and a real device has no size, so only regular files will do.
+fn refuse_special_file(path: Path) {
+  if io.stat(path) is some(stat) and stat.kind is not :file {
+    fail io.error(path, if stat.kind is :folder { :is_folder } else { :not_file })
+  }
+}
+
+// The report would be printed over this file's bytes, or after them.
+fn refuse_standard_output(file: io.File, role: Str) {
+  // Standard output may be in a folder that this user can't look into, as under sudo.
+  output = io.stat("/dev/stdout") catch io.Error { reason: :denied, .. } { return }
+  if output is some(stat) and stat.is_same_file(file.stat()) {
+    fail Refusal { message: "the {role} is also standard output, where the report goes" }
+  }
+}
+
+pub fn open_source(from: Path, to: Path) -> io.File {
+  claim never uses files except [files.read]
+  claim if succeeds { io.is_same_file(from, to) returned false }
+
+  {
+    refuse_special_file(from)
+    refuse_special_file(to)
+    if io.is_same_file(from, to) { fail Refusal { message: same_file } }
+
+    source = io.open(from)
+    refuse_standard_output(source, "source")
+    if file_devices.has_more_than_its_size(source) {
+      fail Refusal { message: "the source has more bytes than its size says" }
+    }
+
+    source
+  } catch io.Error(e) {
+    fail Refusal { message: "{e}" }
+  }
+}
+
+// The open files themselves were compared, whatever their names lead to by now.
+spec fn are_different_files(first: io.File, second: io.File) -> Bool {
+  any io.File.stat(file) returned stat {
+    file.handle == first.handle and any io.File.stat(other) returned other_stat {
+      other.handle == second.handle and not stat.is_same_file(other_stat)
+    }
+  }
+}
+
+// No other copy can get this file until it's closed, unless its disk has no locks.
+spec fn keeps_other_copies_out(file: io.File) -> Bool {
+  any io.File.lock(locked, _, is_shared) returned _ {
+    locked.handle == file.handle and not is_shared
+  } or io.File.lock failed io.Error { reason: :unsupported, .. }
+}
+
+// Opens the file that the copy may overwrite, and leaves its bytes alone.
+pub fn open_destination(to: Path, source: io.File) -> io.File {
+  claim never uses files except [files.read, io.open_to_write, io.File.lock]
+  claim if succeeds { are_different_files(result, source) }
+  claim if succeeds { keeps_other_copies_out(result) }
+
+  {
+    // A new file's name is synced in the folder that the path gives, so that mustn't be a link's.
+    is_new = io.stat(to) is none
+    destination = io.open_to_write(if is_new { file_details.resolve_link(to) } else { to })
+
+    // The name may have come to lead to the source since `open_source` looked.
+    if destination.stat().is_same_file(source.stat()) { fail Refusal { message: same_file } }
+    refuse_standard_output(destination, "destination")
+    destination.lock(wait: 0s) catch e {
+      match e.reason {
+        :busy => fail Refusal { message: in_use }
+        :unsupported => {}  // A disk without locks can still take a copy.
+        else => fail e
+      }
+    }
+
+    destination
+  } catch io.Error(e) {
+    fail Refusal { message: "{e}" }
+  }
+}
