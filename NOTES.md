@@ -10,7 +10,16 @@
 - "Each side's waiting time" could mean waiting for the other side or for its own device. The report
   gives the first as waiting, and the rest as working.
 - SPEC.md doesn't say what a failed copy leaves. As with `dd`, the destination is written in place,
-  so what was saved stays, and its old contents are gone.
+  so what was saved stays, and its old contents are gone. It prints no bad ranges, so its zeros
+  can't be told from lost sectors. A sector size that doesn't fit in memory, or a file in /sys
+  that's shorter than its size, only fails once the destination has been emptied. The alternative is
+  to write a new file and rename it, which needs room for both and saves nothing from a failed copy.
+- Should a copy notice more of what other programs do meanwhile? If one that ignores the lock writes
+  or empties the destination, or rewrites the source and puts its time back as `cp -p` can, the copy
+  is wrong and still exits with 0. Checking the source's ctime would catch the second, but would
+  also fail a good copy after a chmod or a rename.
+- Should a new copy be as private as its source? As with `dd`, it gets the usual permissions, so a
+  copy of a 0600 image is 0644 under the usual umask. `cp` would keep it private.
 
 ## Rules that must always hold
 1. Every byte that can be read is at the same offset in my copy, even if it's beside a bad sector.
@@ -24,8 +33,8 @@
 ## Other rules
 - Both files have to be regular files, though links to them are followed. A source that holds more
   than its size says, as in /proc, is refused.
-- Neither file may be standard output, since the report goes there. Errors go to standard error
-  wherever that leads, even into one of the two files.
+- Neither file may be standard output, since the report goes there. That isn't checked if
+  /dev/stdout can't be looked up. Errors go to standard error, even if that's one of the two files.
 - A copy holds an flock on its destination, and is refused if anyone else has one. On a disk without
   locks it goes ahead unlocked.
 - A real I/O error from the source's file counts as a failed read, like a simulated one. That's EIO,

@@ -25,6 +25,8 @@ The two devices need 2.2 s between them, and the copy takes as long as the slowe
 
 Each device is a regular file. Every option is optional, sizes take binary units, and a range leaves
 out its end. **The destination is overwritten in place,** so a failed copy leaves only a part.
+The copy is refused if the destination is the source or is locked by another copy, or if either file
+is standard output.
 
 | Option | What it sets | Default |
 |-|-|-|
@@ -82,16 +84,20 @@ These hold for any data, and any sector and block sizes. Each rule's number is f
 - **Those three fit together:** given what they claim, the image that the writer gets is the source,
   with zeros in the listed ranges (src/whole_copy.stet).
 - **The simulated devices** (rule 5) serve each call as requests that are aligned and no larger than
-  a block, and those requests are what they count and sleep for. A run of reads that's unreadable
-  isn't served, and costs nothing. The reader and the writer only make calls that the devices allow.
-  The writer counts one write for each block, and a good read adds its blocks to the reader's count.
+  a block, and those requests are what they count. How long they really sleep is only tested. A run
+  of reads that's unreadable isn't served, and costs nothing. The reader and the writer only make
+  calls that the devices allow. The writer counts one write for each block, and a good read adds its
+  blocks to the reader's count.
 - **Bad ranges** (rule 3). A read that touches a `--bad` range is never answered with data, and any
-  other is only unreadable if the file says so. The report's list is sorted and merged, and has just
-  the bytes that the threads listed.
+  other is only unreadable if the file's own read failed. The report's list is sorted and merged,
+  and has just the bytes that the threads listed. Which of the system's errors mean a bad sector,
+  and how the list is printed, are only tested.
+- **Opening** (rules 1 and 7). The only file that's emptied or written is the open destination, once
+  it's been found not to be the open source, and has been locked if its disk has locks. It's emptied
+  before the copy starts, and a refusal leaves its bytes alone.
 - **Finishing** (rule 7). The writer only succeeds once the copy's length has been set and then
   synced. A failed write or flush fails its thread. The report is only printed for a copy that
-  returned, which exits with 0 only if nothing is listed, and with 1 only if something is. The
-  destination isn't opened until it's been found not to be the source.
+  returned, which exits with 0 only if nothing is listed, and with 1 only if something is.
 
 ### Where the proofs stop
 
@@ -99,9 +105,9 @@ These hold for any data, and any sector and block sizes. Each rule's number is f
   its own calls, and the ring of any order of calls. The lemma that joins them restates the reader's
   claims as its conditions, and nothing checks that restatement. That the threads share one ring,
   all run, hear the wakes that are meant for them, and pass on their results and failures is tested.
-- **At the files.** The reader's claims suppose that the source's bytes don't change. The code on
-  the files is proved to pass on the right offsets, bytes and length. That it has the right files,
-  and that a new destination reads as zeros, is tested.
+- **At the files.** The claims suppose that no other program changes either file meanwhile. The code
+  on the files is proved to pass on the right offsets, bytes and length. That it has the right
+  files, and that an emptied destination reads as zeros, is tested.
 - **At a panic or a hang.** Nothing is proved never to panic, or to end. A copier that failed every
   time would meet most of these claims, so that a copy succeeds is tested.
 
@@ -109,8 +115,8 @@ These hold for any data, and any sector and block sizes. Each rule's number is f
 
 - The ring refuses a batch that no thread holds, and the writer refuses a delivery that doesn't
   follow the last one. Each simulated device refuses a call that it doesn't allow. These are panics.
-- The source can only be opened to read, by the limits in package.stet. A copy fails if the source's
-  size or modification time changes.
+- Only the destination can be opened to write, by the limits in package.stet. A copy fails if the
+  source's size or modification time changes.
 
 ## What's only tested
 
@@ -121,6 +127,9 @@ These hold for any data, and any sector and block sizes. Each rule's number is f
   on a ring of a few slots, and with the whole copier's steps in many orders.
 - The overlap, the waiting times and the delay for a rate are tested exactly on a simulated clock.
   The overlap is also tested roughly on a real one.
-- Reading the options and writing the report's text are tested.
-- That a finished copy is whole and durable is tested with failing disks, kills and power cuts. A
-  failed flush is tested with a fake destination.
+- Reading the options and writing the report's text are tested, and so is keeping the report out of
+  both files.
+- A second copy, and a destination that becomes a link to the source, are tried at each of a copy's
+  file operations. Bad sectors are also tried on a simulated disk, below the simulated source.
+- That a finished copy is whole and durable is tested with failing disks, kills and power cuts, and
+  through a link. A failed flush is tested with a fake destination.
