@@ -1,36 +1,37 @@
 # Notes
 
 ## Open questions
-- SPEC.md doesn't say what a simulated device is. Here it's an ordinary file, with a sector size, a
-  block size, a speed and unreadable spots that the command line gives it. Its block size limits the
-  simulated requests, which are what's counted and delayed. The file behind it gets consecutive
-  blocks in one system call.
-- SPEC.md has "a reader and a writer". Here the reader is up to four threads if the source has no
-  delay, and its times in the report are their averages.
-- "Each side's waiting time" could mean waiting for the other side or for its own device. The report
-  gives the first as waiting, and the rest as working.
-- SPEC.md doesn't say what a failed copy leaves. As with `dd`, the destination is written in place,
-  so what was saved stays, and its old contents are gone. It prints no bad ranges, so its zeros
-  can't be told from lost sectors. A sector size that doesn't fit in memory, or a file in /sys
-  that's shorter than its size, only fails once the destination has been emptied. The alternative is
-  to write a new file and rename it, which needs room for both and saves nothing from a failed copy.
-- Should a copy notice more of what other programs do meanwhile? If one that ignores the lock writes
-  or empties the destination, or rewrites the source and puts its time back as `cp -p` can, the copy
-  is wrong and still exits with 0. Checking the source's ctime would catch the second, but would
-  also fail a good copy after a chmod or a rename.
-- Should a new copy be as private as its source? As with `dd`, it gets the usual permissions, so a
-  copy of a 0600 image is 0644 under the usual umask. `cp` would keep it private.
+- Should an empty file count as a map without ranges? Here it's malformed, since its first line
+  isn't the source's length. So `--map` with the name of some empty file can't wipe a rescue.
+- How much is "in flight"? Here it's whatever hasn't reached the real disk: the batches that are
+  being read, the ring, the writer's unfinished block, and what the system hasn't flushed. A bad
+  sector doesn't wait for any of those if the destination is zero there already.
 
 ## Rules that must always hold
-1. Every byte that can be read is at the same offset in my copy, even if it's beside a bad sector.
+1. Every wanted byte that can be read is at the same offset in my copy, even if it's beside a bad
+   sector. A fresh copy wants every byte. A resumed one wants those that its map calls untried, and
+   with `--retry` the bad ones too.
 2. My copy is exactly as long as the source.
-3. Every sector that can't be read is zeros in my copy and is listed, and nothing else is listed.
+3. Every wanted byte whose sector can't be read is zero in my copy and is listed. Nothing else is
+   listed, but for the map's bad bytes that weren't retried.
 4. A block becomes a hole only when all of it is zero.
 5. Neither simulated device is ever asked for a transfer that's misaligned or larger than its block.
 6. Neither side waits for the other while the ring has work for it, and a copy never hangs.
 7. My source is never changed, and a copy that failed is never reported as finished.
+8. Whenever a run stops, even by a kill or a power cut, the map is whole: what it calls good is the
+   source's in my copy, and what it calls bad is zero. The same command then finishes the copy.
+9. A byte that's recorded as good is never lost, even if its sector has since become unreadable.
 
 ## Other rules
+- A device is an ordinary file. Its block size limits the simulated requests, which are what's
+  counted and delayed. The file gets consecutive blocks in one system call.
+- A side is waiting while the other holds it up, and working for the rest of its time. The reader's
+  times are the averages of its threads.
+- A failed copy prints no bad ranges, and its map stays as it was last saved. A sector size that
+  doesn't fit in memory, or a file in /sys that's shorter than its size, only fails once the
+  destination has been emptied.
+- Nothing watches for programs that ignore the lock. If one writes the destination, or rewrites the
+  source and puts its time back, the copy is wrong and still exits with 0.
 - Both files have to be regular files, though links to them are followed. A source that holds more
   than its size says, as in /proc, is refused.
 - Neither file may be standard output, since the report goes there. That isn't checked if
@@ -43,11 +44,16 @@
 - Several blocks are first read from the real file together. If that fails, it isn't counted or
   delayed, and is halved down to single blocks, which are.
 - A real read or write has no time limit, so a dead network mount holds up the copy.
-- A sector is given up after one failed read of it alone. There are no retries.
-- A bad range is whole source sectors, but stops at the end of the source. A `--bad` range beyond
-  the last sector does nothing.
+- A sector is given up after one failed read of it alone. Only a later run tries it again.
+- A bad range is the wanted bytes of whole source sectors, so it stops at the end of the source. A
+  `--bad` range beyond the last sector does nothing.
 - Zeros that stand for bad sectors can become holes too, and so can a last, short block.
 - A hole takes none of the simulated destination's time. Whether it saves space is up to the real
   file system, whose own blocks may be larger.
 - A simulated delay is added to the real file's time, and a failed read is delayed like any other.
-- Only the contents are copied, and not the source's permissions or times.
+- Only the contents are copied, and not the source's times. New files get the usual permissions.
+- A map has no blank lines, comments or extra spaces. Its lines may end in CR LF.
+- A run saves its map before it changes the destination. A retry's first save makes all the bad
+  bytes untried, so a stopped retry's map lists only those that have failed again.
+- A resumed run counts a write or a hole for each block that has a wanted byte. It's a hole if it was
+  all zeros and stays so.
