@@ -66,8 +66,10 @@ fn report_error(exit_code: u8, message: Str) -> u8 {
 
 fn main() -> u8 {
   // Only a copy that has finished is reported, and the exit code says whether it lost any bytes.
-  claim before io.write_stdout(text) {
-    any copy_file(_, _, _) returned report { text == report.text().bytes }
+  claim before io.write_stdout(printed) {
+    any Options.plan(given) returned _ {
+      any copy_file(_, _, _) returned report { printed == report.text(given.brief).bytes }
+    }
   }
 
   claim if result == 1 {
@@ -88,6 +90,7 @@ fn main() -> u8 {
     }
   }
 
-  io.write_stdout(report.text()) catch e { return report_error(3, "the report was lost: {e}") }
+  text = report.text(options.brief)
+  io.write_stdout(text) catch e { return report_error(3, "the report was lost: {e}") }
   if report.has_lost_bytes() { 1 } else { 0 }
 }

@@ -85,6 +85,14 @@ test "bad sectors are zeroed and listed, and the exit code says so" with scenari
   })
 }
 
+test "--brief prints only the bad ranges" with scenarios {
+  with_tool(() => {
+    expect run_command("in out --brief") == CommandResult { stdout: "no bad ranges\n" }
+    expect run_command("in out --brief --source-sector 4 --bad 5..6")
+      == CommandResult { exit_code: 1, stdout: "1 bad range, 4 bytes filled with zeros:\n  4..8\n" }
+  })
+}
+
 test "--no-holes writes the zeros" with scenarios {
   with_tool(() => {
     write_file("zeros", [u8(0); 1500])

@@ -25,6 +25,7 @@ pub data Options {
   dest_rate: SizeOption?,         // bytes written per second (default: no limit)
   no_holes: Bool,                 // write blocks of zeros too
   ring: SizeOption?,              // the ring's size (default: 1536K, 4M with delays, or 4 blocks)
+  brief: Bool,                    // print only the bad ranges
 }
 
 pub Options is cli.Cli {

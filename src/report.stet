@@ -40,7 +40,8 @@ pub fn Report.has_lost_bytes(self) -> Bool {
   not @reading.bad.ranges.is_empty()
 }
 
-pub fn Report.text(self) -> Text {
+pub fn Report.text(self, is_brief: Bool = false) -> Text {
+  if is_brief { return bad_range_lines(@reading.bad) }
   "copied {@length.with_noun("byte", "bytes")} in {seconds(@elapsed)}\n"
     + @reading.line()
     + @writing.line()
