@@ -69,3 +69,79 @@ pub fn RangeSet.overlaps(self, other: Range) -> Bool {
 
   @ranges.get(next) is some(range) and range.start < other.end
 }
+
+// The offsets from 0 up to `end`.
+pub fn RangeSet.below(end: Int) -> RangeSet {
+  claim every offset: Int { result.has(offset) == (0 <= offset < end) }
+
+  var set = RangeSet()
+  if end > 0 { set.add(Range { start: 0, end }) }
+  set
+}
+
+// The first stretch of the set that's at or after `from`.
+pub fn RangeSet.first_from(self, from: Int) -> Range? {
+  claim if result is some(part) {
+    from <= part.start
+      and not @has(part.end)
+      and every offset in from..part.end { @has(offset) == (offset >= part.start) }
+  } else {
+    @ends_by(from)
+  }
+
+  range = try @ranges.get(@ranges.partition_point(each => each.end <= from))
+  Range { start: max(range.start, from), end: range.end }
+}
+
+pub fn RangeSet.union(self, other: RangeSet) -> RangeSet {
+  claim every offset: Int { result.has(offset) == (@has(offset) or other.has(offset)) }
+
+  RangeSet.of(@ranges + other.ranges)
+}
+
+pub fn RangeSet.intersection(self, other: RangeSet) -> RangeSet {
+  claim every offset: Int { result.has(offset) == (@has(offset) and other.has(offset)) }
+
+  @without(@without(other))
+}
+
+pub fn RangeSet.without(self, other: RangeSet) -> RangeSet {
+  claim every offset: Int {
+    result.has(offset) == (@has(offset) and not other.has(offset))
+  }
+
+  var set = RangeSet()
+  for done, range in @ranges {
+    invariant every offset: Int {
+      set.has(offset) == (is_in(@ranges[..done], offset) and not other.has(offset))
+    }
+
+    set.add_gaps(other, range)
+  }
+
+  set
+}
+
+// Adds the parts of `range` that `other` doesn't have.
+fn RangeSet.add_gaps(edit self, other: RangeSet, range: Range) {
+  proved require @ends_by(range.start)
+  claim every offset: Int {
+    @has(offset)
+      == ((old self).has(offset) or (range.start <= offset < range.end and not other.has(offset)))
+  }
+
+  var at = range.start
+  while at < range.end {
+    invariant at >= range.start and every offset: Int {
+      @has(offset)
+        == ((old self).has(offset)
+          or (range.start <= offset < min(at, range.end) and not other.has(offset)))
+    }
+
+    part = other.first_from(at)
+    end = min(part?.start else range.end, range.end)
+    prove if @ranges.last() is some(last) { @has(last.start) }
+    if at < end { @add(Range { start: at, end }) }
+    at = part?.end else range.end
+  }
+}

@@ -12,3 +12,15 @@ test "a set of unsorted ranges has just their bytes" (spans: List<Span>, probe: 
   wanted = probe.range()
   expect set.overlaps(wanted) == members.any(i => wanted.start <= i < wanted.end)
 }
+
+fn members(set: RangeSet) -> List<Int> {
+  List.filled_by(30, i => i).filter(i => set.ranges.any(range => range.start <= i < range.end))
+}
+
+test "sets combine byte by byte" (first: List<Span>, second: List<Span>, from: Offset) {
+  (a, b) = (RangeSet.of(first.map(Span.range)), RangeSet.of(second.map(Span.range)))
+  expect members(a.without(b)) == members(a).filter(i => not members(b).has(i))
+  expect members(a.intersection(b)) == members(a).filter(i => members(b).has(i))
+  expect members(a.union(b)) == (members(a) + members(b.without(a))).sorted()
+  expect a.first_from(from) == copy a.without(RangeSet.below(from)).ranges.first()
+}
