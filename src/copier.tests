@@ -162,7 +162,7 @@ Stalling is Destination {
     if Timer.sleep(1m) is :woke { Destination.write(at, bytes) } else { :canceled }
   }
 
-  forward flush, finish
+  forward read, flush, finish
 }
 
 test "several threads can read at once, and run out of slots or buffers behind a stalled writer" {
@@ -302,7 +302,7 @@ LateFailure is Destination {
     :failed(io.error("out", :other))
   }
 
-  forward write, finish
+  forward read, write, finish
 }
 
 test "a flush that fails after the final sync still fails the copy"

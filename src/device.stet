@@ -73,8 +73,12 @@ pub port Source {
   read(at: Int, edit into: [u8]) within forever -> done | unreadable | failed(io.Error)
 }
 
-// A destination starts empty, and reads as zeros wherever it hasn't been written.
+// A destination starts empty unless the copy is resumed. It reads as zeros wherever it has never
+// been written.
 pub port Destination {
+  // Reads back one request's worth, or a run's.
+  read(at: Int, edit into: [u8]) within forever -> done | failed(io.Error)
+
   // Writes a run of blocks.
   write(at: Int, bytes: [u8]) within forever -> done | failed(io.Error)
 

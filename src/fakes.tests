@@ -37,6 +37,13 @@ pub locked type MemoryDestination {
 }
 
 pub MemoryDestination is Destination {
+  fn read(self, at: Int, edit into: [u8]) -> Destination.read {
+    expect_legal(@geometry, at, into.size)
+    expect at + into.size - @geometry.sector < @bytes.size
+    for i in 0..into.size { into[i] = @bytes.get(at + i) else 0 }
+    :done
+  }
+
   fn write(edit self, at: Int, bytes: [u8]) -> Destination.write {
     expect_legal(@geometry, at, bytes.size)
     for start in at..at + bytes.size by @geometry.block { @requests.push(start) }

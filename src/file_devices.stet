@@ -63,9 +63,30 @@ pub SourceFile is Source {
   }
 }
 
-pub data DestinationFile { file: read io.File }
+pub data DestinationFile { file: read io.File, length: Size }
 
 pub DestinationFile is Destination {
+  fn read(self, at: Int, edit into: [u8]) -> Destination.read {
+    // It gives what the file has up to the copy's length.
+    claim if result is :done {
+      any Disk.read_at(handle, from, bytes) returned :ok(count) {
+        handle == @file.handle
+          and from == at
+          and count == min(into.size, @length - at)
+          and every i in 0..count { into[i] == bytes[i] }
+      }
+    }
+
+    count = match Disk.read_at(@file.handle, at, edit into) {
+      :ok(count) => count
+      :failed(reason) => return :failed(@file.error(reason))
+    }
+
+    if count != min(into.size, @length - at) { return :failed(@file.error(:changed)) }
+    into[count..].fill(0)
+    :done
+  }
+
   fn write(self, at: Int, bytes: [u8]) -> Destination.write {
     claim before io.File.write_at(_, to, run) { to == at and run == bytes }
     claim (result is :done) == (io.File.write_at returned _)

@@ -22,9 +22,24 @@ test "only a failing disk makes a read unreadable, and a short file is an error"
   }
 }
 
+test "the destination is read back, and damage there is a failure" {
+  Fs.files["out"] = copy "abc".bytes
+  file = io.open_to_write("out")
+  var buffer = [u8(9); 4]
+  with Destination = DestinationFile { file, length: 3 } {
+    expect Destination.read(0, edit buffer) is :done and buffer == ['a', 'b', 'c', 0]
+
+    Disk.read_at.answer_next(:failed(:other))
+    expect Destination.read(0, edit buffer) is :failed(_)
+
+    file.resize(2)
+    expect Destination.read(0, edit buffer) is :failed(io.Error { reason: :changed, .. })
+  }
+}
+
 test "a flush syncs the file, and reports a failure" {
   file = io.open_to_write("out")
-  with Destination = DestinationFile { file } {
+  with Destination = DestinationFile { file, length: 0 } {
     expect Destination.flush() is :done
 
     Disk.sync.answer_next(:failed(:full))

@@ -52,7 +52,7 @@ fn copy_file(plan: Plan, from: Path, to: Path) -> Report {
     length = source.size()
     destination.resize(0)
     with Source = SourceFile { file: source, length },
-        Destination = DestinationFile { file: destination } {
+        Destination = DestinationFile { file: destination, length } {
       copier.run(plan, length, cores.count())
     }
   }) catch e {

@@ -122,6 +122,15 @@ pub fn SimulatedDestination.new(geometry: Geometry, speed: Speed) -> SimulatedDe
 }
 
 pub SimulatedDestination is Destination {
+  // Reading back is neither counted nor delayed.
+  fn read(self, at: Int, edit into: [u8]) -> Destination.read {
+    if not @pacer.geometry.allows_read(at, into.size) {
+      panic("the destination doesn't allow this read")
+    }
+
+    Destination.read(at, edit into)
+  }
+
   fn write(edit self, at: Int, bytes: [u8]) -> Destination.write {
     // The file gets these bytes at this offset, and only once their requests have been served.
     claim @pacer.geometry == old @pacer.geometry and @pacer.has_served(old @pacer, at, bytes.size)

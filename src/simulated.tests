@@ -38,6 +38,18 @@ test "a run of writes takes as long as its blocks would one by one"
   expect Clock.monotonic() - start == 3s + 51s
 }
 
+test "reading the destination back takes no time"
+    with Destination = MemoryDestination { geometry, bytes: [u8(1); 8] } {
+  sim.set_max_delay(0ms)
+  start = Clock.monotonic()
+  var buffer = [u8(0); 4]
+  with Destination = SimulatedDestination(geometry, Speed { latency: 1s }) {
+    expect Destination.read(4, edit buffer) is :done and buffer == [1, 1, 1, 1]
+  }
+
+  expect Clock.monotonic() == start
+}
+
 test "a run of reads takes as long as its blocks would, or no time if it's unreadable"
     with Source = MemorySource { geometry, bytes: [u8(1); 300] } {
   sim.set_max_delay(0ms)
