@@ -347,7 +347,7 @@ fn write_all(plan: Plan, length: Size, thread: Int) -> Writing {
   }
 
   Backlog.close()
-  counts = writer.finish()
+  counts = writer.finish(length)
   Writing { counts, times: times_since(start, end.waiting) }
 }
 

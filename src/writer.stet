@@ -1,5 +1,7 @@
 // The writing side, which cuts a stream of bytes into the destination's blocks.
+import ./byte_ranges { Range }
 import ./device { Destination, Geometry, byte_at, has_only_zeros, is_part_of }
+import ./read_back
 import ./zeros { is_all_zero }
 
 pub type Writer {
@@ -12,6 +14,7 @@ pub type Writer {
 pub type Output {
   pub readonly geometry: Geometry,
   pub readonly leaves_holes: Bool,
+  pub readonly starts_empty: Bool,
   pub readonly position: Int = 0,
   pub readonly counts: Counts = Counts {},
 }
@@ -19,11 +22,11 @@ pub type Output {
 
 pub data Counts { written: Int = 0, holes: Int = 0 }
 
-pub fn Writer.new(geometry: Geometry, leaves_holes: Bool) -> Writer {
-  Writer { output: Output { geometry, leaves_holes } }
+pub fn Writer.new(geometry: Geometry, leaves_holes: Bool, starts_empty: Bool = true) -> Writer {
+  Writer { output: Output { geometry, leaves_holes, starts_empty } }
 }
 
-// How many bytes it has been given.
+// How many bytes it has been given, or told to keep.
 pub spec fn Writer.given(self) -> Int { @output.position + @partial.size }
 
 pub fn Writer.size(self) -> Int {
@@ -47,6 +50,10 @@ pub spec fn a_write_failed() -> Bool {
   any Destination.write(_, _) returned answer { answer is not :done }
 }
 
+spec fn Output.broke(self) -> Bool {
+  a_write_failed() or (not @starts_empty and read_back.a_read_failed())
+}
+
 // How many requests the writes so far stand for.
 pub spec fn writes_made(geometry: Geometry) -> Int {
   Destination.write.calls.sum(call => call.args.bytes.size.ceil_div(geometry.block))
@@ -66,8 +73,9 @@ pub spec fn is_right(image: [u8], block: Int, leaves_holes: Bool, at: Int, run: 
     and if leaves_holes { has_no_empty_block(image, at, at + run.size, block) }
 }
 
+// A block of zeros may have to be written over what a resumed copy's destination held.
 spec fn Output.may_write(self, image: [u8], at: Int, run: [u8]) -> Bool {
-  is_right(image, @geometry.block, @leaves_holes, at, run)
+  is_right(image, @geometry.block, @leaves_holes and @starts_empty, at, run)
 }
 
 // A block starts at `start`, and each one from there up to `end` has data.
@@ -89,6 +97,7 @@ spec fn Output.has_counted(self, before: Output) -> Bool {
 spec fn Output.follows(self, before: Output) -> Bool {
   @geometry == before.geometry
     and @leaves_holes == before.leaves_holes
+    and @starts_empty == before.starts_empty
     and @position >= before.position
 }
 
@@ -106,7 +115,7 @@ pub fn Writer.add(edit self, bytes: [u8]) {
   }
 
   claim @output.follows(was.output)
-  claim if fails { a_write_failed() } else { @given() == was.given() + bytes.size }
+  claim if fails { was.output.broke() } else { @given() == was.given() + bytes.size }
   claim if succeeds { @output.has_counted(was.output) and not a_write_failed() }
   claim every image: List<u8> {
     if succeeds and was.holds_part_of(image) and is_part_of(image, was.given(), bytes) {
@@ -131,7 +140,8 @@ pub fn Writer.add(edit self, bytes: [u8]) {
   @partial.extend(bytes[end..])
 }
 
-// Takes this many zeros as `add` would, but without looking at the holes that they make.
+// Takes this many zeros as `add` would, but without looking at the holes that they make. So the
+// destination has to be zeros there already.
 pub fn Writer.add_zeros(edit self, count: Size) {
   require @output.leaves_holes
   spec was = old self
@@ -146,7 +156,7 @@ pub fn Writer.add_zeros(edit self, count: Size) {
   }
 
   claim @output.follows(was.output)
-  claim if fails { a_write_failed() } else { @given() == end }
+  claim if fails { was.output.broke() } else { @given() == end }
   claim if succeeds { @output.has_counted(was.output) and not a_write_failed() }
   claim every image: List<u8> {
     if succeeds and was.holds_part_of(image) and has_only_zeros(image, was.given(), end) {
@@ -171,9 +181,64 @@ pub fn Writer.add_zeros(edit self, count: Size) {
   @partial.grow_by(left % size, 0)
 }
 
+// Leaves the destination's own bytes as they are, up to `end`. Those that share a block with new
+// bytes are read back to be written with them, so new bytes have to follow unless a block ends
+// here.
+pub fn Writer.keep_until(edit self, end: Int) {
+  require end >= @size()
+  spec was = old self
+  spec block_end = was.given().round_up(was.output.geometry.block)
+  claim before Destination.write(at, run) { was.output.geometry.allows_run(at, run.size) }
+  claim before Destination.write(at, run) {
+    every image: List<u8> {
+      if was.holds_part_of(image) and read_back.gives(image, was.given(), end) {
+        was.output.may_write(image, at, run)
+      }
+    }
+  }
+
+  // It writes no block but the one that new bytes had begun.
+  claim before Destination.write(at, run) {
+    was.output.position <= at and at + run.size <= block_end
+  }
+
+  claim @output.follows(was.output)
+  claim if succeeds { @given() == end }
+  claim if succeeds { @output.has_counted(was.output) and not a_write_failed() }
+  claim every image: List<u8> {
+    if succeeds and was.holds_part_of(image) and read_back.gives(image, was.given(), end) {
+      @holds_part_of(image)
+        and skips_only_zeros(
+          image,
+          was.output.position,
+          min(was.given(), @output.position),
+          @output.leaves_holes,
+        )
+    }
+  }
+
+  geometry = @output.geometry
+  var block = replace(edit @partial, [])
+  start = @output.position
+  last_start = end - end % geometry.block
+  if last_start > start {
+    if not block.is_empty() {
+      read_back.append(geometry, start + block.size, start + geometry.block, edit block)
+      @output.put(block)
+      block.clear()
+    }
+
+    @output.position = last_start
+  }
+
+  read_back.append(geometry, last_start + block.size, end, edit block)
+  @partial = block
+}
+
 // Writes the last, short block. The device only takes whole sectors, so the block is padded, and
 // the padding is then cut off. Setting the length also covers any holes at the end.
-pub fn Writer.finish(take self) -> Counts {
+pub fn Writer.finish(take self, length: Int) -> Counts {
+  require @size() == length or @size() % @output.geometry.block == 0
   claim before Destination.write(at, run) { at == @output.position and @partial.is_prefix_of(run) }
   claim before Destination.write(at, run) {
     @output.geometry.allows_run(at, run.size) and Destination.finish never called
@@ -181,14 +246,14 @@ pub fn Writer.finish(take self) -> Counts {
 
   claim before Destination.write(at, run) {
     every image: List<u8> {
-      if @holds_part_of(image) and image.size == @given() { @output.may_write(image, at, run) }
+      if @holds_part_of(image) and image.size == length { @output.may_write(image, at, run) }
     }
   }
 
-  claim before Destination.finish(length) {
-    length == @given() and every image: List<u8> {
+  claim before Destination.finish(size) {
+    size == length and every image: List<u8> {
       if @holds_part_of(image) {
-        skips_only_zeros(image, @output.position, length, @output.leaves_holes)
+        skips_only_zeros(image, @output.position, @given(), @output.leaves_holes)
       }
     }
   }
@@ -199,11 +264,10 @@ pub fn Writer.finish(take self) -> Counts {
   }
 
   claim if fails {
-    a_write_failed() or any Destination.finish(_) returned answer { answer is not :done }
+    @output.broke() or any Destination.finish(_) returned answer { answer is not :done }
   }
 
   var output = take @output, block = take @partial
-  length = output.position + block.size
   if not block.is_empty() {
     block.grow_to(block.size.round_up(output.geometry.sector), 0)
     output.put(block)
@@ -230,7 +294,7 @@ fn Output.put(edit self, blocks: [u8]) {
   claim @follows(old self)
   claim if succeeds { @has_counted(old self) and not a_write_failed() }
   claim if fails {
-    a_write_failed() and @position % @geometry.block == 0
+    @broke() and @position % @geometry.block == 0
   } else {
     @position == old @position + blocks.size
   }
@@ -239,7 +303,12 @@ fn Output.put(edit self, blocks: [u8]) {
     if succeeds and is_part_of(image, old @position, blocks) { @has_written(old self, image) }
   }
 
-  var run_start = 0
+  // It never leaves other bytes where zeros belong.
+  claim if succeeds and not @starts_empty {
+    every offset in old @position..@position { is_written(offset) or read_back.gave_zero(offset) }
+  }
+
+  var run_start = 0, scratch = List<u8>()
   if @leaves_holes {
     for at in 0..blocks.size by @geometry.block {
       invariant @has_counted(old self)
@@ -250,19 +319,29 @@ fn Output.put(edit self, blocks: [u8]) {
       invariant every image: List<u8> {
         if is_part_of(image, old @position, blocks) {
           @has_written(old self, image)
-            and has_no_empty_block(image, @position, old @position + at, @geometry.block)
+            and if @starts_empty {
+              has_no_empty_block(image, @position, old @position + at, @geometry.block)
+            }
+        }
+      }
+
+      invariant if not @starts_empty {
+        every offset in old @position..@position {
+          is_written(offset) or read_back.gave_zero(offset)
         }
       }
 
       end = min(at + @geometry.block, blocks.size)
-      if is_all_zero(blocks[at..end]) {
+      place = Range { start: @position + at - run_start, end: @position + end - run_start }
+      if is_all_zero(blocks[at..end])
+          and (@starts_empty or read_back.is_blank(@geometry, place, edit scratch)) {
         @write(blocks[run_start..at])
         @counts.holes += 1
         @position += end - at
         run_start = end
       } else {
         prove every image: List<u8> {
-          if is_part_of(image, old @position, blocks) {
+          if @starts_empty and is_part_of(image, old @position, blocks) {
             has_no_empty_block(image, @position, old @position + end, @geometry.block)
           }
         } by {

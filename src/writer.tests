@@ -23,7 +23,7 @@ test "a block is a hole exactly when it's all zeros, however the bytes arrive" (
     expect writer.size() == stream.size
   }
 
-  counts = writer.finish()
+  counts = writer.finish(stream.size)
 
   var written = List<Int>(), holes = 0
   for at in 0..stream.size by geometry.block {
@@ -41,5 +41,32 @@ test "the blocks between two holes are written in one call"
   var writer = Writer(Destination.geometry, true)
   writer.add([1, 0, 0, 2, 0, 0, 3, 3, 4, 4, 5, 5])
   expect Destination.write.calls.map(call => call.args.at) == [0, 6]
-  expect writer.finish() == Counts { written: 5, holes: 1 }
+  expect writer.finish(12) == Counts { written: 5, holes: 1 }
+}
+
+test "a resumed writer keeps the bytes around new ones, and writes no other block"
+    with Destination = MemoryDestination {
+      geometry: Geometry { sector: 2, block: 4 },
+      bytes: "abcdefghijklmnopqrst".bytes,
+    } {
+  var writer = Writer(Destination.geometry, true, starts_empty: false)
+  for (at, piece) in [(1, "B"), (3, "DE"), (14, "O")] {
+    writer.keep_until(at)
+    writer.add(piece)
+  }
+
+  writer.keep_until(16)
+  expect writer.finish(20) == Counts { written: 3 }
+  expect Destination.bytes == "aBcDEfghijklmnOpqrst".bytes and Destination.requests == [0, 4, 12]
+}
+
+test "a resumed writer only leaves a hole where the destination has zeros already"
+    with Destination = MemoryDestination {
+      geometry: Geometry { sector: 1, block: 2 },
+      bytes: [0, 0, 0, 9, 0, 0, 9],
+    } {
+  var writer = Writer(Destination.geometry, true, starts_empty: false)
+  writer.add([u8(0); 7])
+  expect writer.finish(7) == Counts { written: 2, holes: 2 }
+  expect Destination.bytes == [u8(0); 7] and Destination.requests == [2, 6]
 }
