@@ -3,6 +3,10 @@
 // The bytes from `start` up to, but not including, `end`.
 pub data Range { start: Int, end: Int } where 0 <= start < end
 
+pub fn Range.size(self) -> Int { @end - @start }
+
+pub spec fn Range.has(self, offset: Int) -> Bool { @start <= offset < @end }
+
 pub type RangeSet { pub readonly ranges: List<Range> = [] }
   // The ranges are in order, and no two overlap or touch.
   claim every i in 0..@ranges.size {
@@ -42,7 +46,7 @@ pub fn RangeSet.add(edit self, range: Range) {
   }
 }
 
-pub fn RangeSet.byte_count(self) -> Int { @ranges.sum(range => range.end - range.start) }
+pub fn RangeSet.byte_count(self) -> Int { @ranges.sum(Range.size) }
 
 // The ranges may overlap, and may be in any order.
 pub fn RangeSet.of(ranges: [Range]) -> RangeSet {
@@ -144,4 +148,15 @@ fn RangeSet.add_gaps(edit self, other: RangeSet, range: Range) {
     if at < end { @add(Range { start: at, end }) }
     at = part?.end else range.end
   }
+}
+
+// The whole sectors that the set touches, as far as `length`.
+pub fn RangeSet.widened(self, sector: Size, length: Size) -> RangeSet {
+  require sector > 0
+  proved require @ends_by(length)
+
+  RangeSet.of(@ranges.map(range => Range {
+    start: range.start - range.start % sector,
+    end: min(range.end.round_up(sector), length),
+  }))
 }

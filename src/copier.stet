@@ -1,8 +1,11 @@
 // Runs the reader and the writer at once, on threads of their own, with the ring between them.
 import cores
-import ./byte_ranges { RangeSet }
+import ./batches { Batches }
+import ./byte_ranges { Range, RangeSet }
 import ./device { ByteCount, Destination, Geometry, Source, byte_at }
 import ./flusher { Backlog, Unflushed }
+import ./job { Job }
+import ./read_back
 import ./reader { Reader, failed_alone, source_holds }
 import ./report { Reading, Report, Times, Writing }
 import ./ring { Handoff, SharedRing, Span }
@@ -38,6 +41,10 @@ fn Plan.batch_size(self) -> ByteCount {
   blocks * @source.block
 }
 
+fn Plan.batches(self, job: Job) -> Batches {
+  Batches(@source, job.length(), job.wanted, @batch_size())
+}
+
 // The time that the slower device is made to take over this many bytes.
 fn Plan.longest_delay(self, size: Size) -> Duration {
   max(
@@ -52,34 +59,33 @@ fn Plan.longest_delay(self, size: Size) -> Duration {
 fn Plan.drops_zeros(self) -> Bool { @leaves_holes and @destination_speed.is_unlimited() }
 
 // A small source doesn't need more buffers than it has batches.
-fn Plan.buffer_count(self, length: Size) -> Size {
-  max(1, min(@ring_size, length).ceil_div(@batch_size()))
+fn Plan.buffer_count(self, batches: Batches) -> Size {
+  max(1, min(@ring_size.ceil_div(@batch_size()), batches.count))
 }
 
 const max_reading_threads = 4
 
 // A slow device takes one request at a time. Without delays, reading is work for the processor, so
 // threads can share it.
-fn Plan.reading_threads(self, length: Size, core_count: Int) -> Int {
-  claim 1 <= result <= @buffer_count(length)
+fn Plan.reading_threads(self, batches: Batches, core_count: Int) -> Int {
+  claim 1 <= result <= @buffer_count(batches)
   claim if not @source_speed.is_unlimited() { result == 1 }
 
   if not @source_speed.is_unlimited() { return 1 }
-  max(1, min(min(core_count, max_reading_threads), @buffer_count(length)))
+  max(1, min(min(core_count, max_reading_threads), @buffer_count(batches)))
 }
 
 // The reader's other threads take their buffers out of the ring's share. There are extra slots for
 // zeros, which need no buffer, so that each thread can get a whole span ahead of the others.
-fn Plan.new_ring(self, length: Size, readers: Int) -> SharedRing {
-  proved require readers <= @buffer_count(length)
+fn Plan.new_ring(self, batches: Batches, readers: Int) -> SharedRing {
+  proved require readers <= @buffer_count(batches)
 
-  // Its batches just cover the source, and it has a buffer to trade for the first that's filled.
-  claim (result.batch_count - 1) * @batch_size() < length <= result.batch_count * @batch_size()
-  claim not result.spares.is_empty()
+  // It has just these batches, and a buffer to trade for the first that's filled.
+  claim result.batch_count == batches.count and not result.spares.is_empty()
 
-  batches = length.ceil_div(@batch_size())
-  buffers = @buffer_count(length)
-  SharedRing(batches, buffers + min(batches, 2 * readers * @max_span), buffers - (readers - 1))
+  buffers = @buffer_count(batches)
+  slots = buffers + min(batches.count, 2 * readers * @max_span)
+  SharedRing(batches.count, slots, buffers - (readers - 1))
 }
 
 // Carries each thread's part of the report back from it.
@@ -101,13 +107,22 @@ fn Collected.parts(self) -> (List<Reading>, Writing?) {
   (@readings, @writing)
 }
 
-// Copies a Source of this length to the Destination, each through the simulated device that the
-// plan describes. If any thread fails, the others are canceled.
-pub fn run(plan: Plan, length: Size, core_count: Int = 1) -> Report {
-  // The ring, both sides and their devices all go by this plan and this length.
-  claim before Plan.new_ring(its_plan, its_length, _) { its_plan == plan and its_length == length }
-  claim before read_all(its_plan, its_length, _) { its_plan == plan and its_length == length }
-  claim before write_all(its_plan, its_length, _) { its_plan == plan and its_length == length }
+// Copies the job's wanted bytes from the Source to the Destination, each through the simulated
+// device that the plan describes. If any thread fails, the others are canceled.
+pub fn run(plan: Plan, job: Job, core_count: Int = 1) -> Report {
+  // The ring, both sides and their devices all go by this plan, this job and its batches.
+  claim before Plan.new_ring(its_plan, its_batches, _) {
+    its_plan == plan and Plan.batches(plan, job) returned its_batches
+  }
+
+  claim before read_all(its_plan, its_job, its_batches, _) {
+    its_plan == plan and its_job == job and Plan.batches(plan, job) returned its_batches
+  }
+
+  claim before write_all(its_plan, its_job, its_batches, _) {
+    its_plan == plan and its_job == job and Plan.batches(plan, job) returned its_batches
+  }
+
   claim before SimulatedSource.new(geometry, speed, bad_spots) {
     geometry == plan.source and speed == plan.source_speed and bad_spots == plan.bad_spots
   }
@@ -116,36 +131,46 @@ pub fn run(plan: Plan, length: Size, core_count: Int = 1) -> Report {
     geometry == plan.destination and speed == plan.destination_speed
   }
 
-  // The report has every bad range that the threads left in Results, and no other.
+  // A wanted byte ends as bad if a thread left it in Results, and otherwise as good. The rest of
+  // the map stays as it was.
   claim if succeeds {
-    result.length == length
+    result.map.length == job.map.length
       and any Collected.parts(_) returned parts {
         every offset: Int {
-          result.reading.bad.has(offset) == any reading in parts.0 { reading.bad.has(offset) }
+          if job.wanted.has(offset) {
+            result.map.bad.has(offset) == any reading in parts.0 { reading.bad.has(offset) }
+              and result.map.good.has(offset) != result.map.bad.has(offset)
+          } else {
+            result.map.bad.has(offset) == job.map.bad.has(offset)
+              and result.map.good.has(offset) == job.map.good.has(offset)
+          }
         }
       }
   }
 
   start = Clock.monotonic()
-  readers = plan.reading_threads(length, core_count)
-  flushers = Int(length > plan.bytes_per_flush)
-  with Handoff = plan.new_ring(length, readers),
+  batches = plan.batches(job)
+  readers = plan.reading_threads(batches, core_count)
+  flushers = Int(job.length() > plan.bytes_per_flush)
+  with Handoff = plan.new_ring(batches, readers),
       Backlog = Unflushed(plan.bytes_per_flush),
       Results = Collected {} {
-    cores.each(readers + 1 + flushers, thread => run_thread(plan, length, readers, thread))
+    cores.each(readers + 1 + flushers, thread => run_thread(plan, job, batches, readers, thread))
 
     (readings, some(writing)) = Results.parts() else panic("both sides have finished")
+    reading = Reading.joined(readings)
     Report {
-      length,
+      map: job.map.with_results(job.wanted, reading.bad),
+      already_good: if job.is_resumed { job.map.good.byte_count() } else { none },
       elapsed: Clock.monotonic() - start,
-      reading: Reading.joined(readings),
+      reading,
       writing,
     }
   }
 }
 
 // The first threads read, the next one writes, and any other flushes.
-fn run_thread(plan: Plan, length: Size, readers: Int, thread: Int) {
+fn run_thread(plan: Plan, job: Job, batches: Batches, readers: Int, thread: Int) {
   // A thread only succeeds if its work did, and it leaves just that work's results.
   claim before Results.add_reading(reading) { read_all returned reading }
   claim before Results.set_writing(writing) { write_all returned writing }
@@ -157,11 +182,11 @@ fn run_thread(plan: Plan, length: Size, readers: Int, thread: Int) {
 
   if thread < readers {
     with Source = SimulatedSource(plan.source, plan.source_speed, plan.bad_spots) {
-      Results.add_reading(read_all(plan, length, thread))
+      Results.add_reading(read_all(plan, job, batches, thread))
     }
   } else if thread == readers {
     with Destination = SimulatedDestination(plan.destination, plan.destination_speed) {
-      Results.set_writing(write_all(plan, length, thread))
+      Results.set_writing(write_all(plan, job, batches, thread))
     }
   } else {
     flusher.run()
@@ -169,16 +194,18 @@ fn run_thread(plan: Plan, length: Size, readers: Int, thread: Int) {
 }
 
 // This thread has handed in a zero for this offset, by dropping its batch or by sending it.
-spec fn became_zero(offset: Int, batch_size: Int) -> Bool {
-  any Handoff.drop(number) returned _ { number * batch_size <= offset < (number + 1) * batch_size }
-    or any Handoff.fill(span, bytes) returned _ { bytes.get(offset - span.start * batch_size) == 0 }
+spec fn became_zero(offset: Int, batches: Batches) -> Bool {
+  any Handoff.drop(number) returned _ { batches.start(number) <= offset < batches.end(number) }
+    or any Handoff.fill(span, bytes) returned _ {
+      bytes.get(offset - batches.start(span.start)) == 0
+    }
 }
 
-spec fn lost_bytes_became_zeros(reader: Reader, batch_size: Int) -> Bool {
+spec fn lost_bytes_became_zeros(reader: Reader, batches: Batches) -> Bool {
   every image: List<u8> {
     if source_holds(image) {
       every offset: Int {
-        if reader.has_lost(offset) { became_zero(offset, batch_size) }
+        if reader.has_lost(offset) { became_zero(offset, batches) }
       }
     }
   }
@@ -197,8 +224,9 @@ spec fn let_go_of(number: Int) -> Bool {
 // Reads batches until there are none left for this thread. The more zeros it has seen in a row, the
 // more batches it takes at once, since threads that read side by side in a sparse file on a disk
 // wait for each other's pages.
-fn read_all(plan: Plan, length: Size, thread: Int) -> Reading {
+fn read_all(plan: Plan, job: Job, batches: Batches, thread: Int) -> Reading {
   spec sector = plan.source.sector
+  spec length = job.map.length
   claim before Source.read(at, into) { plan.source.allows_read(at, into.size) }
 
   // It lists exactly the bytes whose own sectors couldn't be read.
@@ -210,8 +238,8 @@ fn read_all(plan: Plan, length: Size, thread: Int) -> Reading {
 
   // Each batch that it sends is whole, and has the image's bytes wherever they could be read.
   claim before Handoff.fill(span, bytes) {
-    at = span.start * plan.batch_size()
-    bytes.size == min(plan.batch_size(), length - at) and every image: List<u8> {
+    at = batches.start(span.start)
+    bytes.size == batches.end(span.start) - at and every image: List<u8> {
       if source_holds(image) {
         every i in 0..bytes.size {
           bytes[i] == byte_at(image, at + i) or failed_alone(at + i, sector)
@@ -222,8 +250,8 @@ fn read_all(plan: Plan, length: Size, thread: Int) -> Reading {
 
   // It only drops a batch that may be a hole, and has nothing readable in it but zeros.
   claim before Handoff.drop(number) {
-    (at, end) = (number * plan.batch_size(), (number + 1) * plan.batch_size())
-    plan.leaves_holes and end < length and every image: List<u8> {
+    (at, end) = (batches.start(number), batches.end(number))
+    plan.leaves_holes and number + 1 < batches.count and every image: List<u8> {
       if source_holds(image) {
         every offset in at..end { byte_at(image, offset) == 0 or failed_alone(offset, sector) }
       }
@@ -234,7 +262,7 @@ fn read_all(plan: Plan, length: Size, thread: Int) -> Reading {
   claim every image: List<u8> {
     if succeeds and source_holds(image) {
       every offset: Int {
-        if result.bad.has(offset) { became_zero(offset, plan.batch_size()) }
+        if result.bad.has(offset) { became_zero(offset, batches) }
       }
     }
   }
@@ -251,12 +279,12 @@ fn read_all(plan: Plan, length: Size, thread: Int) -> Reading {
   }
 
   start = Clock.monotonic()
-  batch_size = plan.batch_size()
-  var reader = Reader(plan.source, length), end = ring.End { thread }, dropped = 0
+  drops_zeros = plan.drops_zeros() and not job.is_resumed
+  var reader = Reader(plan.source, job.length()), end = ring.End { thread }, dropped = 0
   loop {
     // Between spans, the claims above already hold of what the reader has lost so far.
     invariant every n: Int { not was_reserved(n) or let_go_of(n) }
-    invariant lost_bytes_became_zeros(reader, batch_size)
+    invariant lost_bytes_became_zeros(reader, batches)
     invariant every offset: Int {
       reader.has_lost(offset) == (offset < length and failed_alone(offset, plan.source.sector))
     }
@@ -264,18 +292,17 @@ fn read_all(plan: Plan, length: Size, thread: Int) -> Reading {
     span = end.reserve(min(1 + dropped / 4, plan.max_span))
     if span.start == span.end { break }
 
-    reader.move_to(span.start * batch_size)
+    reader.move_to(batches.range(span.start).start)
     for number in span.start..span.end {
-      invariant lost_bytes_became_zeros(reader, batch_size)
+      invariant lost_bytes_became_zeros(reader, batches)
       invariant every n: Int {
         not was_reserved(n) or let_go_of(n) or number <= n < span.end
       }
 
-      at = number * batch_size
-      reader.read_batch(at, batch_size, edit end.buffer)
+      reader.read_batch(batches.range(number), edit end.buffer)
 
       // The last batch is always sent, since it ends the copy.
-      if not (plan.drops_zeros() and at + batch_size < length and is_all_zero(end.buffer)) {
+      if not (drops_zeros and number + 1 < batches.count and is_all_zero(end.buffer)) {
         end.send(Span { start: number, end: span.end })
         dropped = 0
         break
@@ -289,23 +316,43 @@ fn read_all(plan: Plan, length: Size, thread: Int) -> Reading {
   Reading { counts: reader.counts, bad: reader.all_bad(), times: times_since(start, end.waiting) }
 }
 
-// All that the ring has delivered is part of `image`.
-spec fn ring_delivers(image: [u8], batch_size: Int) -> Bool {
-  every Handoff.try_receive(bytes) returned answer {
-    if answer is some(delivery) { whole_copy.carries(image, batch_size, delivery, bytes) }
+// The wanted bytes of `image` are what the ring has delivered, and the rest are what the
+// destination held.
+spec fn is_made_of(image: [u8], job: Job, batches: Batches) -> Bool {
+  image.size == job.map.length
+    and keeps_the_rest(image, job.wanted)
+    and every Handoff.try_receive(bytes) returned answer {
+      if answer is some(delivery) {
+        whole_copy.carries(image, job.wanted, batches, delivery, bytes)
+      }
+    }
+}
+
+spec fn keeps_the_rest(image: [u8], wanted: RangeSet) -> Bool {
+  every offset: Int {
+    if not wanted.has(offset) { read_back.gives(image, offset, offset + 1) }
   }
 }
 
-fn write_all(plan: Plan, length: Size, thread: Int) -> Writing {
+// Of the wanted bytes before `end`, none was left unwritten but zeros, and those only for holes.
+spec fn has_copied(image: [u8], wanted: RangeSet, end: Int, leaves_holes: Bool) -> Bool {
+  every offset in 0..end {
+    if wanted.has(offset) { skips_only_zeros(image, offset, offset + 1, leaves_holes) }
+  }
+}
+
+fn write_all(plan: Plan, job: Job, batches: Batches, thread: Int) -> Writing {
+  spec length = job.map.length
   claim before Destination.write(at, run) {
     plan.destination.allows_run(at, run.size) and Destination.finish never called
   }
 
-  // Each write puts the image's bytes at their own offsets, and leaves its empty blocks as holes.
+  // Each write puts the image's bytes at their own offsets. In a fresh copy, it leaves the image's
+  // empty blocks as holes.
   claim before Destination.write(at, run) {
     every image: List<u8> {
-      if image.size == length and ring_delivers(image, plan.batch_size()) {
-        is_right(image, plan.destination.block, plan.leaves_holes, at, run)
+      if is_made_of(image, job, batches) {
+        is_right(image, plan.destination.block, plan.leaves_holes and not job.is_resumed, at, run)
       }
     }
   }
@@ -313,8 +360,8 @@ fn write_all(plan: Plan, length: Size, thread: Int) -> Writing {
   // The copy gets the image's length, and only once all but its zeros have been written.
   claim before Destination.finish(size) {
     every image: List<u8> {
-      if image.size == length and ring_delivers(image, plan.batch_size()) {
-        size == length and skips_only_zeros(image, 0, length, plan.leaves_holes)
+      if is_made_of(image, job, batches) {
+        size == length and has_copied(image, job.wanted, length, plan.leaves_holes)
       }
     }
   }
@@ -323,32 +370,47 @@ fn write_all(plan: Plan, length: Size, thread: Int) -> Writing {
   claim if succeeds { result.counts.written == writes_made(plan.destination) }
 
   start = Clock.monotonic()
-  batch_size = plan.batch_size()
-  var writer = Writer(plan.destination, plan.leaves_holes), end = ring.End { thread }
-  while writer.size() < length {
+  var writer = Writer(plan.destination, plan.leaves_holes, starts_empty: not job.is_resumed)
+  var end = ring.End { thread }, received = 0
+  skip_unwanted(edit writer, job)
+  while received < batches.count {
     invariant writer.output.counts.written == writes_made(plan.destination)
     invariant every image: List<u8> {
-      if image.size == length and ring_delivers(image, batch_size) {
-        writer.given() <= length
-          and writer.holds_part_of(image)
-          and skips_only_zeros(image, 0, writer.output.position, plan.leaves_holes)
+      if is_made_of(image, job, batches) {
+        writer.holds_part_of(image)
+          and has_copied(image, job.wanted, writer.output.position, plan.leaves_holes)
       }
     }
 
     delivery = end.receive()
-    if delivery.first * batch_size != writer.size() {
-      panic("the ring delivers each batch in turn")
-    }
-
-    dropped = delivery.last * batch_size - writer.size()
-    if dropped > 0 { writer.add_zeros(dropped) }
-    writer.add(end.buffer)
+    if delivery.first != received { panic("the ring delivers each batch in turn") }
+    write_through(edit writer, job, batches.range(delivery.last), end.buffer)
     Backlog.add(end.buffer.size)
+    received = delivery.last + 1
   }
 
   Backlog.close()
-  counts = writer.finish(length)
+  counts = writer.finish(job.length())
   Writing { counts, times: times_since(start, end.waiting) }
+}
+
+// Gives the writer the wanted bytes up to the batch's end. Those before its start were dropped.
+fn write_through(edit writer: Writer, job: Job, batch: Range, bytes: [u8]) {
+  while job.wanted.first_from(writer.size()) is some(part) and part.start < batch.end {
+    if part.start < batch.start {
+      writer.add_zeros(min(part.end, batch.start) - part.start)
+    } else {
+      writer.add(bytes[part.start - batch.start..min(part.end, batch.end) - batch.start])
+    }
+
+    skip_unwanted(edit writer, job)
+  }
+}
+
+// Moves the writer on to the next wanted byte, or else to the end of its block.
+fn skip_unwanted(edit writer: Writer, job: Job) {
+  block_end = min(writer.size().round_up(writer.output.geometry.block), job.length())
+  writer.keep_until(job.wanted.first_from(writer.size())?.start else block_end)
 }
 
 fn times_since(start: MonotonicTime, waiting: Duration) -> Times {

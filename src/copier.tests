@@ -4,6 +4,8 @@ import ./byte_ranges { Range }
 import ./device { ByteCount, Destination, Source }
 import ./fakes { MemoryDestination, MemorySource, SmallGeometry }
 import ./plain_copy { Answers, plain_copy }
+import ./plain_map { Mark, map_text, marks_of, parse }
+import ./plain_resume { Pass, Rescue, Resumed }
 
 type SmallRing = ByteCount where it <= 40
 data Setup { from: SmallGeometry, to: SmallGeometry, ring_size: SmallRing }
@@ -37,12 +39,12 @@ test "the copy and its bad ranges match a model, whatever the geometries and the
       bad_sectors: bad.map(n => Int(n)),
     },
       Destination = MemoryDestination { geometry: setup.to.geometry() } {
-  report = run(setup.plan(), bytes.size)
+  report = run(setup.plan(), Job(bytes.size))
 
   sector = setup.from.sector
   expect Destination.bytes
     == List.filled_by(bytes.size, i => if bad.any(n => n == i / sector) { u8(0) } else { bytes[i] })
-  expect report.reading.bad.ranges == runs_where(bytes.size, i => bad.any(n => n == i / sector))
+  expect report.map.bad.ranges == runs_where(bytes.size, i => bad.any(n => n == i / sector))
 }
 
 // A disk image is mostly long stretches of data or of zeros, which generated bytes seldom are.
@@ -76,7 +78,7 @@ test "a disk image gets the plain copy's bytes, bad ranges and counts" (
   plan = Plan { source: from.geometry(), destination: to.geometry(), ring_size, leaves_holes }
   with Source = MemorySource { geometry: plan.source, bytes, bad_sectors },
       Destination = MemoryDestination { geometry: plan.destination } {
-    report = run(plan, bytes.size, core_count)
+    report = run(plan, Job(bytes.size), core_count)
     expect Answers.of(report, Destination.bytes)
       == plain_copy(bytes, bad_sectors, plan.source, plan.destination, leaves_holes)
   }
@@ -113,7 +115,7 @@ test "threads that overtake each other still make the plain copy" (
   bytes = image_of(damaged.stretches)
   with Source = MemorySource { geometry: plan.source, bytes },
       Destination = MemoryDestination { geometry: plan.destination } {
-    report = with Source = Uneven {} { run(plan, bytes.size, core_count) }
+    report = with Source = Uneven {} { run(plan, Job(bytes.size), core_count) }
     expect Answers.of(report, Destination.bytes) == damaged.expected(plan)
   }
 }
@@ -127,7 +129,7 @@ test "each device takes one latency for each of the plain copy's requests" (dama
   bytes = image_of(damaged.stretches)
   with Source = MemorySource { geometry: plan.source, bytes },
       Destination = MemoryDestination { geometry: plan.destination } {
-    (report, expected) = (run(plan, bytes.size), damaged.expected(plan))
+    (report, expected) = (run(plan, Job(bytes.size)), damaged.expected(plan))
     expect Answers.of(report, Destination.bytes) == expected
     expect report.reading.times.working == 1ms * expected.reading.reads.ceil_div(8)
     expect report.writing.times.working == 1ms * expected.writing.written.ceil_div(8)
@@ -141,7 +143,7 @@ const alphabet = "abcdefghijklmnopqrstuvwxyz"
 fn copy_alphabet(ring_size: Int) {
   _ = run(
     Plan { source: reads, destination: writes, ring_size, bytes_per_flush: 5 },
-    alphabet.size,
+    Job(alphabet.size),
     4,
   )
 }
@@ -172,8 +174,9 @@ test "several threads can read at once, and run out of slots or buffers behind a
   bad_sectors: List<Int> = [2, 3, 4, 9]
   with Source = MemorySource { geometry, bytes, bad_sectors },
       Destination = MemoryDestination { geometry: writes } {
-    expect plan.reading_threads(bytes.size, 4) == 4
-    report = simulate(only: [], () => with Destination = Stalling {} { run(plan, bytes.size, 4) })
+    expect plan.reading_threads(plan.batches(Job(bytes.size)), 4) == 4
+    report =
+      simulate(only: [], () => with Destination = Stalling {} { run(plan, Job(bytes.size), 4) })
     expect Answers.of(report, Destination.bytes)
       == plain_copy(bytes, bad_sectors, geometry, writes, true)
   }
@@ -182,7 +185,7 @@ test "several threads can read at once, and run out of slots or buffers behind a
 test "a slow source is only read by one thread" {
   speed = each(Speed { latency: 1us }, Speed { bytes_per_second: 1 << 40 })
   plan = Plan { source: reads, destination: writes, ring_size: 1 << 30, source_speed: speed }
-  expect plan.reading_threads(1 << 30, 4) == 1
+  expect plan.reading_threads(plan.batches(Job(1 << 30)), 4) == 1
 }
 
 test "a failed write stops a reader that's waiting for room"
@@ -217,7 +220,7 @@ fn timed_copy(read_time: Duration, write_time: Duration) -> Report {
 
   with Source = MemorySource { geometry, bytes: [u8(1); 20] },
       Destination = MemoryDestination { geometry } {
-    run(plan, 20)
+    run(plan, Job(20))
   }
 }
 
@@ -266,7 +269,7 @@ test "a slow destination writes a block as soon as zeros complete it" {
 
   with Source = MemorySource { geometry: plan.source, bytes: [1, 0, 0, 0, 0, 0] },
       Destination = MemoryDestination { geometry: plan.destination } {
-    expect run(plan, 6).elapsed == 60ms
+    expect run(plan, Job(6)).elapsed == 60ms
   }
 }
 
@@ -280,7 +283,7 @@ fn copy_with_flushes() {
     bytes_per_flush: 10,
   }
 
-  _ = run(plan, alphabet.size)
+  _ = run(plan, Job(alphabet.size))
 }
 
 test "the copy is flushed as it goes, and a failed flush fails it"
@@ -336,8 +339,105 @@ test "a thread can find bad sectors in a span that's behind the last one it read
   bad_sectors = List.filled_by(200, i => 2 * i)
   with Source = MemorySource { geometry, bytes, bad_sectors },
       Destination = MemoryDestination { geometry: writes } {
-    report = with Source = Uneven {} { run(plan, bytes.size, 4) }
+    report = with Source = Uneven {} { run(plan, Job(bytes.size), 4) }
     expect Answers.of(report, Destination.bytes)
       == plain_copy(bytes, bad_sectors, geometry, writes, true)
+  }
+}
+
+// A stretch of a stopped rescue. Where it's untried, the destination may hold anything.
+data Tried { mark: Mark, is_zero: Bool, has_leftovers: Bool, size: TriedSize }
+type TriedSize = Size where 1 <= it <= 40
+type History = List<Tried> where it.size <= 8
+type NearSector = Int where 0 <= it < 60
+
+data Stopped {
+  first: Tried,
+  rest: History,
+  bad: List<NearSector>,
+  from: SmallGeometry,
+  to: SmallGeometry,
+  retries: Bool,
+  leaves_holes: Bool,
+}
+
+fn Stopped.source_and_rescue(self) -> (List<u8>, Rescue) {
+  var source = List<u8>(), rescue = Rescue { bytes: [], marks: [] }
+  for i, tried in [@first] + @rest {
+    // A map has to have a range for its copy to be resumed.
+    mark = if i == 0 and @rest.all(other => other.mark is :untried) {
+      Mark.good
+    } else {
+      tried.mark
+    }
+
+    for _ in 0..tried.size {
+      byte = if tried.is_zero { u8(0) } else { u8(1 + source.size % 200) }
+      source.push(byte)
+      rescue.marks.push(mark)
+      rescue.bytes.push(match mark {
+        :good => byte
+        :bad => 0
+        :untried => if tried.has_leftovers { 0xdd } else { 0 }
+      })
+    }
+  }
+
+  (source, rescue)
+}
+
+fn Stopped.pass(self) -> Pass {
+  Pass {
+    from: @from.geometry(),
+    to: @to.geometry(),
+    bad_sectors: @bad.map(n => Int(n)),
+    retries: @retries,
+    leaves_holes: @leaves_holes,
+  }
+}
+
+// A source that fails the test if a sector without a wanted byte is read.
+data OnlyWanted { pass: Pass, marks: List<Mark> }
+
+OnlyWanted is Source {
+  fn read(self, at: Int, edit into: [u8]) -> Source.read {
+    sector = @pass.from.sector
+    for start in at..at + into.size by sector { expect @pass.wants_any(@marks, start, sector) }
+    Source.read(at, edit into)
+  }
+}
+
+test "a resumed copy gets the plain one's bytes, map and requests" (
+  stopped: Stopped,
+  ring_size: LargeRing,
+  max_span: MaxSpan,
+  core_count: CoreCount,
+) {
+  (source, before) = stopped.source_and_rescue()
+  pass = stopped.pass()
+  plan = Plan {
+    source: pass.from,
+    destination: pass.to,
+    ring_size,
+    leaves_holes: pass.leaves_holes,
+    max_span,
+  }
+
+  job = Job.from_map(parse(map_text(before.marks)), pass.retries)
+  with Source = MemorySource { geometry: pass.from, bytes: source, bad_sectors: pass.bad_sectors },
+      Destination = MemoryDestination { geometry: pass.to, bytes: before.bytes } {
+    report = with Source = OnlyWanted { pass, marks: before.marks } {
+      with Source = Uneven {} { run(plan, job, core_count) }
+    }
+
+    expect pass.resume(source, before) == Resumed {
+      rescue: Rescue { bytes: Destination.bytes, marks: marks_of(report.map) },
+      reading: report.reading.counts,
+      written: Destination.requests,
+      holes: report.writing.counts.holes,
+    }
+
+    expect report.writing.counts.written == Destination.requests.size
+    expect report.already_good == before.marks.count(mark => mark is :good)
   }
 }

@@ -6,6 +6,7 @@ import system { Disk }
 import ./copier { Plan }
 import ./device { Destination, Source }
 import ./file_devices { DestinationFile, SourceFile }
+import ./job { Job }
 import ./opening
 import ./options { Options }
 import ./report { Report }
@@ -40,8 +41,8 @@ fn copy_file(plan: Plan, from: Path, to: Path) -> Report {
   // The copy starts with an empty file, and a refusal leaves the old one as it was.
   claim before copier.run(_, _, _) { io.File.resize(size: 0) returned _ }
   claim if fails :not_started(_) { io.File.resize never called and copier.run never called }
-  claim before copier.run(_, length, _) {
-    any io.File.size(_) returned size { size == length }
+  claim before copier.run(_, job, _) {
+    any io.File.size(_) returned size { size == job.map.length }
   }
 
   claim if succeeds { copier.run(plan) returned result }
@@ -53,7 +54,7 @@ fn copy_file(plan: Plan, from: Path, to: Path) -> Report {
     destination.resize(0)
     with Source = SourceFile { file: source, length },
         Destination = DestinationFile { file: destination, length } {
-      copier.run(plan, length, cores.count())
+      copier.run(plan, Job(length), cores.count())
     }
   }) catch e {
     fail Failure.incomplete("{e}")

@@ -303,7 +303,7 @@ test "a real disk's bad sectors cost just their own bytes, wherever they are"
   lost = Range { start: bad.start, end: min(bad.end, length) }
   var expected = copy sample.bytes[..length]
   expected[lost.start..lost.end].fill(0)
-  expect report.reading.bad.ranges == [lost] and Fs.files.get("out") == expected
+  expect report.map.bad.ranges == [lost] and Fs.files.get("out") == expected
 }
 
 test "a file that has no size and can't be read isn't copied as an empty one"

@@ -16,7 +16,7 @@ pub data Answers {
 pub fn Answers.of(report: Report, take bytes: List<u8>) -> Answers {
   Answers {
     bytes,
-    bad: report.reading.bad.ranges,
+    bad: report.map.bad.ranges,
     reading: report.reading.counts,
     writing: report.writing.counts,
   }

@@ -1,7 +1,7 @@
 // The reading side, which takes the source a batch of blocks at a time, and saves what it can of a
 // block that can't be read whole.
 import ./byte_ranges { Range, RangeSet, is_in }
-import ./device { ByteCount, Geometry, Source }
+import ./device { Geometry, Source }
 
 pub type Reader {
   pub readonly geometry: Geometry,
@@ -66,15 +66,15 @@ spec fn saved_byte(image: [u8], bad: RangeSet, offset: Int) -> u8 {
   if bad.has(offset) { 0 } else { image.get(offset) else 0 }
 }
 
-// Replaces the buffer's contents with the `batch_size` bytes that start at `at`, or as many as the
-// source has left. Batches have to be read in order, unless `move_to` comes between them.
-pub fn Reader.read_batch(edit self, at: Size, batch_size: ByteCount, edit buffer: List<u8>) {
-  require at < @length, at % @geometry.block == 0, batch_size % @geometry.block == 0
-  proved require @bad.ends_by(at)
+// Replaces the buffer's contents with the batch's bytes. Batches have to be read in order, unless
+// `move_to` comes between them.
+pub fn Reader.read_batch(edit self, batch: Range, edit buffer: List<u8>) {
+  proved require @geometry.allows_batch(batch, @length) and @bad.ends_by(batch.start)
+  spec at = batch.start
   claim @geometry == old @geometry and @length == old @length and @set_aside == old @set_aside
   claim before Source.read(from, into) { (old @geometry).allows_read(from, into.size) }
   claim if fails { source_broke() }
-  claim if succeeds { buffer.size == min(batch_size, @length - at) }
+  claim if succeeds { buffer.size == batch.size() }
   claim every image: List<u8> {
     if succeeds and source_holds(image) {
       every i in 0..buffer.size { buffer[i] == saved_byte(image, @bad, at + i) }
@@ -93,12 +93,10 @@ pub fn Reader.read_batch(edit self, at: Size, batch_size: ByteCount, edit buffer
     if failed_alone(offset, @geometry.sector) { offset >= at }
   }
 
-  size = min(batch_size, @length - at)
-  padded_size = size.round_up(@geometry.sector)
-  prove batch_size % @geometry.sector == 0
+  padded_size = batch.size().round_up(@geometry.sector)
   buffer.grow_to(padded_size, 0)
-  @rescue(at, edit buffer[..padded_size])
-  buffer.truncate(size)
+  @rescue(batch.start, edit buffer[..padded_size])
+  buffer.truncate(batch.size())
 }
 
 // Reads whole sectors. If that fails, it tries each half in turn, down to single blocks and then to

@@ -11,7 +11,7 @@ test "every pattern of bad sectors is found exactly" {
     var reader = Reader(geometry, bytes.size), buffer = List<u8>(), saved = List<u8>()
     with Source = MemorySource { geometry, bytes, bad_sectors } {
       for at in 0..13 by batch_size {
-        reader.read_batch(at, batch_size, edit buffer)
+        reader.read_batch(Range { start: at, end: min(at + batch_size, 13) }, edit buffer)
         saved.extend(buffer)
       }
     }
@@ -32,7 +32,7 @@ test "one bad sector among 64 takes 12 more reads" {
     bytes: [u8(1); 64],
     bad_sectors: [each(0, 37, 63)],
   } {
-    reader.read_batch(0, 64, edit buffer)
+    reader.read_batch(Range { start: 0, end: 64 }, edit buffer)
   }
 
   expect reader.counts == Counts { reads: 13, failed: 7 }
@@ -42,6 +42,6 @@ test "a read that fails only once loses nothing"
     with Source = MemorySource { geometry, bytes: "0123456789".bytes } {
   var reader = Reader(geometry, 10), buffer = List<u8>()
   Source.read.answer_next(:unreadable)
-  reader.read_batch(0, 10, edit buffer)
+  reader.read_batch(Range { start: 0, end: 10 }, edit buffer)
   expect buffer == "0123456789".bytes and reader.bad.ranges.is_empty()
 }

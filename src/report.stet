@@ -1,6 +1,7 @@
 // What a finished copy tells its user.
 import ./byte_ranges { RangeSet }
 import ./reader
+import ./rescue_map { RescueMap }
 import ./writer
 
 // A side is waiting while the ring holds it up, and working for the rest of its time.
@@ -8,7 +9,15 @@ pub data Times { working: Duration, waiting: Duration }
 
 pub data Reading { counts: reader.Counts, bad: RangeSet, times: Times }
 pub data Writing { counts: writer.Counts, times: Times }
-pub data Report { length: Size, elapsed: Duration, reading: Reading, writing: Writing }
+
+// The map is the whole copy's, and the counts and times are this run's.
+pub data Report {
+  map: RescueMap,
+  already_good: Int? = none,  // how many bytes a resumed run started with
+  elapsed: Duration,
+  reading: Reading,
+  writing: Writing,
+}
 
 // Adds up what the reader's threads did. Its times are their averages.
 pub fn Reading.joined(parts: [Reading]) -> Reading {
@@ -34,18 +43,23 @@ pub fn Reading.joined(parts: [Reading]) -> Reading {
 }
 
 pub fn Report.has_lost_bytes(self) -> Bool {
-  claim result == any offset: Int { @reading.bad.has(offset) }
+  claim result == any offset: Int { @map.bad.has(offset) }
 
-  prove if @reading.bad.ranges.first() is some(range) { @reading.bad.has(range.start) }
-  not @reading.bad.ranges.is_empty()
+  prove if @map.bad.ranges.first() is some(range) { @map.bad.has(range.start) }
+  not @map.bad.ranges.is_empty()
 }
 
 pub fn Report.text(self, is_brief: Bool = false) -> Text {
-  if is_brief { return bad_range_lines(@reading.bad) }
-  "copied {@length.with_noun("byte", "bytes")} in {seconds(@elapsed)}\n"
+  if is_brief { return bad_range_lines(@map.bad) }
+  (@already_good.map(resumed_line) else "")
+    + "copied {@map.length.with_noun("byte", "bytes")} in {seconds(@elapsed)}\n"
     + @reading.line()
     + @writing.line()
-    + bad_range_lines(@reading.bad)
+    + bad_range_lines(@map.bad)
+}
+
+fn resumed_line(already_good: Int) -> Text {
+  "resumed with {already_good.with_noun("byte", "bytes")} already good\n"
 }
 
 fn Reading.line(self) -> Text {

@@ -5,7 +5,7 @@ test "a report has each side's times and every bad range" {
   bad.add(Range { start: 0, end: 512 })
   bad.add(Range { start: 4096, end: 5120 })
   report = Report {
-    length: 1_000_000,
+    map: RescueMap(1_000_000).with_results(RangeSet.below(1_000_000), bad),
     elapsed: 2500ms,
     reading: Reading {
       counts: reader.Counts { reads: 1200, failed: 9 },
@@ -26,6 +26,10 @@ test "a report has each side's times and every bad range" {
     "  0..512",
     "  4096..5120",
   ]
+
+  resumed = Report { ..report, already_good: 4096 }
+  expect resumed.text() == "resumed with 4,096 bytes already good\n" + report.text()
+  expect resumed.text(is_brief: true).lines() == report.text().lines()[3..]
 }
 
 test "the reader's threads have one count, one list and their average times" {
