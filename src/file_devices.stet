@@ -87,11 +87,16 @@ pub DestinationFile is Destination {
     :done
   }
 
+  // The last sector's padding is left out. A kill would otherwise leave the file too long to
+  // resume.
   fn write(self, at: Int, bytes: [u8]) -> Destination.write {
-    claim before io.File.write_at(_, to, run) { to == at and run == bytes }
+    claim before io.File.write_at(_, to, run) {
+      to == at and run.size == min(bytes.size, @length - at) and run.is_prefix_of(bytes)
+    }
+
     claim (result is :done) == (io.File.write_at returned _)
 
-    @file.write_at(at, bytes) catch e { return :failed(e) }
+    @file.write_at(at, bytes[..min(bytes.size, @length - at)]) catch e { return :failed(e) }
     :done
   }
 

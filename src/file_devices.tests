@@ -37,6 +37,15 @@ test "the destination is read back, and damage there is a failure" {
   }
 }
 
+test "the file never grows past the copy's length" {
+  file = io.open_to_write("out")
+  with Destination = DestinationFile { file, length: 6 } {
+    expect Destination.write(0, "abcd") is :done and Destination.write(4, "ef\0\0") is :done
+  }
+
+  expect Fs.files.get("out") == "abcdef".bytes
+}
+
 test "a flush syncs the file, and reports a failure" {
   file = io.open_to_write("out")
   with Destination = DestinationFile { file, length: 0 } {

@@ -235,8 +235,8 @@ pub fn Writer.keep_until(edit self, end: Int) {
   @partial = block
 }
 
-// Writes the last, short block. The device only takes whole sectors, so the block is padded, and
-// the padding is then cut off. Setting the length also covers any holes at the end.
+// Writes the last, short block. The device only takes whole sectors, so the block is padded. The
+// length cuts that off, and also covers any holes at the end.
 pub fn Writer.finish(take self, length: Int) -> Counts {
   require @size() == length or @size() % @output.geometry.block == 0
   claim before Destination.write(at, run) { at == @output.position and @partial.is_prefix_of(run) }
