@@ -5,6 +5,7 @@ import ./byte_ranges { Range, RangeSet }
 import ./device { ByteCount, Destination, Geometry, Source, byte_at }
 import ./flusher { Backlog, Unflushed }
 import ./job { Job }
+import ./map_file
 import ./read_back
 import ./reader { Reader, failed_alone, source_holds }
 import ./report { Reading, Report, Times, Writing }
@@ -148,6 +149,10 @@ pub fn run(plan: Plan, job: Job, core_count: Int = 1) -> Report {
       }
   }
 
+  claim if succeeds and job.saves_map {
+    last map_file.save(saved) returned _ and saved == result.map
+  }
+
   start = Clock.monotonic()
   batches = plan.batches(job)
   readers = plan.reading_threads(batches, core_count)
@@ -159,8 +164,10 @@ pub fn run(plan: Plan, job: Job, core_count: Int = 1) -> Report {
 
     (readings, some(writing)) = Results.parts() else panic("both sides have finished")
     reading = Reading.joined(readings)
+    map = job.map.with_results(job.wanted, reading.bad)
+    if job.saves_map { map_file.save(map) }
     Report {
-      map: job.map.with_results(job.wanted, reading.bad),
+      map,
       already_good: if job.is_resumed { job.map.good.byte_count() } else { none },
       elapsed: Clock.monotonic() - start,
       reading,

@@ -2,10 +2,13 @@ import io
 import sim
 import ./byte_ranges { Range }
 import ./device { ByteCount, Destination, Source }
-import ./fakes { MemoryDestination, MemorySource, SmallGeometry }
+import ./fakes { MemoryDestination, MemoryMaps, MemorySource, SmallGeometry }
+import ./map_file { MapStore }
 import ./plain_copy { Answers, plain_copy }
 import ./plain_map { Mark, map_text, marks_of, parse }
 import ./plain_resume { Pass, Rescue, Resumed }
+
+with MapStore = MemoryMaps {}
 
 type SmallRing = ByteCount where it <= 40
 data Setup { from: SmallGeometry, to: SmallGeometry, ring_size: SmallRing }
@@ -438,6 +441,7 @@ test "a resumed copy gets the plain one's bytes, map and requests" (
     }
 
     expect report.writing.counts.written == Destination.requests.size
+    expect MapStore.saved.last() == report.map
     expect report.already_good == before.marks.count(mark => mark is :good)
   }
 }

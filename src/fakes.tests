@@ -1,5 +1,7 @@
 // Devices in memory, which fail the test at any request that their geometry doesn't allow.
 import ./device { ByteCount, Destination, Geometry, Source }
+import ./map_file { MapStore }
+import ./rescue_map { RescueMap }
 
 type Small = ByteCount where it <= 5
 pub data SmallGeometry { sector: Small, sectors_per_block: Small }
@@ -57,6 +59,15 @@ pub MemoryDestination is Destination {
   fn finish(edit self, length: Int) -> Destination.finish {
     @bytes.grow_to(length, 0)
     @bytes.truncate(length)
+    :done
+  }
+}
+
+pub locked type MemoryMaps { pub saved: List<RescueMap> = [] }
+
+pub MemoryMaps is MapStore {
+  fn save(edit self, map: RescueMap) -> MapStore.save {
+    @saved.push(map)
     :done
   }
 }

@@ -5,6 +5,7 @@ import ./rescue_map { RescueMap }
 pub type Job {
   pub readonly map: RescueMap,  // where the run starts from
   pub readonly wanted: RangeSet,
+  pub readonly saves_map: Bool = false,
   pub readonly is_resumed: Bool = false,  // if not, the destination starts empty
 }
   claim every offset: Int { @wanted.has(offset) == @map.is_untried(offset) }
@@ -12,7 +13,7 @@ pub type Job {
 
 // A copy of every byte, with no map.
 pub fn Job.new(length: Size) -> Job {
-  claim result.map.length == length and not result.is_resumed
+  claim result.map.length == length and not result.saves_map and not result.is_resumed
 
   Job { map: RescueMap(length), wanted: RangeSet.below(length) }
 }
@@ -20,14 +21,14 @@ pub fn Job.new(length: Size) -> Job {
 // A copy that goes on from what an earlier one saved. A retry can't write to a byte while the map
 // says that it's zero, so it starts from a map in which the bad bytes are untried.
 pub fn Job.from_map(saved: RescueMap, retries: Bool) -> Job {
-  claim result.is_resumed == saved.has_ranges()
+  claim result.saves_map and result.is_resumed == saved.has_ranges()
   claim result.map.length == saved.length and result.map.good == saved.good
   claim every offset: Int {
     result.wanted.has(offset) == (saved.is_untried(offset) or (retries and saved.bad.has(offset)))
   }
 
   map = if retries { saved.for_retry() } else { saved }
-  Job { map, wanted: map.untried(), is_resumed: saved.has_ranges() }
+  Job { map, wanted: map.untried(), saves_map: true, is_resumed: saved.has_ranges() }
 }
 
 pub fn Job.length(self) -> Size { @map.length }

@@ -7,6 +7,7 @@ import ./copier { Plan }
 import ./device { Destination, Source }
 import ./file_devices { DestinationFile, SourceFile }
 import ./job { Job }
+import ./map_file { MapFile, MapStore }
 import ./opening
 import ./options { Options }
 import ./report { Report }
@@ -19,7 +20,7 @@ spec fn is_destination(file: io.File) -> Bool {
   any opening.open_destination(_, _) returned destination { file.handle == destination.handle }
 }
 
-fn copy_file(plan: Plan, from: Path, to: Path) -> Report {
+fn copy_file(plan: Plan, from: Path, to: Path, map: Path? = none, retries: Bool = false) -> Report {
   // The destination is only touched once it's known not to be the source.
   claim before opening.open_destination(path, file) {
     path == to and any opening.open_source(its_from, its_to) returned source {
@@ -36,11 +37,22 @@ fn copy_file(plan: Plan, from: Path, to: Path) -> Report {
     io.File.write_at,
     io.File.sync,
     Disk.sync,
+    io.save_with,
   ]
 
-  // The copy starts with an empty file, and a refusal leaves the old one as it was.
-  claim before copier.run(_, _, _) { io.File.resize(size: 0) returned _ }
-  claim if fails :not_started(_) { io.File.resize never called and copier.run never called }
+  // A fresh copy starts with an empty file. A resumed one doesn't, and a refusal leaves the old
+  // file and the map as they were.
+  claim before copier.run(_, job, _) {
+    if job.is_resumed { io.File.resize never called } else { io.File.resize(size: 0) returned _ }
+  }
+
+  claim if fails :not_started(_) {
+    io.File.resize never called and map_file.save never called and copier.run never called
+  }
+
+  // The map that a run starts from is saved before the destination changes.
+  claim before io.File.resize(_, _) { map is none or map_file.save returned _ }
+  claim before copier.run(_, job, _) { map is none or map_file.save(job.map) returned _ }
   claim before copier.run(_, job, _) {
     any io.File.size(_) returned size { size == job.map.length }
   }
@@ -48,15 +60,43 @@ fn copy_file(plan: Plan, from: Path, to: Path) -> Report {
   claim if succeeds { copier.run(plan) returned result }
 
   source = opening.open_source(from, to) catch e { fail Failure.not_started(e.message) }
-  destination = opening.open_destination(to, source) catch e { fail Failure.not_started(e.message) }
+  destination = {
+    // Opening a missing destination creates it, which a refusal mustn't do.
+    if map is some(path) and io.stat(to) is none {
+      _ = opening.read_map(path, from, to, source.size(), none)
+    }
+
+    opening.open_destination(to, source)
+  } catch e {
+    fail Failure.not_started(match e {
+      opening.Refusal(refusal) => refusal.message
+      io.Error(error) => "{error}"
+    })
+  }
+
   source.fail_if_changed(() => {
-    length = source.size()
-    destination.resize(0)
+    (source_stat, length) = (source.stat(), source.size())
+
+    // The map only counts as it is under the lock, since another run may just have saved it.
+    job = if map is some(path) {
+      Job.from_map(opening.read_map(path, from, to, length, destination.size()), retries)
+    } else {
+      Job(length)
+    }
+
     with Source = SourceFile { file: source, length },
-        Destination = DestinationFile { file: destination, length } {
-      copier.run(plan, Job(length), cores.count())
+        Destination = DestinationFile { file: destination, length },
+        MapStore = MapFile { path: map, source, source_stat, destination } {
+      if job.saves_map { map_file.save(job.map) }
+      if not job.is_resumed {
+        destination.resize(0)
+        if job.saves_map { destination.resize(length) }
+      }
+
+      copier.run(plan, job, cores.count())
     }
   }) catch e {
+    if e is opening.Refusal(refusal) { fail Failure.not_started(refusal.message) }
     fail Failure.incomplete("{e}")
   }
 }
@@ -69,22 +109,28 @@ fn main() -> u8 {
   // Only a copy that has finished is reported, and the exit code says whether it lost any bytes.
   claim before io.write_stdout(printed) {
     any Options.plan(given) returned _ {
-      any copy_file(_, _, _) returned report { printed == report.text(given.brief).bytes }
+      any copy_file(_, _, _, _, _) returned report { printed == report.text(given.brief).bytes }
     }
   }
 
   claim if result == 1 {
-    any copy_file(_, _, _) returned report { report.has_lost_bytes() }
+    any copy_file(_, _, _, _, _) returned report { report.has_lost_bytes() }
   }
 
   claim if result == 0 {
     Options.plan never called
-      or any copy_file(_, _, _) returned report { not report.has_lost_bytes() }
+      or any copy_file(_, _, _, _, _) returned report { not report.has_lost_bytes() }
   }
 
   options = cli.read<Options>("overcopy") catch e { return cli.report(e) }
   plan = options.plan() catch e { return report_error(2, e.message) }
-  report = copy_file(plan, options.source.path(), options.dest.path()) catch failure {
+  report = copy_file(
+    plan,
+    options.source.path(),
+    options.dest.path(),
+    options.map?.path(),
+    options.retry,
+  ) catch failure {
     return match failure {
       :not_started(message) => report_error(2, message)
       :incomplete(message) => report_error(3, "the copy failed: {message}")

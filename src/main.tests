@@ -312,3 +312,145 @@ test "a file that has no size and can't be read isn't copied as an empty one"
   Disk.read_at.answer_next(:failed(:other))
   expect copy_file(tiny_plan, "in", "out") fails :not_started(_)
 }
+
+const letters = "abcdefghijklmnop"
+
+// Runs one pass of a rescue of `letters`, which has to leave just this range bad, or none.
+fn expect_pass(options: Str, bad: Range?) {
+  var bytes = copy letters.bytes, listed = "no bad ranges\n", map = "length 16\n0..16 good\n"
+  if bad is some(range) {
+    (start, end) = (range.start, range.end)
+    bytes[start..end].fill(0)
+    listed = "1 bad range, {end - start} bytes filled with zeros:\n  {start}..{end}\n"
+    map = "length 16\n0..{start} good\n{start}..{end} bad\n{end}..16 good\n"
+  }
+
+  expect run_command("in out --map map --brief {options}")
+    == CommandResult { exit_code: Int(bad is not none), stdout: listed }
+  expect read_file_bytes("out") == bytes and read_file("map") == map and read_file("in") == letters
+}
+
+test "each pass of a rescue saves more, and loses nothing to sectors that have gone bad since"
+    with scenarios {
+  with_tool(() => {
+    write_file("in", letters)
+    expect_pass("--source-sector 4 --bad 5..6", Range { start: 4, end: 8 })
+    expect_pass("--source-sector 4 --bad 0..1", Range { start: 4, end: 8 })
+    expect_pass(
+      "--source-sector 2 --dest-sector 8 --retry --bad 0..2 --bad 5..6 --bad 8..16",
+      Range { start: 4, end: 6 },
+    )
+    expect_pass("--source-sector 8 --retry --bad 0..1", Range { start: 4, end: 6 })
+    expect_pass("--source-sector 2 --retry --bad 0..4 --bad 6..16", none)
+  })
+}
+
+test "part of a sector goes bad and zero, whatever the destination held" with scenarios {
+  with_tool(() => {
+    write_file("in", letters)
+    write_file("out", "abcXXXXXXXXXXXXX")
+    write_file("map", "length 16\n0..2 good\n2..3 good\n")
+    expect_pass("--source-sector 8 --bad 0..1", Range { start: 3, end: 8 })
+  })
+}
+
+test "a map without ranges starts a fresh copy, over any destination" with scenarios {
+  with_tool(() => {
+    write_file("in", [u8(0); 16])
+    write_file("out", each("", "old", sample))
+    write_file("map", "length 16\n")
+    expect run_command("in out --map map {each("", "--retry")}").stdout
+      .starts_with("copied 16 bytes")
+    expect read_file_bytes("out") == List.filled(16, u8(0))
+    expect read_file("map") == "length 16\n0..16 good\n"
+  })
+}
+
+test "an empty source can have a map, again and again" with scenarios {
+  with_tool(() => {
+    for _ in 0..2 {
+      expect run_command("folder/file out --map map").exit_code == 0
+      expect read_file("out") == "" and read_file("map") == "length 0\n"
+    }
+  })
+}
+
+test "a resumed run reports its own counts, and the whole copy's bad ranges" with scenarios {
+  with_tool(() => {
+    write_file("out", concat([sample[..8], [u8(0); 35]]))
+    write_file("map", "length 43\n0..8 good\n8..16 bad\n")
+    command = "in out --map map --source-sector 8 --source-block 8 {small_writes}"
+    for (good, reads, writes) in [(8, "4 reads", "4 writes"), (35, "0 reads", "0 writes")] {
+      outcome = run_command(command)
+      lines = outcome.stdout.lines()
+      expect outcome.exit_code == 1 and lines[0] == "resumed with {good} bytes already good"
+      expect lines[1].starts_with("copied 43 bytes")
+      expect lines[2].starts_with("reader: {reads}, 0 failed;")
+      expect lines[3].starts_with("writer: {writes}, 0 holes;")
+      expect lines[4..] == ["1 bad range, 8 bytes filled with zeros:", "  8..16"]
+    }
+  })
+}
+
+fn expect_map_refusal(map: Str, arguments: Str, message: Str) {
+  write_file("map", map)
+  expect_refusal(arguments, message)
+  expect read_file("map") == map and read_file("new") is none and read_file("mpa") is none
+}
+
+test "a map that doesn't fit is refused before anything is changed or created" with scenarios {
+  started = "length 43\n0..2 good\n"
+  with_tool(() => {
+    for dest in ["out", "new"] {
+      command = "in {dest} --map map --retry"
+      expect_map_refusal(
+        "length 43\n0..8 good\n4..12 bad\n",
+        command,
+        "the map is malformed: line 3: the range starts before the one above it ends",
+      )
+      expect_map_refusal(
+        "",
+        command,
+        "the map is malformed: line 1: expected the source's length, as in `length 16`",
+      )
+      expect_map_refusal(
+        "length 3\n",
+        command,
+        "the map's length is 3 (line 1), but the source's is 43",
+      )
+      expect_map_refusal(started, "in {dest} --retry", "--retry needs --map")
+      expect_map_refusal(started, "in {dest} --map ./in", "the map is also the source")
+      expect_map_refusal(started, "in {dest} --map ./{dest}", "the map is also the destination")
+      expect_map_refusal(
+        started,
+        "in {dest} --map folder",
+        `the map can't be read: "folder": it's a folder`,
+      )
+    }
+
+    has_ranges = "the map has ranges, but the destination"
+    expect_map_refusal(started, "in new --map map", "{has_ranges} is missing")
+    expect_map_refusal(started, "in out --map map", "{has_ranges}'s length is 3 and not 43")
+    expect_map_refusal(
+      started,
+      "in out --map mpa",
+      "the map is missing, but the destination isn't empty. To start again, remove that first",
+    )
+  })
+}
+
+test "a link doesn't hide that a missing map and destination would be one file" with scenarios {
+  with_tool(() => {
+    main_host().run_function(() => file_details.make_symlink("new", "link"))
+    arguments = each("in new --map link", "in link --map new", "in new --map folder/../new")
+    expect_map_refusal("", arguments, "the map is also the destination")
+  })
+}
+
+test "a map that can't be saved fails the copy before the destination is changed" with scenarios {
+  with_tool(() => {
+    outcome = run_command("in out --map missing/map")
+    expect outcome.exit_code == 3 and outcome.stdout == "" and read_file("out") == ""
+    expect outcome.stderr.contains("the map couldn't be saved")
+  })
+}

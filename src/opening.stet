@@ -1,7 +1,8 @@
-// Opens the two files, and refuses any pair that a copy could harm or get wrong.
+// Opens the two files and reads the map, and refuses any that a copy could harm or get wrong.
 import file_details
 import io
 import ./file_devices
+import ./rescue_map { Malformed, Parser, RescueMap }
 
 pub data Refusal { message: Text }
 
@@ -86,5 +87,82 @@ pub fn open_destination(to: Path, source: io.File) -> io.File {
     destination
   } catch io.Error(e) {
     fail Refusal { message: "{e}" }
+  }
+}
+
+// Returns the map that a copy starts from. `held` is the destination's length, or none if it's
+// missing.
+pub fn read_map(path: Path, from: Path, to: Path, length: Size, held: Size?) -> RescueMap {
+  claim never uses files except [files.read]
+  claim if succeeds { result.length == length }
+  claim if succeeds and result.has_ranges() { held == length }
+  claim if succeeds {
+    io.is_same_file(path, from) returned false and io.is_same_file(path, to) returned false
+  }
+
+  // A destination that has anything in it is only used with a map that was really there.
+  claim if succeeds and (held else 0) > 0 { parse_map returned result }
+
+  saved = {
+    refuse_special_file(path)
+    if io.is_same_file(path, from) { fail Refusal { message: "the map is also the source" } }
+    if io.is_same_file(path, to) or (held is none and is_same_name(path, to)) {
+      fail Refusal { message: "the map is also the destination" }
+    }
+
+    if io.stat(path) is none { none } else { parse_map(io.open(path)) }
+  } catch e {
+    match e {
+      Refusal(refusal) => fail refusal
+      io.Error(error) => fail Refusal { message: "the map can't be read: {error}" }
+    }
+  }
+
+  if mismatch(saved, length, held) is some(message) { fail Refusal { message } }
+  saved else RescueMap(length)
+}
+
+// Whether two files that may be missing would be created as one.
+fn is_same_name(first: Path, second: Path) -> Bool {
+  (one, other) = (file_details.resolve_link(first), file_details.resolve_link(second))
+  io.is_within(one, other) and io.is_within(other, one)
+}
+
+// Why a copy can't start from this map, or without one.
+fn mismatch(saved: RescueMap?, length: Size, held: Size?) -> Text? {
+  map = saved else {
+    if (held else 0) == 0 { return none }
+    return "the map is missing, but the destination isn't empty. To start again, remove that first"
+  }
+
+  if map.length != length {
+    return "the map's length is {map.length} (line 1), but the source's is {length}"
+  }
+
+  if not map.has_ranges() { return none }
+  size = held else return "the map has ranges, but the destination is missing"
+  if size == length { return none }
+  "the map has ranges, but the destination's length is {size} and not {length}"
+}
+
+// No line that's saved comes near this, but a disk image that's named by mistake may have no end of
+// line in it at all.
+const max_line_bytes = 1 << 20
+
+fn parse_map(file: io.File) -> RescueMap {
+  refuse_standard_output(file, "map")
+  var parser = Parser()
+  {
+    file.each_line(max_line_bytes, line => parser.add_line(line)) catch io.Error {
+      reason: :too_large,
+      line_number,
+      ..,
+    } {
+      fail Malformed { line_number, problem: :too_long }
+    }
+
+    parser.finish()
+  } catch Malformed(e) {
+    fail Refusal { message: "the map is malformed: line {e.line_number}: {e.problem.message}" }
   }
 }

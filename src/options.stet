@@ -25,6 +25,8 @@ pub data Options {
   dest_rate: SizeOption?,         // bytes written per second (default: no limit)
   no_holes: Bool,                 // write blocks of zeros too
   ring: SizeOption?,              // the ring's size (default: 1536K, 4M with delays, or 4 blocks)
+  map: cli.File?,                 // record progress in this file, and resume from it
+  retry: Bool,                    // read the map's bad ranges again
   brief: Bool,                    // print only the bad ranges
 }
 
@@ -38,7 +40,8 @@ pub Options is cli.Cli {
   dest_sector as "--dest-sector SIZE",
   dest_block as "--dest-block SIZE",
   dest_rate as "--dest-rate SIZE",
-  ring as "--ring SIZE"
+  ring as "--ring SIZE",
+  map as "--map FILE"
 }
 
 pub data SizeOption { bytes: ByteCount }
@@ -80,6 +83,8 @@ pub fn Options.plan(self) -> Plan {
         == any spot in @bad { spot.range.start <= offset < spot.range.end }
     }
   }
+
+  if @retry and @map is none { fail InvalidOptions { message: "--retry needs --map" } }
 
   source = geometry("--source", @source_sector, @source_block)
   destination = geometry("--dest", @dest_sector, @dest_block)

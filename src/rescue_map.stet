@@ -74,6 +74,7 @@ pub table Problem | message: Str {
   empty_range     | "the range has to end after it starts"
   past_the_length | "the range goes past the length"
   out_of_order    | "the range starts before the one above it ends"
+  too_long        | "the line is far too long"
 }
 
 pub data Malformed { line_number: Int, problem: Problem }
