@@ -100,7 +100,7 @@ pub fn RangeSet.first_from(self, from: Int) -> Range? {
 pub fn RangeSet.union(self, other: RangeSet) -> RangeSet {
   claim every offset: Int { result.has(offset) == (@has(offset) or other.has(offset)) }
 
-  RangeSet.of(@ranges + other.ranges)
+  RangeSet.of(copy @ranges + other.ranges)
 }
 
 pub fn RangeSet.intersection(self, other: RangeSet) -> RangeSet {

@@ -6,6 +6,7 @@ import ./device { ByteCount, Destination, Geometry, Source, byte_at }
 import ./flusher { Backlog, Unflushed }
 import ./job { Job }
 import ./map_file
+import ./progress { Progress, Reached, WatchedSource }
 import ./read_back
 import ./reader { Reader, failed_alone, source_holds }
 import ./report { Reading, Report, Times, Writing }
@@ -156,9 +157,10 @@ pub fn run(plan: Plan, job: Job, core_count: Int = 1) -> Report {
   start = Clock.monotonic()
   batches = plan.batches(job)
   readers = plan.reading_threads(batches, core_count)
-  flushers = Int(job.length() > plan.bytes_per_flush)
+  flushers = Int(job.saves_map or job.length() > plan.bytes_per_flush)
   with Handoff = plan.new_ring(batches, readers),
       Backlog = Unflushed(plan.bytes_per_flush),
+      Progress = Reached {},
       Results = Collected {} {
     cores.each(readers + 1 + flushers, thread => run_thread(plan, job, batches, readers, thread))
 
@@ -189,14 +191,16 @@ fn run_thread(plan: Plan, job: Job, batches: Batches, readers: Int, thread: Int)
 
   if thread < readers {
     with Source = SimulatedSource(plan.source, plan.source_speed, plan.bad_spots) {
-      Results.add_reading(read_all(plan, job, batches, thread))
+      with Source = WatchedSource { sector: plan.source.sector, is_watched: job.saves_map } {
+        Results.add_reading(read_all(plan, job, batches, thread))
+      }
     }
   } else if thread == readers {
     with Destination = SimulatedDestination(plan.destination, plan.destination_speed) {
       Results.set_writing(write_all(plan, job, batches, thread))
     }
   } else {
-    flusher.run()
+    flusher.run(job, plan.destination)
   }
 }
 
@@ -227,6 +231,10 @@ spec fn let_go_of(number: Int) -> Bool {
   any Handoff.drop(dropped) returned _ { dropped == number }
     or any Handoff.fill(span, _) returned _ { span.has(number) }
 }
+
+// With a map, a thread sends a batch at least this often, even one of zeros. The writer only hears
+// of dropped batches with the next that's sent, and only then can they be recorded.
+const max_silence = 100ms
 
 // Reads batches until there are none left for this thread. The more zeros it has seen in a row, the
 // more batches it takes at once, since threads that read side by side in a sparse file on a disk
@@ -288,6 +296,7 @@ fn read_all(plan: Plan, job: Job, batches: Batches, thread: Int) -> Reading {
   start = Clock.monotonic()
   drops_zeros = plan.drops_zeros() and not job.is_resumed
   var reader = Reader(plan.source, job.length()), end = ring.End { thread }, dropped = 0
+  var last_sent = start
   loop {
     // Between spans, the claims above already hold of what the reader has lost so far.
     invariant every n: Int { not was_reserved(n) or let_go_of(n) }
@@ -309,9 +318,11 @@ fn read_all(plan: Plan, job: Job, batches: Batches, thread: Int) -> Reading {
       reader.read_batch(batches.range(number), edit end.buffer)
 
       // The last batch is always sent, since it ends the copy.
-      if not (drops_zeros and number + 1 < batches.count and is_all_zero(end.buffer)) {
+      is_due = number + 1 == batches.count
+        or (job.saves_map and Clock.monotonic() - last_sent >= max_silence)
+      if is_due or not (drops_zeros and is_all_zero(end.buffer)) {
         end.send(Span { start: number, end: span.end })
-        dropped = 0
+        (dropped, last_sent) = (0, Clock.monotonic())
         break
       }
 
@@ -373,6 +384,16 @@ fn write_all(plan: Plan, job: Job, batches: Batches, thread: Int) -> Writing {
     }
   }
 
+  // What it tells Progress is true, and the flusher is told before the last sync starts.
+  claim before Progress.advance(written) {
+    every image: List<u8> {
+      if is_made_of(image, job, batches) {
+        has_copied(image, job.wanted, written, plan.leaves_holes)
+      }
+    }
+  }
+
+  claim before Destination.finish(_) { Backlog.close called }
   claim if succeeds { Destination.finish returned :done and not a_write_failed() }
   claim if succeeds { result.counts.written == writes_made(plan.destination) }
 
@@ -393,6 +414,7 @@ fn write_all(plan: Plan, job: Job, batches: Batches, thread: Int) -> Writing {
     if delivery.first != received { panic("the ring delivers each batch in turn") }
     write_through(edit writer, job, batches.range(delivery.last), end.buffer)
     Backlog.add(end.buffer.size)
+    Progress.advance(writer.output.position)
     received = delivery.last + 1
   }
 

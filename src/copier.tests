@@ -1,5 +1,6 @@
 import io
 import sim
+import tasks
 import ./byte_ranges { Range }
 import ./device { ByteCount, Destination, Source }
 import ./fakes { MemoryDestination, MemoryMaps, MemorySource, SmallGeometry }
@@ -7,6 +8,7 @@ import ./map_file { MapStore }
 import ./plain_copy { Answers, plain_copy }
 import ./plain_map { Mark, map_text, marks_of, parse }
 import ./plain_resume { Pass, Rescue, Resumed }
+import ./rescue_map { RescueMap }
 
 with MapStore = MemoryMaps {}
 
@@ -444,4 +446,174 @@ test "a resumed copy gets the plain one's bytes, map and requests" (
     expect MapStore.saved.last() == report.map
     expect report.already_good == before.marks.count(mark => mark is :good)
   }
+}
+
+// Copies 600 sectors at 100 a second, and returns how many each save of the map had recorded.
+fn recorded_by_each_save(block: ByteCount, byte: u8, bad_spots: RangeSet) -> List<Int> {
+  sim.set_max_delay(0ms)
+  plan = Plan {
+    source: Geometry { sector: 1, block },
+    destination: Geometry { sector: 1, block },
+    ring_size: 4 * block,
+    source_speed: Speed { latency: 10ms },
+    bad_spots,
+  }
+
+  with Source = MemorySource { geometry: plan.source, bytes: [byte; 600] },
+      Destination = MemoryDestination { geometry: plan.destination, bytes: [u8(0); 600] } {
+    _ = run(plan, Job.from_map(parse("length 600"), false))
+  }
+
+  MapStore.saved.map(map => 600 - map.untried().byte_count())
+}
+
+test "the map is saved each second, through data, zeros or bad sectors" {
+  (byte, bad_spots) = each((u8(1), RangeSet()), (u8(0), RangeSet()), (u8(1), RangeSet.below(600)))
+  recorded = recorded_by_each_save(1, byte, bad_spots)
+  expect recorded.size >= 6 and recorded.last() == 600
+  for i in 0..5 { expect 100 * (i + 1) - 10 <= recorded[i] <= 100 * (i + 1) }
+}
+
+test "bad sectors are recorded while their block is still being split" {
+  // Each bad sector takes two reads, less a few for the halves that are still to come.
+  recorded = recorded_by_each_save(600, 1, RangeSet.below(600))
+  expect recorded.size == 12 and recorded.last() == 600
+  for i in 0..11 { expect 50 * (i + 1) - 5 <= recorded[i] <= 50 * (i + 1) }
+}
+
+// A destination that keeps apart what a power cut would leave, and checks each map against that.
+locked type Audited {
+  source: List<u8>,
+  bad: List<Bool>,
+  cached: List<u8>,
+  durable: List<u8>,
+  marks: List<Mark>,
+}
+
+fn Audited.expect_map_is_true(self) {
+  for i, mark in @marks {
+    if mark is :untried { continue }
+    byte = if mark is :good { @source[i] } else { 0 }
+    expect @cached[i] == byte and @durable[i] == byte and (mark is :bad) == @bad[i]
+  }
+}
+
+Audited is Destination {
+  fn read(self, at: Int, edit into: [u8]) -> Destination.read {
+    for i in 0..into.size { into[i] = @cached.get(at + i) else 0 }
+    :done
+  }
+
+  fn write(edit self, at: Int, bytes: [u8]) -> Destination.write {
+    size = min(bytes.size, @cached.size - at)
+    @cached[at..at + size].copy_from(bytes[..size])
+    @expect_map_is_true()
+    :done
+  }
+
+  fn flush(edit self) -> Destination.flush {
+    @durable = @cached
+    :done
+  }
+
+  fn finish(edit self, _length: Int) -> Destination.finish {
+    @durable = @cached
+    :done
+  }
+}
+
+Audited is MapStore {
+  fn save(edit self, map: RescueMap) -> MapStore.save {
+    marks = marks_of(map)
+    for i, mark in @marks { expect mark is :untried or marks[i] == mark }
+    @marks = marks
+    @expect_map_is_true()
+    :done
+  }
+}
+
+// A source whose file is so slow that the map is saved every few reads, even with several threads.
+data Crawling {}
+
+Crawling is Source {
+  fn read(self, at: Int, edit into: [u8]) -> Source.read {
+    time = 70ms * (1 + at * at % 7)
+    if Timer.sleep(time) is :woke { Source.read(at, edit into) } else { :canceled }
+  }
+}
+
+test "at every moment, the saved map is true of what a power cut would leave" (
+  stopped: Stopped,
+  ring_size: SmallRing,
+  core_count: CoreCount,
+  is_slow: Bool,
+) {
+  (source, before) = stopped.source_and_rescue()
+  pass = stopped.pass()
+  plan = Plan {
+    source: pass.from,
+    destination: pass.to,
+    ring_size,
+    leaves_holes: pass.leaves_holes,
+    destination_speed: Speed { latency: if is_slow { 400ms } else { 0s } },
+  }
+
+  job = Job.from_map(parse(map_text(before.marks)), pass.retries)
+  after = pass.resume(source, before).rescue
+  with Source = MemorySource { geometry: pass.from, bytes: source, bad_sectors: pass.bad_sectors },
+      Destination, MapStore = Audited {
+        source,
+        bad: after.marks.map(mark => mark is :bad),
+        cached: before.bytes,
+        durable: before.bytes,
+        marks: marks_of(job.map),
+      } {
+    _ = with Source = Crawling {} { run(plan, job, core_count) }
+    expect MapStore.marks == after.marks
+  }
+}
+
+// A destination whose flushes are slow and succeed, because the last sync hears of the lost write.
+data Overtaken {}
+
+Overtaken is Destination {
+  fn flush(self) -> Destination.flush {
+    _ = tasks.uncanceled(2h, () => Timer.sleep(1h))
+    :done
+  }
+
+  fn finish(self, _length: Int) -> Destination.finish { :failed(io.error("out", :other)) }
+
+  forward read, write
+}
+
+fn rescue_alphabet() {
+  plan = Plan {
+    source: reads,
+    destination: writes,
+    ring_size: 6,
+    source_speed: Speed { latency: 400ms },
+  }
+
+  _ = run(plan, Job.from_map(parse("length 26"), false))
+}
+
+test "nothing is recorded after a sync has failed, whichever thread heard of it"
+    with Source = MemorySource { geometry: reads, bytes: alphabet.bytes },
+      Destination = MemoryDestination { geometry: writes } {
+  with Destination = Overtaken {} {
+    expect rescue_alphabet() fails io.Error { reason: :other, .. }
+  }
+
+  Destination.flush.answer_next(:failed(io.error("out", :other)))
+  expect rescue_alphabet() fails io.Error { reason: :other, .. }
+  expect MapStore.saved.is_empty()
+}
+
+test "a map that can't be saved stops the copy at once"
+    with Source = MemorySource { geometry: reads, bytes: alphabet.bytes },
+      Destination = MemoryDestination { geometry: writes } {
+  MapStore.save.answer_next(:failed(io.error("map", :full)))
+  expect rescue_alphabet() fails map_file.NotSaved { .. }
+  expect Destination.finish never called
 }
