@@ -60,20 +60,13 @@ fn copy_file(plan: Plan, from: Path, to: Path, map: Path? = none, retries: Bool 
   claim if succeeds { copier.run(plan) returned result }
 
   source = opening.open_source(from, to) catch e { fail Failure.not_started(e.message) }
-  destination = {
-    // Opening a missing destination creates it, which a refusal mustn't do.
-    if map is some(path) and io.stat(to) is none {
-      _ = opening.read_map(path, from, to, source.size(), none)
+  if map is some(path) {
+    opening.refuse_before_creating(path, from, to, source) catch e {
+      fail Failure.not_started(e.message)
     }
-
-    opening.open_destination(to, source)
-  } catch e {
-    fail Failure.not_started(match e {
-      opening.Refusal(refusal) => refusal.message
-      io.Error(error) => "{error}"
-    })
   }
 
+  destination = opening.open_destination(to, source) catch e { fail Failure.not_started(e.message) }
   source.fail_if_changed(() => {
     (source_stat, length) = (source.stat(), source.size())
 

@@ -11,6 +11,7 @@ import server/scenarios {
 
 import ./byte_ranges { Range }
 import ./device { Geometry }
+import ./plain_map { Mark, marks_of, parse }
 
 const sample = "The quick brown fox jumps over the lazy dog"
 
@@ -175,11 +176,11 @@ test "when one side fails, the other doesn't sit out its device's delay" with sc
 }
 
 // Runs the command, and `meanwhile` just before one of its file operations, trying each in turn.
-fn run_interrupted(arguments: Str, meanwhile: concurrent fn()) -> CommandResult {
-  operation = each(1..=40)
+fn run_interrupted(arguments: Str, most: Int = 40, meanwhile: concurrent fn()) -> CommandResult {
+  operation = each(1..=most)
   (outcome, interruption) =
     sim.pause_at_file_operation(operation, 1m, () => run_command(arguments), _ => meanwhile())
-  if operation == 40 { expect interruption is none }  // So no operation was left out.
+  if operation == most { expect interruption is none }  // So no operation was left out.
   outcome
 }
 
@@ -452,5 +453,111 @@ test "a map that can't be saved fails the copy before the destination is changed
     outcome = run_command("in out --map missing/map")
     expect outcome.exit_code == 3 and outcome.stdout == "" and read_file("out") == ""
     expect outcome.stderr.contains("the map couldn't be saved")
+  })
+}
+
+// Checks that the map is whole and that the destination bears it out, and returns its marks.
+fn checked_marks() -> List<Mark> {
+  expect read_file("in") == sample
+  text = read_file("map") else return List.filled(sample.size, Mark.untried)
+  marks = marks_of(parse(text))
+  bytes = read_file_bytes("out") else []
+  expect marks.size == sample.size
+  for i, mark in marks {
+    if mark is :untried { continue }
+    expect bytes.size == sample.size and bytes[i] == if mark is :good { sample[i] } else { 0 }
+  }
+
+  marks
+}
+
+test "whatever stops a rescue, its map is true, and the same command finishes it" with scenarios {
+  set_time_limit(120s)
+  devices =
+    "--source-sector 8 --source-block 8 --source-latency 400ms --dest-sector 5 --dest-block 5"
+  command = "in out --map map {devices} --retry --bad 16..17"
+  start = each("", "length 43\n", "length 43\n0..3 good\n3..20 bad\n26..30 good\n30..35 bad\n")
+  with_tool(() => {
+    if not start.is_empty() {
+      write_file("map", start)
+      write_file("out", concat([
+        sample[..3],
+        [u8(0); 17],
+        "XXXXXX",
+        sample[26..30],
+        [u8(0); 5],
+        "XXXXXXXX",
+      ]))
+    }
+
+    before = checked_marks()
+    outcome = simulate(() => run_command(command))
+    expect outcome.exit_code is 1 | 2 | 3 | 137 | 143  // The last two are SIGKILL and SIGTERM.
+    _ = checked_marks()
+    power_loss()
+    stopped = checked_marks()
+    expect outcome.exit_code != 1 or not stopped.has(:untried)
+    for i, mark in before { expect mark is not :good or stopped[i] is :good }
+
+    expect run_command(command).exit_code == 1
+    power_loss()
+    expect checked_marks() == List.filled_by(43, i => if 16 <= i < 24 { Mark.bad } else { :good })
+  })
+}
+
+test "a power cut only loses the last second, and what was in flight" with scenarios {
+  with_tool(() => {
+    command = "in out --map map --source-sector 1 --source-block 1 --dest-sector 1 --dest-block 1"
+    _ = start_command("{command} --source-latency 200ms")
+    _ = tasks.sleep(4500ms)
+    power_loss()
+    good = checked_marks().count(mark => mark is :good)
+    expect 17 <= good <= 22
+
+    outcome = run_command("{command} --bad 0..{good}")
+    expect outcome.exit_code == 0 and read_file("out") == sample
+    expect outcome.stdout.starts_with("resumed with {good} bytes already good\n")
+  })
+}
+
+test "nothing more is recorded once the source has changed" with scenarios {
+  with_tool(() => {
+    process = start_command("in out --map map {slow_reads} {small_writes}")
+    _ = tasks.sleep(2500ms)
+    write_file("in", sample.upper_ascii())
+    expect process.wait_for_exit(1m) == 3 and process.stderr().contains(`"in": `)
+    write_file("in", sample)
+    expect checked_marks().has(:good)
+  })
+}
+
+test "a map that becomes a link to the source or the copy isn't saved over it" with scenarios {
+  target: Path = each("in", "out")
+  with_tool(() => {
+    process = start_command("in out --map map {slow_reads} {small_writes}")
+    _ = tasks.sleep(2500ms)
+    main_host().run_function(() => {
+      io.remove("map")
+      file_details.make_symlink(target, "map")
+    })
+
+    expect process.wait_for_exit(1m) == 3 and read_file("in") == sample
+    expect read_file("out") is some(text) and text.starts_with(sample[..16])
+  })
+}
+
+test "two rescues with one map never undo each other, whenever the second starts" with scenarios {
+  set_time_limit(120s)
+  with_tool(() => {
+    first = run_interrupted("in out --map map --source-sector 8 --bad 0..1", 120, () => {
+      second = run_command("in out --map map --source-sector 8 --bad 8..9")
+      expect second.exit_code is 1 | 2
+    })
+
+    // Whichever went first did it all, and the other found nothing to do or was refused.
+    expect first.exit_code == 1
+    marks = checked_marks()
+    expect marks.count(mark => mark is :bad) == 8 and not marks.has(:untried)
+    expect first.stdout.starts_with("resumed") == (marks[0] is :good)
   })
 }

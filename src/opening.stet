@@ -122,6 +122,21 @@ pub fn read_map(path: Path, from: Path, to: Path, length: Size, held: Size?) -> 
   saved else RescueMap(length)
 }
 
+// Opening a missing destination creates it, so a map that doesn't fit has to be refused first.
+pub fn refuse_before_creating(map: Path, from: Path, to: Path, source: io.File) {
+  claim never uses files except [files.read]
+
+  {
+    if io.stat(to) is not none { return }
+    _ = read_map(map, from, to, source.size(), none) catch refusal {
+      // Another run may have made both files since the look above.
+      if io.stat(to) is none { fail refusal }
+    }
+  } catch io.Error(e) {
+    fail Refusal { message: "{e}" }
+  }
+}
+
 // Whether two files that may be missing would be created as one.
 fn is_same_name(first: Path, second: Path) -> Bool {
   (one, other) = (file_details.resolve_link(first), file_details.resolve_link(second))
