@@ -5,6 +5,7 @@ import ./rescue_map { RescueMap }
 pub type Job {
   pub readonly map: RescueMap,  // where the run starts from
   pub readonly wanted: RangeSet,
+  pub readonly tried: RangeSet = RangeSet(),  // what earlier runs had recorded, as good or bad
   pub readonly saves_map: Bool = false,
   pub readonly is_resumed: Bool = false,  // if not, the destination starts empty
 }
@@ -28,7 +29,13 @@ pub fn Job.from_map(saved: RescueMap, retries: Bool) -> Job {
   }
 
   map = if retries { saved.for_retry() } else { saved }
-  Job { map, wanted: map.untried(), saves_map: true, is_resumed: saved.has_ranges() }
+  Job {
+    map,
+    wanted: map.untried(),
+    tried: saved.good.union(saved.bad),
+    saves_map: true,
+    is_resumed: saved.has_ranges(),
+  }
 }
 
 pub fn Job.length(self) -> Size { @map.length }

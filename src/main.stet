@@ -3,11 +3,13 @@ import cli
 import cores
 import io
 import system { Disk }
+import ./byte_ranges { RangeSet }
 import ./copier { Plan }
 import ./device { Destination, Source }
 import ./file_devices { DestinationFile, SourceFile }
 import ./job { Job }
 import ./map_file { MapFile, MapStore }
+import ./old_holes { KeepingHoles }
 import ./opening
 import ./options { Options }
 import ./report { Report }
@@ -86,7 +88,14 @@ fn copy_file(plan: Plan, from: Path, to: Path, map: Path? = none, retries: Bool 
         if job.saves_map { destination.resize(length) }
       }
 
-      copier.run(plan, job, cores.count())
+      tried = if plan.leaves_holes { job.tried } else { RangeSet() }
+      with Destination = KeepingHoles {
+        file: destination,
+        sector: plan.destination.sector,
+        tried,
+      } {
+        copier.run(plan, job, cores.count())
+      }
     }
   }) catch e {
     if e is opening.Refusal(refusal) { fail Failure.not_started(refusal.message) }
