@@ -273,6 +273,12 @@ fn read_all(plan: Plan, job: Job, batches: Batches, thread: Int) -> Reading {
     }
   }
 
+  // Nor does it drop one that has to replace other bytes in the destination.
+  claim before Handoff.drop(number) {
+    not job.is_resumed
+      or every offset in batches.start(number)..batches.end(number) { read_back.gave_zero(offset) }
+  }
+
   // Each byte that it lists goes to the writer as a zero.
   claim every image: List<u8> {
     if succeeds and source_holds(image) {
@@ -294,9 +300,8 @@ fn read_all(plan: Plan, job: Job, batches: Batches, thread: Int) -> Reading {
   }
 
   start = Clock.monotonic()
-  drops_zeros = plan.drops_zeros() and not job.is_resumed
   var reader = Reader(plan.source, job.length()), end = ring.End { thread }, dropped = 0
-  var last_sent = start
+  var last_sent = start, scratch = List<u8>()
   loop {
     // Between spans, the claims above already hold of what the reader has lost so far.
     invariant every n: Int { not was_reserved(n) or let_go_of(n) }
@@ -315,12 +320,13 @@ fn read_all(plan: Plan, job: Job, batches: Batches, thread: Int) -> Reading {
         not was_reserved(n) or let_go_of(n) or number <= n < span.end
       }
 
-      reader.read_batch(batches.range(number), edit end.buffer)
+      batch = batches.range(number)
+      reader.read_batch(batch, edit end.buffer)
 
       // The last batch is always sent, since it ends the copy.
       is_due = number + 1 == batches.count
         or (job.saves_map and Clock.monotonic() - last_sent >= max_silence)
-      if is_due or not (drops_zeros and is_all_zero(end.buffer)) {
+      if is_due or not may_drop(plan, job, batch, end.buffer, edit scratch) {
         end.send(Span { start: number, end: span.end })
         (dropped, last_sent) = (0, Clock.monotonic())
         break
@@ -332,6 +338,14 @@ fn read_all(plan: Plan, job: Job, batches: Batches, thread: Int) -> Reading {
   }
 
   Reading { counts: reader.counts, bad: reader.all_bad(), times: times_since(start, end.waiting) }
+}
+
+// Whether the destination already has this batch, because both are zeros. A resumed copy has to
+// look, which the reading threads can do side by side.
+fn may_drop(plan: Plan, job: Job, batch: Range, bytes: [u8], edit scratch: List<u8>) -> Bool {
+  plan.drops_zeros()
+    and is_all_zero(bytes)
+    and (not job.is_resumed or read_back.is_blank(plan.destination, batch, edit scratch))
 }
 
 // The wanted bytes of `image` are what the ring has delivered, and the rest are what the
