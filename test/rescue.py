@@ -2,9 +2,12 @@
 """Tries rescues with a map on real files, with real holes, real kills and real time."""
 import os
 import pathlib
+import random
+import re
 import subprocess
+import time
 
-KIB, MIB = 1 << 10, 1 << 20
+KIB, MIB, TIB = 1 << 10, 1 << 20, 1 << 40
 source, dest, map_file = map(pathlib.Path, ["in", "out", "map"])
 
 
@@ -28,6 +31,78 @@ def disk_kib():
     return dest.stat().st_blocks // 2
 
 
+def recorded():
+    lines = map_file.read_text() if map_file.exists() else ""
+    found = re.findall(r"(\d+)\.\.(\d+) (good|bad)", lines)
+    return [(int(start), int(end), kind) for start, end, kind in found]
+
+
+def kill_after_a_save(options):
+    """Kills a run once the map has changed and has ranges, which has to be before its end."""
+    before = recorded()
+    with subprocess.Popen(command(options), stdout=subprocess.DEVNULL) as process:
+        deadline = time.monotonic() + 60
+        while recorded() in (before, []) and time.monotonic() < deadline:
+            time.sleep(0.01)
+        process.kill()
+    assert process.returncode == -9 and recorded() not in (before, [])
+
+
+def killed_again_and_again():
+    """Each run has other sizes, and can't read what the runs before it have saved."""
+    rng = random.Random(4)
+    contents = b"".join(rng.choice([rng.randbytes, bytes])(70_001) for _ in range(300))
+    start_with(contents)
+    saved = 0
+    for sizes in ["--dest-sector 520", "--source-sector 2352", "--source-block 4K --dest-block 1M"]:
+        gone = f"--bad 0..{saved - 4 * KIB}" if saved else ""
+        kill_after_a_save(f"--source-rate 2M {sizes} {gone}")
+        [(start, end, kind)] = recorded()
+        copied = dest.read_bytes()
+        assert (start, kind) == (0, "good") and end > saved
+        assert len(copied) == len(contents) and copied[:end] == contents[:end]
+        saved = end
+
+    assert rescue().startswith(f"resumed with {saved:,} bytes already good\n")
+    assert dest.read_bytes() == contents
+
+
+def long_stretches():
+    """Neither run would finish for minutes, and the second wouldn't finish its first block."""
+    start_with(b"")
+    os.truncate(source, 4 * TIB)
+    for options, kind in [("", "good"), ("--bad 0..1T --source-latency 300ms", "bad")]:
+        map_file.write_text(f"length {4 * TIB}\n")
+        kill_after_a_save(options)
+        [(start, end, found)] = recorded()
+        assert (start, found) == (0, kind) and (kind == "good" or end < 64 * KIB)
+
+
+def little_left_of_a_huge_image():
+    """To look at each of its blocks, even without reading it, would take minutes."""
+    length, spots = 4 * TIB, range(123, 4 * TIB, TIB // 5000)
+    start_with(b"")
+    for file in (source, dest):
+        file.touch()
+        os.truncate(file, length)
+    with open(source, "r+b") as file:
+        os.pwrite(file.fileno(), b"mark", spots[-1])
+
+    lines = [f"length {length}", "0..123 good"]
+    for at in spots:
+        lines += [f"{at}..{at + 4} bad", f"{at + 4}..{min(at + spots.step, length)} good"]
+    map_file.write_text("\n".join(lines))
+
+    start = time.monotonic()
+    report = rescue("--retry --source-block 512 --dest-block 512 --ring 1")
+    assert time.monotonic() - start < 30
+    sectors = {offset // 512 for at in spots for offset in (at, at + 3)}
+    assert f"{len(sectors):,} reads, 0 failed" in report and "writer: 1 write," in report, report
+    assert recorded() == [(0, length, "good")] and disk_kib() < 64
+    with open(dest, "rb") as file:
+        assert os.pread(file.fileno(), 4, spots[-1]) == b"mark"
+
+
 def old_holes_stay():
     """The first pass leaves 4K holes, and the second writes 1M blocks that have those in them."""
     contents = (b"x" * 8 * KIB + bytes(1016 * KIB)) * 8
@@ -40,4 +115,7 @@ def old_holes_stay():
         assert disk_kib() < 512 if is_sparse else disk_kib() >= 8 * KIB
 
 
+killed_again_and_again()
+long_stretches()
+little_left_of_a_huge_image()
 old_holes_stay()

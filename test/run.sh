@@ -34,6 +34,26 @@ code=0
 "$PROGRAM" in /dev/stdout > out 2> errors || code=$?
 [ "$code" = 2 ]
 
+# A map has to be a regular file of its own, and refusing one creates nothing.
+ln out hard-copy
+ln -s absent to-absent
+for name in hard-link soft-link hard-copy pipe /dev/null /dev/stdout; do
+  expect_exit 2 in out --map "$name"
+done
+expect_exit 2 in absent --map to-absent
+echo "length 1000003" > map
+code=0
+"$PROGRAM" in absent --map map >> map 2> errors || code=$?
+[ "$code" = 2 ]
+[ "$(cat map)" = "length 1000003" ]
+[ ! -e absent ]
+
+# An image that's given as the map isn't read whole.
+truncate -s 1T image
+expect_exit 2 in absent --map image
+grep -q "line 1" errors
+rm image
+
 # A link is followed, to a new file or to an open one.
 ln -s new to-new
 expect_exit 0 in to-new
