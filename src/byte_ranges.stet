@@ -150,13 +150,45 @@ fn RangeSet.add_gaps(edit self, other: RangeSet, range: Range) {
   }
 }
 
+pub spec fn RangeSet.touches_sector_of(self, offset: Int, sector: Int) -> Bool {
+  sector > 0 and any range in @ranges {
+    range.start - range.start % sector <= offset < range.end.round_up(sector)
+  }
+}
+
 // The whole sectors that the set touches, as far as `length`.
 pub fn RangeSet.widened(self, sector: Size, length: Size) -> RangeSet {
   require sector > 0
   proved require @ends_by(length)
+  claim every offset: Int {
+    result.has(offset) == (offset < length and @touches_sector_of(offset, sector))
+  }
 
-  RangeSet.of(@ranges.map(range => Range {
-    start: range.start - range.start % sector,
-    end: min(range.end.round_up(sector), length),
-  }))
+  claim every range in result.ranges {
+    range.start % sector == 0 and (range.end % sector == 0 or range.end == length)
+  }
+
+  var set = RangeSet()
+  for done, range in @ranges {
+    invariant every offset: Int {
+      set.has(offset)
+        == (offset < length and any other in @ranges[..done] {
+          other.start - other.start % sector <= offset < other.end.round_up(sector)
+        })
+    }
+
+    invariant every other in set.ranges {
+      other.start % sector == 0
+        and (other.end % sector == 0 or other.end == length)
+        and done > 0
+        and other.start <= @ranges[done - 1].start
+    }
+
+    set.add(Range {
+      start: range.start - range.start % sector,
+      end: min(range.end.round_up(sector), length),
+    })
+  }
+
+  set
 }

@@ -43,7 +43,18 @@ fn Plan.batch_size(self) -> ByteCount {
   blocks * @source.block
 }
 
+spec fn are_for(batches: Batches, plan: Plan, job: Job) -> Bool {
+  batches.geometry == plan.source
+    and batches.length == job.map.length
+    and batches.covers(job.wanted)
+}
+
 fn Plan.batches(self, job: Job) -> Batches {
+  claim are_for(result, self, job)
+  claim every offset: Int {
+    if result.has(offset) { job.wanted.touches_sector_of(offset, @source.sector) }
+  }
+
   Batches(@source, job.length(), job.wanted, @batch_size())
 }
 
@@ -180,6 +191,8 @@ pub fn run(plan: Plan, job: Job, core_count: Int = 1) -> Report {
 
 // The first threads read, the next one writes, and any other flushes.
 fn run_thread(plan: Plan, job: Job, batches: Batches, readers: Int, thread: Int) {
+  proved require are_for(batches, plan, job)
+
   // A thread only succeeds if its work did, and it leaves just that work's results.
   claim before Results.add_reading(reading) { read_all returned reading }
   claim before Results.set_writing(writing) { write_all returned writing }
@@ -240,9 +253,15 @@ const max_silence = 100ms
 // more batches it takes at once, since threads that read side by side in a sparse file on a disk
 // wait for each other's pages.
 fn read_all(plan: Plan, job: Job, batches: Batches, thread: Int) -> Reading {
+  proved require are_for(batches, plan, job)
   spec sector = plan.source.sector
   spec length = job.map.length
   claim before Source.read(at, into) { plan.source.allows_read(at, into.size) }
+
+  // It reads no sector outside the batches.
+  claim before Source.read(at, into) {
+    every offset in at..min(at + into.size, length) { batches.has(offset) }
+  }
 
   // It lists exactly the bytes whose own sectors couldn't be read.
   claim every offset: Int {
@@ -374,6 +393,7 @@ spec fn has_copied(image: [u8], wanted: RangeSet, end: Int, leaves_holes: Bool) 
 }
 
 fn write_all(plan: Plan, job: Job, batches: Batches, thread: Int) -> Writing {
+  proved require are_for(batches, plan, job)
   spec length = job.map.length
   claim before Destination.write(at, run) {
     plan.destination.allows_run(at, run.size) and Destination.finish never called

@@ -1,6 +1,5 @@
 // What the copier knows about its two devices.
 import io
-import ./byte_ranges { Range }
 
 pub type ByteCount = Size where it >= 1
 
@@ -21,11 +20,12 @@ pub fn Geometry.allows_read(self, at: Int, size: Int) -> Bool {
   @allows(at, size) or @allows_run(at, size)
 }
 
-// One call can read this range, which only ends inside a sector if the source does.
-pub spec fn Geometry.allows_batch(self, batch: Range, length: Int) -> Bool {
-  batch.start % @sector == 0
-    and (batch.start % @block == 0 or batch.end - batch.start <= @block)
-    and (batch.end == length or (batch.end < length and batch.end % @sector == 0))
+// One call can read these bytes, which only end inside a sector if the source does.
+pub spec fn Geometry.allows_batch(self, start: Int, end: Int, length: Int) -> Bool {
+  0 <= start < end <= length
+    and start % @sector == 0
+    and (start % @block == 0 or end - start <= @block)
+    and (end == length or end % @sector == 0)
 }
 
 pub fn Geometry.block_count(self, size: Size) -> Size { size.ceil_div(@block) }

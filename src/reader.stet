@@ -69,10 +69,15 @@ spec fn saved_byte(image: [u8], bad: RangeSet, offset: Int) -> u8 {
 // Replaces the buffer's contents with the batch's bytes. Batches have to be read in order, unless
 // `move_to` comes between them.
 pub fn Reader.read_batch(edit self, batch: Range, edit buffer: List<u8>) {
-  proved require @geometry.allows_batch(batch, @length) and @bad.ends_by(batch.start)
+  proved require @geometry.allows_batch(batch.start, batch.end, @length)
+    and @bad.ends_by(batch.start)
   spec at = batch.start
   claim @geometry == old @geometry and @length == old @length and @set_aside == old @set_aside
   claim before Source.read(from, into) { (old @geometry).allows_read(from, into.size) }
+  claim before Source.read(from, into) {
+    at <= from and min(from + into.size, old @length) <= batch.end
+  }
+
   claim if fails { source_broke() }
   claim if succeeds { buffer.size == batch.size() }
   claim every image: List<u8> {
@@ -104,6 +109,7 @@ pub fn Reader.read_batch(edit self, batch: Range, edit buffer: List<u8>) {
 fn Reader.rescue(edit self, at: Int, edit into: [u8]) {
   proved require @geometry.allows_read(at, into.size) and @bad.ends_by(at)
   claim before Source.read(from, part) { (old @geometry).allows_read(from, part.size) }
+  claim before Source.read(from, part) { at <= from and from + part.size <= at + old into.size }
   claim if fails { source_broke() }
   claim @geometry == old @geometry and @length == old @length and @set_aside == old @set_aside
   claim every image: List<u8> {
