@@ -52,6 +52,14 @@ pub spec fn Batches.covers(self, wanted: RangeSet) -> Bool {
   }
 }
 
+// No wanted byte comes between this batch and the one before it.
+pub proof fn nothing_between(batches: Batches, wanted: RangeSet, number: Int) {
+  require batches.covers(wanted), 0 <= number <= batches.count
+  claim every offset in 0..batches.start(number) {
+    if wanted.has(offset) { number > 0 and offset < batches.end(number - 1) }
+  }
+}
+
 pub fn Batches.new(geometry: Geometry, length: Size, wanted: RangeSet, size: ByteCount) -> Batches {
   proved require size % geometry.block == 0 and wanted.ends_by(length)
   claim result.geometry == geometry and result.length == length

@@ -1,8 +1,9 @@
 // Runs the reader and the writer at once, on threads of their own, with the ring between them.
 import cores
-import ./batches { Batches }
+import ./batches { Batches, nothing_between }
 import ./byte_ranges { Range, RangeSet }
 import ./device { ByteCount, Destination, Geometry, Source, byte_at }
+import ./feeding { has_copied, keeps_the_rest }
 import ./flusher { Backlog, Unflushed }
 import ./job { Job }
 import ./map_file
@@ -10,10 +11,11 @@ import ./progress { Progress, Reached, WatchedSource }
 import ./read_back
 import ./reader { Reader, failed_alone, source_holds }
 import ./report { Reading, Report, Times, Writing }
+import ./rescue_map { RescueMap }
 import ./ring { Handoff, SharedRing, Span }
 import ./simulated { SimulatedDestination, SimulatedSource, Speed }
 import ./whole_copy
-import ./writer { Writer, a_write_failed, is_right, skips_only_zeros, writes_made }
+import ./writer { Writer, a_write_failed, is_right, writes_made }
 import ./zeros { is_all_zero }
 
 pub data Plan {
@@ -161,9 +163,7 @@ pub fn run(plan: Plan, job: Job, core_count: Int = 1) -> Report {
       }
   }
 
-  claim if succeeds and job.saves_map {
-    last map_file.save(saved) returned _ and saved == result.map
-  }
+  claim if succeeds and job.saves_map { save_finished(result.map) returned _ }
 
   start = Clock.monotonic()
   batches = plan.batches(job)
@@ -178,7 +178,7 @@ pub fn run(plan: Plan, job: Job, core_count: Int = 1) -> Report {
     (readings, some(writing)) = Results.parts() else panic("both sides have finished")
     reading = Reading.joined(readings)
     map = job.map.with_results(job.wanted, reading.bad)
-    if job.saves_map { map_file.save(map) }
+    if job.saves_map { save_finished(map) }
     Report {
       map,
       already_good: if job.is_resumed { job.map.good.byte_count() } else { none },
@@ -187,6 +187,13 @@ pub fn run(plan: Plan, job: Job, core_count: Int = 1) -> Report {
       writing,
     }
   }
+}
+
+// The flusher's saves are another thread's, which a claim of `run` can't tell from this one.
+fn save_finished(map: RescueMap) {
+  claim if succeeds { map_file.save(map) returned _ }
+
+  map_file.save(map)
 }
 
 // The first threads read, the next one writes, and any other flushes.
@@ -371,25 +378,12 @@ fn may_drop(plan: Plan, job: Job, batch: Range, bytes: [u8], edit scratch: List<
 // destination held.
 spec fn is_made_of(image: [u8], job: Job, batches: Batches) -> Bool {
   image.size == job.map.length
-    and keeps_the_rest(image, job.wanted)
+    and keeps_the_rest(image, job)
     and every Handoff.try_receive(bytes) returned answer {
       if answer is some(delivery) {
         whole_copy.carries(image, job.wanted, batches, delivery, bytes)
       }
     }
-}
-
-spec fn keeps_the_rest(image: [u8], wanted: RangeSet) -> Bool {
-  every offset: Int {
-    if not wanted.has(offset) { read_back.gives(image, offset, offset + 1) }
-  }
-}
-
-// Of the wanted bytes before `end`, none was left unwritten but zeros, and those only for holes.
-spec fn has_copied(image: [u8], wanted: RangeSet, end: Int, leaves_holes: Bool) -> Bool {
-  every offset in 0..end {
-    if wanted.has(offset) { skips_only_zeros(image, offset, offset + 1, leaves_holes) }
-  }
 }
 
 fn write_all(plan: Plan, job: Job, batches: Batches, thread: Int) -> Writing {
@@ -413,7 +407,7 @@ fn write_all(plan: Plan, job: Job, batches: Batches, thread: Int) -> Writing {
   claim before Destination.finish(size) {
     every image: List<u8> {
       if is_made_of(image, job, batches) {
-        size == length and has_copied(image, job.wanted, length, plan.leaves_holes)
+        size == length and has_copied(image, job, 0, length, plan.leaves_holes)
       }
     }
   }
@@ -421,9 +415,7 @@ fn write_all(plan: Plan, job: Job, batches: Batches, thread: Int) -> Writing {
   // What it tells Progress is true, and the flusher is told before the last sync starts.
   claim before Progress.advance(written) {
     every image: List<u8> {
-      if is_made_of(image, job, batches) {
-        has_copied(image, job.wanted, written, plan.leaves_holes)
-      }
+      if is_made_of(image, job, batches) { has_copied(image, job, 0, written, plan.leaves_holes) }
     }
   }
 
@@ -434,46 +426,34 @@ fn write_all(plan: Plan, job: Job, batches: Batches, thread: Int) -> Writing {
   start = Clock.monotonic()
   var writer = Writer(plan.destination, plan.leaves_holes, starts_empty: not job.is_resumed)
   var end = ring.End { thread }, received = 0
-  skip_unwanted(edit writer, job)
+  feeding.skip_unwanted(edit writer, job)
+  proof nothing_between(batches, job.wanted, 0)
   while received < batches.count {
+    invariant writer.output.geometry == plan.destination
+      and writer.output.leaves_holes == plan.leaves_holes
+      and writer.output.starts_empty != job.is_resumed
+    invariant feeding.is_ready(writer, job)
+    invariant every offset in writer.given()..batches.start(received) { not job.wanted.has(offset) }
     invariant writer.output.counts.written == writes_made(plan.destination)
     invariant every image: List<u8> {
       if is_made_of(image, job, batches) {
         writer.holds_part_of(image)
-          and has_copied(image, job.wanted, writer.output.position, plan.leaves_holes)
+          and has_copied(image, job, 0, writer.output.position, plan.leaves_holes)
       }
     }
 
     delivery = end.receive()
     if delivery.first != received { panic("the ring delivers each batch in turn") }
-    write_through(edit writer, job, batches.range(delivery.last), end.buffer)
+    feeding.add_batch(edit writer, job, batches.range(delivery.last), end.buffer)
     Backlog.add(end.buffer.size)
     Progress.advance(writer.output.position)
     received = delivery.last + 1
+    proof nothing_between(batches, job.wanted, received)
   }
 
   Backlog.close()
   counts = writer.finish(job.length())
   Writing { counts, times: times_since(start, end.waiting) }
-}
-
-// Gives the writer the wanted bytes up to the batch's end. Those before its start were dropped.
-fn write_through(edit writer: Writer, job: Job, batch: Range, bytes: [u8]) {
-  while job.wanted.first_from(writer.size()) is some(part) and part.start < batch.end {
-    if part.start < batch.start {
-      writer.add_zeros(min(part.end, batch.start) - part.start)
-    } else {
-      writer.add(bytes[part.start - batch.start..min(part.end, batch.end) - batch.start])
-    }
-
-    skip_unwanted(edit writer, job)
-  }
-}
-
-// Moves the writer on to the next wanted byte, or else to the end of its block.
-fn skip_unwanted(edit writer: Writer, job: Job) {
-  block_end = min(writer.size().round_up(writer.output.geometry.block), job.length())
-  writer.keep_until(job.wanted.first_from(writer.size())?.start else block_end)
 }
 
 fn times_since(start: MonotonicTime, waiting: Duration) -> Times {

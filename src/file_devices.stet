@@ -3,6 +3,7 @@ import io
 import system { Disk }
 import unix { FileInfo }
 import ./device { Destination, Source }
+import ./old_holes { OldHoles, has_zero_at }
 
 // How a disk or a file system says that stored bytes are damaged.
 const damage_errors: List<Text> = ["EIO", "ENODATA", "EBADMSG", "EILSEQ", "EUCLEAN"]
@@ -63,7 +64,11 @@ pub SourceFile is Source {
   }
 }
 
-pub data DestinationFile { file: read io.File, length: Size }
+pub data DestinationFile { file: read io.File, length: Size, old_holes: OldHoles = OldHoles {} }
+
+spec fn was_written(offset: Int) -> Bool {
+  any io.File.write_at(_, at, part) returned _ { at <= offset < at + part.size }
+}
 
 pub DestinationFile is Destination {
   fn read(self, at: Int, edit into: [u8]) -> Destination.read {
@@ -87,16 +92,42 @@ pub DestinationFile is Destination {
     :done
   }
 
-  // The last sector's padding is left out. A kill would otherwise leave the file too long to
-  // resume.
+  // The last sector's padding is left out, since a kill would otherwise leave the file too long to
+  // resume. So are old holes, though the simulated device has counted their blocks as whole writes.
   fn write(self, at: Int, bytes: [u8]) -> Destination.write {
-    claim before io.File.write_at(_, to, run) {
-      to == at and run.size == min(bytes.size, @length - at) and run.is_prefix_of(bytes)
+    // The file gets these bytes at this offset, but for zeros that it has already.
+    claim before io.File.write_at(file, to, part) {
+      file.handle == @file.handle
+        and at <= to
+        and to + part.size <= min(at + bytes.size, @length)
+        and part == bytes[to - at..to - at + part.size]
     }
 
-    claim (result is :done) == (io.File.write_at returned _)
+    claim if result is :done {
+      every offset in at..min(at + bytes.size, @length) {
+        was_written(offset) or (bytes[offset - at] == 0 and has_zero_at(@file, offset))
+      }
+    }
 
-    @file.write_at(at, bytes[..min(bytes.size, @length - at)]) catch e { return :failed(e) }
+    claim (result is :done) == (io.File.write_at never failed and OldHoles.first_in never failed)
+
+    end = min(at + bytes.size, @length)
+    var start = at
+    while start < end {
+      invariant at <= start and every offset in at..start {
+        was_written(offset) or (bytes[offset - at] == 0 and has_zero_at(@file, offset))
+      }
+
+      rest = bytes[start - at..end - at]
+      hole = @old_holes.first_in(@file, start, rest) catch e { return :failed(e) }
+      part = rest[..(hole?.start else end) - start]
+      if not part.is_empty() {
+        @file.write_at(start, part) catch e { return :failed(e) }
+      }
+
+      start = hole?.end else end
+    }
+
     :done
   }
 

@@ -3,13 +3,12 @@ import cli
 import cores
 import io
 import system { Disk }
-import ./byte_ranges { RangeSet }
 import ./copier { Plan }
 import ./device { Destination, Source }
 import ./file_devices { DestinationFile, SourceFile }
 import ./job { Job }
 import ./map_file { MapFile, MapStore }
-import ./old_holes { KeepingHoles }
+import ./old_holes { OldHoles }
 import ./opening
 import ./options { Options }
 import ./report { Report }
@@ -79,8 +78,14 @@ fn copy_file(plan: Plan, from: Path, to: Path, map: Path? = none, retries: Bool 
       Job(length)
     }
 
+    old_holes = if plan.leaves_holes {
+      OldHoles(job.tried, plan.destination.sector)
+    } else {
+      OldHoles {}
+    }
+
     with Source = SourceFile { file: source, length },
-        Destination = DestinationFile { file: destination, length },
+        Destination = DestinationFile { file: destination, length, old_holes },
         MapStore = MapFile { path: map, source, source_stat, destination } {
       if job.saves_map { map_file.save(job.map) }
       if not job.is_resumed {
@@ -88,14 +93,7 @@ fn copy_file(plan: Plan, from: Path, to: Path, map: Path? = none, retries: Bool 
         if job.saves_map { destination.resize(length) }
       }
 
-      tried = if plan.leaves_holes { job.tried } else { RangeSet() }
-      with Destination = KeepingHoles {
-        file: destination,
-        sector: plan.destination.sector,
-        tried,
-      } {
-        copier.run(plan, job, cores.count())
-      }
+      copier.run(plan, job, cores.count())
     }
   }) catch e {
     if e is opening.Refusal(refusal) { fail Failure.not_started(refusal.message) }

@@ -3,6 +3,7 @@
 import ./batches { Batches }
 import ./byte_ranges { RangeSet }
 import ./device { byte_at }
+import ./feeding { is_next_in }
 import ./ring { Delivery, Slot, is_delivery_of }
 
 // Wherever they're wanted, the delivered bytes are that batch of `image`, and the batches that were
@@ -15,9 +16,7 @@ pub spec fn carries(
   bytes: [u8],
 ) -> Bool {
   (at, end) = (batches.start(delivery.last), batches.end(delivery.last))
-  bytes.size == end - at and every offset in batches.start(delivery.first)..end {
-    if wanted.has(offset) { byte_at(image, offset) == byte_at(bytes, offset - at) }
-  }
+  bytes.size == end - at and is_next_in(image, wanted, batches.start(delivery.first), at, bytes)
 }
 
 // Rules 1 to 3.

@@ -74,7 +74,7 @@ pub spec fn is_right(image: [u8], block: Int, leaves_holes: Bool, at: Int, run: 
 }
 
 // A block of zeros may have to be written over what a resumed copy's destination held.
-spec fn Output.may_write(self, image: [u8], at: Int, run: [u8]) -> Bool {
+pub spec fn Output.may_write(self, image: [u8], at: Int, run: [u8]) -> Bool {
   is_right(image, @geometry.block, @leaves_holes and @starts_empty, at, run)
 }
 
@@ -90,11 +90,11 @@ spec fn Output.has_written(self, before: Output, image: [u8]) -> Bool {
   skips_only_zeros(image, before.position, @position, @leaves_holes)
 }
 
-spec fn Output.has_counted(self, before: Output) -> Bool {
+pub spec fn Output.has_counted(self, before: Output) -> Bool {
   @counts.written == before.counts.written + writes_made(before.geometry)
 }
 
-spec fn Output.follows(self, before: Output) -> Bool {
+pub spec fn Output.follows(self, before: Output) -> Bool {
   @geometry == before.geometry
     and @leaves_holes == before.leaves_holes
     and @starts_empty == before.starts_empty
@@ -185,7 +185,7 @@ pub fn Writer.add_zeros(edit self, count: Size) {
 // bytes are read back to be written with them, so new bytes have to follow unless a block ends
 // here.
 pub fn Writer.keep_until(edit self, end: Int) {
-  require end >= @size()
+  proved require end >= @given()
   spec was = old self
   spec block_end = was.given().round_up(was.output.geometry.block)
   claim before Destination.write(at, run) { was.output.geometry.allows_run(at, run.size) }
@@ -217,13 +217,11 @@ pub fn Writer.keep_until(edit self, end: Int) {
     }
   }
 
-  geometry = @output.geometry
   var block = replace(edit @partial, [])
-  start = @output.position
-  last_start = end - end % geometry.block
-  if last_start > start {
+  last_start = end - end % @output.geometry.block
+  if last_start > @output.position {
     if not block.is_empty() {
-      read_back.append(geometry, start + block.size, start + geometry.block, edit block)
+      @output.fill_until(@output.position + @output.geometry.block, edit block)
       @output.put(block)
       block.clear()
     }
@@ -231,14 +229,14 @@ pub fn Writer.keep_until(edit self, end: Int) {
     @output.position = last_start
   }
 
-  read_back.append(geometry, last_start + block.size, end, edit block)
+  @output.fill_until(end, edit block)
   @partial = block
 }
 
 // Writes the last, short block. The device only takes whole sectors, so the block is padded. The
 // length cuts that off, and also covers any holes at the end.
 pub fn Writer.finish(take self, length: Int) -> Counts {
-  require @size() == length or @size() % @output.geometry.block == 0
+  proved require @given() == length or @given() % @output.geometry.block == 0
   claim before Destination.write(at, run) { at == @output.position and @partial.is_prefix_of(run) }
   claim before Destination.write(at, run) {
     @output.geometry.allows_run(at, run.size) and Destination.finish never called
@@ -278,6 +276,21 @@ pub fn Writer.finish(take self, length: Int) -> Counts {
     :failed(e) => fail e
     :timed_out | :canceled | :malformed => fail NoAnswer {}
   }
+}
+
+// Adds the destination's own bytes to the start of the next block, until that reaches `end`.
+fn Output.fill_until(self, end: Int, edit block: List<u8>) {
+  proved require end >= @position + block.size
+  claim if succeeds { block.size == end - @position }
+  claim every image: List<u8> {
+    if succeeds
+        and is_part_of(image, @position, old block)
+        and read_back.gives(image, @position + old block.size, end) {
+      is_part_of(image, @position, block)
+    }
+  }
+
+  read_back.append(@geometry, @position + block.size, end, edit block)
 }
 
 // Takes consecutive blocks, of which only the last may be short, and writes those between the holes
