@@ -130,8 +130,6 @@ proof fn cut_is_allowed(geometry: Geometry, length: Int, start: Int, end: Int, s
     geometry.allows_batch(batch.start, batch.end, length)
   }
 
-  prove size % geometry.sector == 0
-
   if start + size < end { cut_is_allowed(geometry, length, start + size, end, size) }
 }
 

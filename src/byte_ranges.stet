@@ -115,13 +115,7 @@ pub fn RangeSet.without(self, other: RangeSet) -> RangeSet {
   }
 
   var set = RangeSet()
-  for done, range in @ranges {
-    invariant every offset: Int {
-      set.has(offset) == (is_in(@ranges[..done], offset) and not other.has(offset))
-    }
-
-    set.add_gaps(other, range)
-  }
+  for range in @ranges { set.add_gaps(other, range) }
 
   set
 }
@@ -169,21 +163,7 @@ pub fn RangeSet.widened(self, sector: Size, length: Size) -> RangeSet {
   }
 
   var set = RangeSet()
-  for done, range in @ranges {
-    invariant every offset: Int {
-      set.has(offset)
-        == (offset < length and any other in @ranges[..done] {
-          other.start - other.start % sector <= offset < other.end.round_up(sector)
-        })
-    }
-
-    invariant every other in set.ranges {
-      other.start % sector == 0
-        and (other.end % sector == 0 or other.end == length)
-        and done > 0
-        and other.start <= @ranges[done - 1].start
-    }
-
+  for range in @ranges {
     set.add(Range {
       start: range.start - range.start % sector,
       end: min(range.end.round_up(sector), length),

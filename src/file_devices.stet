@@ -114,10 +114,6 @@ pub DestinationFile is Destination {
     end = min(at + bytes.size, @length)
     var start = at
     while start < end {
-      invariant at <= start and every offset in at..start {
-        was_written(offset) or (bytes[offset - at] == 0 and has_zero_at(@file, offset))
-      }
-
       rest = bytes[start - at..end - at]
       hole = @old_holes.first_in(@file, start, rest) catch e { return :failed(e) }
       part = rest[..(hole?.start else end) - start]

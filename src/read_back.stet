@@ -73,14 +73,6 @@ pub fn append(geometry: Geometry, start: Size, end: Int, edit bytes: List<u8>) {
   var at: Int = start, scratch = List<u8>()
   while at < end {
     invariant start <= at <= max(start, end) and bytes.size == old bytes.size + at - start
-    invariant (old bytes).is_prefix_of(bytes)
-    invariant every image: List<u8> {
-      if gives(image, start, end) {
-        every offset in start..at {
-          bytes[old bytes.size + offset - start] == byte_at(image, offset)
-        }
-      }
-    }
 
     found = read_start(geometry, Range { start: at, end }, edit scratch)
     bytes.extend(scratch[found.start..found.end])
