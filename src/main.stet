@@ -53,7 +53,10 @@ fn copy_file(plan: Plan, from: Path, to: Path, map: Path? = none, retries: Bool 
 
   // The map that a run starts from is saved before the destination changes.
   claim before io.File.resize(_, _) { map is none or map_file.save returned _ }
-  claim before copier.run(_, job, _) { map is none or map_file.save(job.map) returned _ }
+  claim before copier.run(_, job, _) {
+    map is none or (job.saves_map and map_file.save(job.map) returned _)
+  }
+
   claim before copier.run(_, job, _) {
     any io.File.size(_) returned size { size == job.map.length }
   }
