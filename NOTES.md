@@ -5,7 +5,12 @@
   isn't the source's length. So `--map` with the name of some empty file can't wipe a rescue.
 - How much is "in flight"? Here it's whatever hasn't reached the real disk: the batches that are
   being read, the ring, the writer's unfinished block, and what the system hasn't flushed. A bad
-  sector doesn't wait for any of those if the destination is zero there already.
+  sector doesn't wait for any of those if the destination is zero there already. Each save waits for
+  a flush, so if the real disk is far slower than the source, saves can be much more than a second
+  apart. Holding the writer back would cure that, but would slow a copy wherever flushes are slow.
+- What should follow a failed flush? The run fails and records nothing more. But the system may go
+  on showing the lost bytes, or lose them again when they're rewritten, and a resumed run can't
+  tell. So mount that disk again before resuming, or rule 8 may not hold.
 
 ## Rules that must always hold
 1. Every wanted byte that can be read is at the same offset in my copy, even if it's beside a bad
@@ -52,8 +57,16 @@
   file system, whose own blocks may be larger.
 - A simulated delay is added to the real file's time, and a failed read is delayed like any other.
 - Only the contents are copied, and not the source's times. New files get the usual permissions.
-- A map has no blank lines, comments or extra spaces. Its lines may end in CR LF.
+- A map has no blank lines, comments or extra spaces. Its lines may end in CR LF. One of over 1M is
+  malformed, so that an image that's named by mistake isn't read whole.
+- A save replaces the map with a new file, so its folder has to be writable. A link to it is
+  followed. The copy fails instead if the source has changed, or if the name has come to lead to
+  either file.
 - A run saves its map before it changes the destination. A retry's first save makes all the bad
   bytes untried, so a stopped retry's map lists only those that have failed again.
-- A resumed run counts a write or a hole for each block that has a wanted byte. It's a hole if it was
-  all zeros and stays so.
+- A resumed run counts a write or a hole for each block that has a wanted byte. It's a hole if it
+  was all zeros and stays so.
+- Where earlier runs left 4K pages of zeros in a block that's written, the real file doesn't get
+  those again, so that they stay holes. With `--no-holes` it gets the whole block.
+- With `--no-holes`, bad sectors that were recorded just before a kill may stay holes.
+- A destination that can't be read back fails the copy.

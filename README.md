@@ -3,6 +3,7 @@
 Copies a file between two simulated block devices, reading and writing at once through one fixed
 ring. It converts between the devices' block sizes, leaves blocks of zeros as holes, and splits a
 failed read until only the bad sectors are lost. Those become zeros in the copy, and are listed.
+With a map, a rescue can be stopped and resumed, and its bad ranges tried again.
 
 ## Running it
 
@@ -37,10 +38,52 @@ is standard output.
 | `--bad START..END` | Makes the sectors that these bytes touch unreadable. It can be repeated | none |
 | `--no-holes` | Writes blocks of zeros too | off |
 | `--ring` | The ring's size, rounded up to whole batches | 1536K, or 4M if a device has a delay, or four of the larger block if that's more |
+| `--map FILE` | Records progress there, and resumes from it | none |
+| `--retry` | Reads the map's bad ranges again | off |
+| `--brief` | Prints only the report's last part, on bad ranges | off |
 
 It exits with 0 for a perfect copy, 1 for a finished copy with bad ranges, 2 if it refused to start,
-and 3 if the copy failed or its report couldn't be printed. Sizes that don't fit in memory end it
-with 102.
+and 3 if the copy failed, its map couldn't be saved or its report couldn't be printed. Sizes that
+don't fit in memory end it with 102.
+
+## A rescue in two passes
+
+The first pass uses large sectors, to get past the damage quickly. If it's stopped, even by a kill
+or a power cut, the same command goes on from where it was about a second before.
+
+    $ ./overcopy disk.img rescued.img --map rescue.map --brief \
+        --source-sector 64K --bad 100000..100001
+    1 bad range, 65,536 bytes filled with zeros:
+      65536..131072
+    $ cat rescue.map
+    length 8389608
+    0..65536 good
+    65536..131072 bad
+    131072..8389608 good
+
+The second reads only the bad range, in smaller sectors. Every size may differ between runs.
+
+    $ ./overcopy disk.img rescued.img --map rescue.map --retry --bad 100000..100001
+    resumed with 8,324,072 bytes already good
+    copied 8,389,608 bytes in 0.002s
+    reader: 15 reads, 8 failed; worked 0.000s, waited 0.000s for room in the ring
+    writer: 1 write, 0 holes; worked 0.001s, waited 0.000s for data
+    1 bad range, 512 bytes filled with zeros:
+      99840..100352
+
+The counts and times are that run's. The length, the bad ranges and the exit code are the whole
+copy's. Bytes that the map doesn't list are untried, and a stopped retry may leave bad ones so. A
+missing map, or one without ranges, starts a fresh copy.
+
+A run is refused, and changes nothing, if:
+- the map is malformed, or its length isn't the source's
+- it has ranges, and the destination is missing or has another length
+- it's missing and the destination isn't empty, since a mistyped name would wipe a rescue
+- it's the source, the destination, standard output, or not a regular file
+- `--retry` has no `--map`
+
+Otherwise the map is trusted. **It can't recognize another source or destination of the same
+length,** so with the wrong one you get a mixed copy, and no warning.
 
 ## Speed
 
@@ -65,24 +108,34 @@ three fifths of it data, and starts in the system's cache.
 The first five are limited by how fast the system takes writes to one file. A source's holes are
 read like any other zeros.
 
+A fresh copy is as fast with a map as without. A resumed one also has to read the destination
+wherever the source has zeros, which adds about a tenth for the first image, and makes a sparse one
+take two or three times as long. What's already done costs nothing: retrying 20,000 small ranges of
+a 4 TiB image takes 0.3 s. A map of two million ranges adds about a second, and 200 MiB.
+
 ## What's proved
 
 These hold for any data, and any sector and block sizes. Each rule's number is from NOTES.md.
 
-- **Each reading thread** (rules 1, 3 and 4) hands in the source's own byte wherever that could be
-  read. It lists a byte exactly if a read of its sector alone has failed, and hands that in as a
-  zero. It only drops a batch whose readable bytes are all zeros, and never with `--no-holes`. It
-  hands in or gives back every batch that it reserves, and no other. A bad sector never makes a
-  batch's read fail.
+- **The batches** (rules 1 and 9) hold every wanted byte, and no sector without one.
+- **Each reading thread** (rules 1, 3 and 4) reads nothing outside the batches. It hands in the
+  source's own byte wherever that could be read. It lists a byte exactly if a read of its sector
+  alone has failed, and hands that in as a zero. It only drops a batch whose readable bytes are all
+  zeros, and never with `--no-holes`. In a resumed copy, it must also have read zeros there in the
+  destination. It hands in or gives back every batch that it reserves, and no other. A bad sector
+  never makes a batch's read fail.
 - **The ring** (rules 1 and 6) hands each batch to one thread at a time, earliest first, including
   those that are given back. The writer gets what was handed in, once and in order, and only misses
   what was dropped. A thread only has to wait if there's no slot, buffer or batch for it. A call
   that ends a wait for a slot or a batch wakes the waiters, and a returned buffer wakes one thread.
-- **The writer's loop** (rules 1, 2 and 4) puts each byte that the ring delivers at its own offset,
-  leaves out nothing but zeros, and then sets the exact length. Every block of zeros is left as a
-  hole, and with `--no-holes` every byte is written.
-- **Those three fit together:** given what they claim, the image that the writer gets is the source,
-  with zeros in the listed ranges (src/whole_copy.stet).
+- **The writer's loop** (rules 1, 2, 4 and 9) puts each wanted byte that the ring delivers at its
+  own offset, leaves out none but zeros, and then sets the exact length. Any other byte that it
+  writes is the one that it read back from there. In a fresh copy every block of zeros is left as a
+  hole, and with `--no-holes` every wanted byte is written. In a resumed copy, a delivered block of
+  zeros is only left out if the destination has zeros there. Which blocks a resumed copy leaves
+  alone is otherwise only tested.
+- **Those three fit together:** given what they claim, the image that the writer gets is the source
+  wherever it's wanted, with zeros in the listed ranges (src/whole_copy.stet).
 - **The simulated devices** (rule 5) serve each call as requests that are aligned and no larger than
   a block, and those requests are what they count. How long they really sleep is only tested. A run
   of reads that's unreadable isn't served, and costs nothing. The reader and the writer only make
@@ -90,11 +143,20 @@ These hold for any data, and any sector and block sizes. Each rule's number is f
   blocks to the reader's count.
 - **Bad ranges** (rule 3). A read that touches a `--bad` range is never answered with data, and any
   other is only unreadable if the file's own read failed. The report's list is sorted and merged,
-  and has just the bytes that the threads listed. Which of the system's errors mean a bad sector,
-  and how the list is printed, are only tested.
-- **Opening** (rules 1 and 7). The only file that's emptied or written is the open destination, once
-  it's been found not to be the open source, and has been locked if its disk has locks. It's emptied
-  before the copy starts, and a refusal leaves its bytes alone.
+  and has just the wanted bytes that the threads listed, and the map's bad bytes that weren't
+  wanted. Which of the system's errors mean a bad sector, and how the list is printed, are only
+  tested.
+- **Opening** (rules 1 and 7). Apart from the map, the only file that's emptied or written is the
+  open destination, once it's been found not to be the open source, and has been locked if its disk
+  has locks. It's emptied before a fresh copy starts, and not before a resumed one. A refusal leaves
+  its bytes and the map alone. A map is only accepted if it has the source's length, and one with
+  ranges only if the destination has too.
+- **The map** (rules 8 and 9) never has a byte as both good and bad, and an update only changes
+  untried bytes. The map that a run starts from is saved before the destination changes, and in a
+  retry it has no bad bytes. A save during the copy adds only what the writer had passed, and lost
+  sectors where the destination read as zero. It follows a flush that began after those were noted,
+  and no flush of that thread has failed. The report is only printed once the finished map has been
+  saved. Reading and writing the map's text is only tested.
 - **Finishing** (rule 7). The writer only succeeds once the copy's length has been set and then
   synced. A failed write or flush fails its thread. The report is only printed for a copy that
   returned, which exits with 0 only if nothing is listed, and with 1 only if something is.
@@ -105,9 +167,11 @@ These hold for any data, and any sector and block sizes. Each rule's number is f
   its own calls, and the ring of any order of calls. The lemma that joins them restates the reader's
   claims as its conditions, and nothing checks that restatement. That the threads share one ring,
   all run, hear the wakes that are meant for them, and pass on their results and failures is tested.
+  So is that the saving thread hears of a lost sector before the writer passes it.
 - **At the files.** The claims suppose that no other program changes either file meanwhile. The code
-  on the files is proved to pass on the right offsets, bytes and length. That it has the right
-  files, and that an emptied destination reads as zeros, is tested.
+  on the files is proved to pass on the right offsets, bytes and length, but for zeros that it has
+  just read there. That it has the right files, and that an emptied destination reads as zeros, is
+  tested.
 - **At a panic or a hang.** Nothing is proved never to panic, or to end. A copier that failed every
   time would meet most of these claims, so that a copy succeeds is tested.
 
@@ -115,8 +179,9 @@ These hold for any data, and any sector and block sizes. Each rule's number is f
 
 - The ring refuses a batch that no thread holds, and the writer refuses a delivery that doesn't
   follow the last one. Each simulated device refuses a call that it doesn't allow. These are panics.
-- Only the destination can be opened to write, by the limits in package.stet. A copy fails if the
-  source's size or modification time changes.
+- Only the destination and the map can be opened to write, by the limits in package.stet. A copy
+  fails if the source's size or modification time changes. Each save of the map checks that first,
+  and that the map's name doesn't lead to either file.
 
 ## What's only tested
 
@@ -133,3 +198,7 @@ These hold for any data, and any sector and block sizes. Each rule's number is f
   file operations. Bad sectors are also tried on a simulated disk, below the simulated source.
 - That a finished copy is whole and durable is tested with failing disks, kills and power cuts, and
   through a link. A failed flush is tested with a fake destination.
+- Resumed copies are compared with a byte-by-byte model, in their bytes, map and requests. At each
+  write and save, the map is checked against what a power cut would leave. Whole rescues are stopped
+  by simulated kills, power cuts and disk errors, and by real kills, and then finished.
+- That the map is saved each second, that old holes stay, and each refusal of a map are tested.
