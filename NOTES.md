@@ -1,24 +1,19 @@
 # Notes
 
 ## Open questions
-- Should an empty file count as a map without ranges? Here it's malformed, since its first line
-  isn't the source's length. So `--map` with the name of some empty file can't wipe a rescue.
-- How much is "in flight"? Here it's whatever hasn't reached the real disk: the batches that are
-  being read, the ring, the writer's unfinished block, and what the system hasn't flushed. A bad
-  sector doesn't wait for any of those if the destination is zero there already. Each save waits for
-  a flush, so if the real disk is far slower than the source, saves can be much more than a second
-  apart. Holding the writer back would cure that, but would slow a copy wherever flushes are slow.
-- What should follow a failed flush? The run fails and records nothing more. But the system may go
-  on showing the lost bytes, or lose them again when they're rewritten, and a resumed run can't
-  tell. So mount that disk again before resuming, or rule 8 may not hold.
+- What should `--reread` do with a good byte that can't be read any more? To treat it "as `--retry`
+  does" would make it bad and zero, which breaks rule 9. So it stays as it is in the destination,
+  and stays good. If it had been damaged there, it still is, and the run can exit with 0. Only the
+  report's count of failed reads shows that, and `--brief` leaves it out. Should such bytes be
+  listed too? That would change the report's form.
 
 ## Rules that must always hold
 1. Every wanted byte that can be read is at the same offset in my copy, even if it's beside a bad
-   sector. A fresh copy wants every byte. A resumed one wants those that its map calls untried, and
-   with `--retry` the bad ones too.
+   sector, and whatever my copy held there. A fresh copy wants every byte. A resumed one wants those
+   that its map calls untried, those in my `--reread` stretches, and with `--retry` the bad ones.
 2. My copy is exactly as long as the source.
-3. Every wanted byte whose sector can't be read is zero in my copy and is listed. Nothing else is
-   listed, but for the map's bad bytes that weren't retried.
+3. Every wanted byte whose sector can't be read is zero in my copy and is listed, unless the map
+   calls it good (rule 9). Nothing else is listed, but for the map's bad bytes that weren't wanted.
 4. A block becomes a hole only when all of it is zero.
 5. Neither simulated device is ever asked for a transfer that's misaligned or larger than its block.
 6. Neither side waits for the other while the ring has work for it, and a copy never hangs.
@@ -26,6 +21,8 @@
 8. Whenever a run stops, even by a kill or a power cut, the map is whole: what it calls good is the
    source's in my copy, and what it calls bad is zero. The same command then finishes the copy.
 9. A byte that's recorded as good is never lost, even if its sector has since become unreadable.
+   A reread only replaces it with what the source gives, and the map calls it good throughout.
+10. Outside my `--reread` stretches, my copy and the map end just as they would without the option.
 
 ## Other rules
 - A device is an ordinary file. Its block size limits the simulated requests, which are what's
@@ -58,14 +55,19 @@
 - A simulated delay is added to the real file's time, and a failed read is delayed like any other.
 - Only the contents are copied, and not the source's times. New files get the usual permissions.
 - A map has no blank lines, comments or extra spaces. Its lines may end in CR LF. One of over 1M is
-  malformed, so that an image that's named by mistake isn't read whole.
+  malformed, so that an image that's named by mistake isn't read whole. So is an empty file.
+- Each save waits for a flush, so if the real disk is far slower than the source, saves can be much
+  more than a second apart.
+- A failed flush ends the run, and nothing more is recorded. Rule 8 then only holds if that disk is
+  mounted again before the copy is resumed.
 - A save replaces the map with a new file, so its folder has to be writable. A link to it is
   followed. The copy fails instead if the source has changed, or if the name has come to lead to
   either file.
 - A run saves its map before it changes the destination. A retry's first save makes all the bad
-  bytes untried, so a stopped retry's map lists only those that have failed again.
+  bytes untried, so a stopped retry's map lists only those that have failed again. A reread does
+  the same for the bad bytes in its stretches.
 - A resumed run counts a write or a hole for each block that has a wanted byte. It's a hole if it
-  was all zeros and stays so.
+  was all zeros and stays so. A good byte that couldn't be reread counts too, and is written back.
 - Where earlier runs left 4K pages of zeros in a block that's written, the real file doesn't get
   those again, so that they stay holes. With `--no-holes` it gets the whole block.
 - With `--no-holes`, bad sectors that were recorded just before a kill may stay holes.
