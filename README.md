@@ -85,6 +85,10 @@ A run is refused, and changes nothing, if:
 Otherwise the map is trusted. **It can't recognize another source or destination of the same
 length,** so with the wrong one you get a mixed copy, and no warning.
 
+If the destination can't be flushed, the run ends with 3 and records nothing more. **After a failed
+flush, unmount the destination's disk and mount it again before you resume.** Until then the system
+may go on showing bytes that never reached the disk, and a resumed run can't tell.
+
 ## Speed
 
 Blocks go through the ring in batches of up to 256K, or singly if they're larger. The simulated
