@@ -1,5 +1,5 @@
 // Looks at what the destination holds already, as a resumed copy has to.
-import ./byte_ranges { Range }
+import ./byte_ranges { Range, RangeSet }
 import ./device { Destination, Geometry, byte_at }
 import ./zeros { is_all_zero }
 
@@ -14,11 +14,13 @@ pub spec fn gives(image: [u8], start: Int, end: Int) -> Bool {
   }
 }
 
-pub spec fn gave_zero(offset: Int) -> Bool {
+pub spec fn gave(offset: Int, byte: u8) -> Bool {
   any Destination.read(at, into) returned :done {
-    at <= offset < at + into.size and into[offset - at] == 0
+    at <= offset < at + into.size and into[offset - at] == byte
   }
 }
+
+pub spec fn gave_zero(offset: Int) -> Bool { gave(offset, 0) }
 
 pub spec fn a_read_failed() -> Bool {
   any Destination.read(_, _) returned answer { answer is not :done }
@@ -98,4 +100,34 @@ pub fn is_blank(geometry: Geometry, range: Range, edit scratch: List<u8>) -> Boo
   }
 
   true
+}
+
+// Puts the destination's own bytes in a batch, wherever they're both `good` and `lost`.
+pub fn restore(geometry: Geometry, good: RangeSet, lost: RangeSet, batch: Range, edit bytes: [u8]) {
+  require bytes.size == batch.size()
+  claim before Destination.read(at, into) { geometry.allows_read(at, into.size) }
+  claim fails == a_read_failed()
+  claim if succeeds {
+    every i in 0..bytes.size {
+      if good.has(batch.start + i) and lost.has(batch.start + i) {
+        gave(batch.start + i, bytes[i])
+      } else {
+        bytes[i] == (old bytes)[i]
+      }
+    }
+  }
+
+  var at = batch.start, scratch = List<u8>()
+  while at < batch.end {
+    good_part = good.first_from(at) else return
+    lost_part = lost.first_from(good_part.start) else return
+    at = lost_part.start
+    end = min(min(good_part.end, lost_part.end), batch.end)
+    if at < end {
+      found = read_start(geometry, Range { start: at, end }, edit scratch)
+      place = at - batch.start
+      bytes[place..place + found.size()].copy_from(scratch[found.start..found.end])
+      at += found.size()
+    }
+  }
 }
