@@ -146,13 +146,13 @@ pub fn run(plan: Plan, job: Job, core_count: Int = 1) -> Report {
     geometry == plan.destination and speed == plan.destination_speed
   }
 
-  // A wanted byte ends as bad if a thread left it in Results, and otherwise as good. The rest of
-  // the map stays as it was.
+  // An untried byte ends as bad if a thread left it in Results, and otherwise as good. The rest of
+  // the map stays as it was, even where a good byte couldn't be reread.
   claim if succeeds {
     result.map.length == job.map.length
       and any Collected.parts(_) returned parts {
         every offset: Int {
-          if job.wanted.has(offset) {
+          if job.map.is_untried(offset) {
             result.map.bad.has(offset) == any reading in parts.0 { reading.bad.has(offset) }
               and result.map.good.has(offset) != result.map.bad.has(offset)
           } else {
@@ -348,6 +348,7 @@ fn read_all(plan: Plan, job: Job, batches: Batches, thread: Int) -> Reading {
 
       batch = batches.range(number)
       reader.read_batch(batch, edit end.buffer)
+      read_back.restore(plan.destination, job.wanted_good, reader.bad, batch, edit end.buffer)
 
       // The last batch is always sent, since it ends the copy.
       is_due = number + 1 == batches.count

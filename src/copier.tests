@@ -355,6 +355,7 @@ data Tried { mark: Mark, is_zero: Bool, has_leftovers: Bool, size: TriedSize }
 type TriedSize = Size where 1 <= it <= 40
 type History = List<Tried> where it.size <= 8
 type NearSector = Int where 0 <= it < 60
+type NearOffset = Int where 0 <= it < 120
 
 data Stopped {
   first: Tried,
@@ -363,6 +364,7 @@ data Stopped {
   from: SmallGeometry,
   to: SmallGeometry,
   retries: Bool,
+  rereads: List<(NearOffset, TriedSize)>,
   leaves_holes: Bool,
 }
 
@@ -397,8 +399,20 @@ fn Stopped.pass(self) -> Pass {
     to: @to.geometry(),
     bad_sectors: @bad.map(n => Int(n)),
     retries: @retries,
+    rereads: @rereads.map(((start, size)) => Range { start, end: start + size }),
     leaves_holes: @leaves_holes,
   }
+}
+
+fn Pass.job(self, before: Rescue) -> Job {
+  Job.from_map(parse(map_text(before.marks)), @retries, RangeSet.of(@rereads))
+}
+
+// Changes some bytes of the destination behind the map's back.
+fn Rescue.with_damage(self, damage: [(NearOffset, u8)]) -> Rescue {
+  var bytes = copy @bytes
+  for (offset, byte) in damage { bytes[offset % bytes.size] = byte }
+  Rescue { ..self, bytes }
 }
 
 // A source that fails the test if a sector without a wanted byte is read.
@@ -414,11 +428,13 @@ OnlyWanted is Source {
 
 test "a resumed copy gets the plain one's bytes, map and requests" (
   stopped: Stopped,
+  damage: List<(NearOffset, u8)>,
   ring_size: LargeRing,
   max_span: MaxSpan,
   core_count: CoreCount,
 ) {
-  (source, before) = stopped.source_and_rescue()
+  (source, left) = stopped.source_and_rescue()
+  before = left.with_damage(damage)
   pass = stopped.pass()
   plan = Plan {
     source: pass.from,
@@ -428,7 +444,7 @@ test "a resumed copy gets the plain one's bytes, map and requests" (
     max_span,
   }
 
-  job = Job.from_map(parse(map_text(before.marks)), pass.retries)
+  job = pass.job(before)
   with Source = MemorySource { geometry: pass.from, bytes: source, bad_sectors: pass.bad_sectors },
       Destination = MemoryDestination { geometry: pass.to, bytes: before.bytes } {
     report = with Source = OnlyWanted { pass, marks: before.marks } {
@@ -445,6 +461,41 @@ test "a resumed copy gets the plain one's bytes, map and requests" (
     expect report.writing.counts.written == Destination.requests.size
     expect MapStore.saved.last() == report.map
     expect report.already_good == before.marks.count(mark => mark is :good)
+  }
+}
+
+fn rescue_after(pass: Pass, source: [u8], before: Rescue) -> Rescue {
+  plan = Plan {
+    source: pass.from,
+    destination: pass.to,
+    ring_size: 100,
+    leaves_holes: pass.leaves_holes,
+  }
+
+  with Source = MemorySource { geometry: pass.from, bytes: source, bad_sectors: pass.bad_sectors },
+      Destination = MemoryDestination { geometry: pass.to, bytes: before.bytes } {
+    report = run(plan, pass.job(before), 4)
+    Rescue { bytes: Destination.bytes, marks: marks_of(report.map) }
+  }
+}
+
+test "a reread mends what it can read, loses no good byte, and changes nothing else" (
+  stopped: Stopped,
+  damage: List<(NearOffset, u8)>,
+) {
+  (source, left) = stopped.source_and_rescue()
+  (before, pass) = (left.with_damage(damage), stopped.pass())
+  after = rescue_after(pass, source, before)
+  without = rescue_after(Pass { ..pass, rereads: [] }, source, before)
+  for i, mark in before.marks {
+    found = (after.bytes[i], after.marks[i])
+    if not pass.is_reread(i) {
+      expect found == (without.bytes[i], without.marks[i])
+    } else if not pass.bad_sectors.has(i / pass.from.sector) {
+      expect found == (source[i], Mark.good)
+    } else {
+      expect found == if mark is :good { (before.bytes[i], Mark.good) } else { (u8(0), Mark.bad) }
+    }
   }
 }
 
@@ -558,7 +609,7 @@ test "at every moment, the saved map is true of what a power cut would leave" (
     destination_speed: Speed { latency: if is_slow { 400ms } else { 0s } },
   }
 
-  job = Job.from_map(parse(map_text(before.marks)), pass.retries)
+  job = pass.job(before)
   after = pass.resume(source, before).rescue
   with Source = MemorySource { geometry: pass.from, bytes: source, bad_sectors: pass.bad_sectors },
       Destination, MapStore = Audited {

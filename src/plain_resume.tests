@@ -1,4 +1,5 @@
 // The plainest way to resume a copy: a byte at a time, as the ticket words it.
+import ./byte_ranges { Range }
 import ./device { Geometry }
 import ./plain_map { Mark }
 import ./reader
@@ -18,21 +19,29 @@ pub data Pass {
   to: Geometry,
   bad_sectors: List<Int>,
   retries: Bool,
+  rereads: List<Range>,
   leaves_holes: Bool,
 }
 
-pub fn Pass.wants(self, mark: Mark) -> Bool { mark is :untried or (@retries and mark is :bad) }
+pub fn Pass.is_reread(self, offset: Int) -> Bool {
+  @rereads.any(range => range.start <= offset < range.end)
+}
+
+pub fn Pass.wants(self, offset: Int, mark: Mark) -> Bool {
+  mark is :untried or (@retries and mark is :bad) or @is_reread(offset)
+}
 
 // Whether a wanted byte is among the `size` that start at `at`.
 pub fn Pass.wants_any(self, marks: [Mark], at: Int, size: Int) -> Bool {
-  marks[at..].first_items(size).any(mark => @wants(mark))
+  any i in at..min(at + size, marks.size) { @wants(i, marks[i]) }
 }
 
 pub fn Pass.resume(self, source: [u8], before: Rescue) -> Resumed {
   var after = Resumed { rescue: before }
   for i, mark in before.marks {
-    if not @wants(mark) { continue }
+    if not @wants(i, mark) { continue }
     is_bad = @bad_sectors.has(i / @from.sector)
+    if is_bad and mark is :good { continue }  // Rule 9.
     after.rescue.marks[i] = if is_bad { :bad } else { :good }
     after.rescue.bytes[i] = if is_bad { 0 } else { source[i] }
   }

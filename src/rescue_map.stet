@@ -31,11 +31,14 @@ pub fn RescueMap.untried(self) -> RangeSet {
   RangeSet.below(@length).without(@good).without(@bad)
 }
 
-// Makes the bad bytes untried again.
-pub fn RescueMap.for_retry(self) -> RescueMap {
-  claim result.length == @length and result.good == @good and result.bad.ranges.is_empty()
+// Makes the bad bytes in `chosen` untried again.
+pub fn RescueMap.for_retry(self, chosen: RangeSet) -> RescueMap {
+  claim result.length == @length and result.good == @good
+  claim every offset: Int {
+    result.bad.has(offset) == (@bad.has(offset) and not chosen.has(offset))
+  }
 
-  RescueMap { length: @length, good: @good }
+  RescueMap { length: @length, good: @good, bad: @bad.without(chosen) }
 }
 
 // Each untried byte in `done` becomes bad if it's in `lost`, and otherwise good.
