@@ -3,7 +3,7 @@
 Copies a file between two simulated block devices, reading and writing at once through one fixed
 ring. It converts between the devices' block sizes, leaves blocks of zeros as holes, and splits a
 failed read until only the bad sectors are lost. Those become zeros in the copy, and are listed.
-With a map, a rescue can be stopped and resumed, and its bad ranges tried again.
+With a map, a rescue can be stopped and resumed, and its bad ranges or any other stretch read again.
 
 ## Running it
 
@@ -40,6 +40,7 @@ is standard output.
 | `--ring` | The ring's size, rounded up to whole batches | 1536K, or 4M if a device has a delay, or four of the larger block if that's more |
 | `--map FILE` | Records progress there, and resumes from it | none |
 | `--retry` | Reads the map's bad ranges again | off |
+| `--reread START..END` | Reads these bytes again, whatever the map says of them. It can be repeated | none |
 | `--brief` | Prints only the report's last part, on bad ranges | off |
 
 It exits with 0 for a perfect copy, 1 for a finished copy with bad ranges, 2 if it refused to start,
@@ -80,7 +81,7 @@ A run is refused, and changes nothing, if:
 - it has ranges, and the destination is missing or has another length
 - it's missing and the destination isn't empty, since a mistyped name would wipe a rescue
 - it's the source, the destination, standard output, or not a regular file
-- `--retry` has no `--map`
+- `--retry` or `--reread` has no `--map`
 
 Otherwise the map is trusted. **It can't recognize another source or destination of the same
 length,** so with the wrong one you get a mixed copy, and no warning.
@@ -88,6 +89,25 @@ length,** so with the wrong one you get a mixed copy, and no warning.
 If the destination can't be flushed, the run ends with 3 and records nothing more. **After a failed
 flush, unmount the destination's disk and mount it again before you resume.** Until then the system
 may go on showing bytes that never reached the disk, and a resumed run can't tell.
+
+## Reading a stretch again
+
+If a file in the rescued image won't open, `--reread` copies just its bytes again, whether the map
+calls them good or bad:
+
+    $ ./overcopy disk.img rescued.img --map rescue.map --brief --reread 96K..100000
+    1 bad range, 352 bytes filled with zeros:
+      100000..100352
+
+Stretches needn't be aligned, may overlap and may come in any order. Any part beyond the source's
+end is ignored, and an empty range is refused. Untried bytes are still copied, and bad ones outside
+the stretches stay bad unless you add `--retry`. In a fresh copy the option makes no difference.
+
+**A good byte that can't be read any more keeps what the destination has, and stays good,** since
+that may be the only copy left. It isn't listed and doesn't change the exit code, so look at the
+report's failed reads: if there are none, all of your stretches were read. The map doesn't record
+which good bytes have been reread, so after a stop, the same command reads the stretches from their
+start.
 
 ## Speed
 

@@ -3,6 +3,7 @@ import cli
 import cores
 import io
 import system { Disk }
+import ./byte_ranges { RangeSet }
 import ./copier { Plan }
 import ./device { Destination, Source }
 import ./file_devices { DestinationFile, SourceFile }
@@ -21,7 +22,14 @@ spec fn is_destination(file: io.File) -> Bool {
   any opening.open_destination(_, _) returned destination { file.handle == destination.handle }
 }
 
-fn copy_file(plan: Plan, from: Path, to: Path, map: Path? = none, retries: Bool = false) -> Report {
+fn copy_file(
+  plan: Plan,
+  from: Path,
+  to: Path,
+  map: Path? = none,
+  retries: Bool = false,
+  rereads: RangeSet = RangeSet(),
+) -> Report {
   // The destination is only touched once it's known not to be the source.
   claim before opening.open_destination(path, file) {
     path == to and any opening.open_source(its_from, its_to) returned source {
@@ -76,7 +84,7 @@ fn copy_file(plan: Plan, from: Path, to: Path, map: Path? = none, retries: Bool 
 
     // The map only counts as it is under the lock, since another run may just have saved it.
     job = if map is some(path) {
-      Job.from_map(opening.read_map(path, from, to, length, destination.size()), retries)
+      Job.from_map(opening.read_map(path, from, to, length, destination.size()), retries, rereads)
     } else {
       Job(length)
     }
@@ -112,17 +120,17 @@ fn main() -> u8 {
   // Only a copy that has finished is reported, and the exit code says whether it lost any bytes.
   claim before io.write_stdout(printed) {
     any Options.plan(given) returned _ {
-      any copy_file(_, _, _, _, _) returned report { printed == report.text(given.brief).bytes }
+      any copy_file(_, _, _, _, _, _) returned report { printed == report.text(given.brief).bytes }
     }
   }
 
   claim if result == 1 {
-    any copy_file(_, _, _, _, _) returned report { report.has_lost_bytes() }
+    any copy_file(_, _, _, _, _, _) returned report { report.has_lost_bytes() }
   }
 
   claim if result == 0 {
     Options.plan never called
-      or any copy_file(_, _, _, _, _) returned report { not report.has_lost_bytes() }
+      or any copy_file(_, _, _, _, _, _) returned report { not report.has_lost_bytes() }
   }
 
   options = cli.read<Options>("overcopy") catch e { return cli.report(e) }
@@ -133,6 +141,7 @@ fn main() -> u8 {
     options.dest.path(),
     options.map?.path(),
     options.retry,
+    options.rereads(),
   ) catch failure {
     return match failure {
       :not_started(message) => report_error(2, message)

@@ -11,7 +11,7 @@ import server/scenarios {
 
 import ./byte_ranges { Range }
 import ./device { Geometry }
-import ./plain_map { Mark, marks_of, parse }
+import ./plain_map { Mark, map_text, marks_of, parse }
 
 const sample = "The quick brown fox jumps over the lazy dog"
 
@@ -61,6 +61,7 @@ test "a wrong option is refused before anything is changed" with scenarios {
     expect_refusal("in out --dest-rate fast", "--dest-rate {size}")
     expect_refusal("in out --bad 5..5", "--bad {range}")
     expect_refusal("in out --bad 5", "--bad {range}")
+    expect_refusal("in out --reread 0..4", "--reread needs --map")
     expect_refusal(
       "in out --source-block 100",
       "--source-block has to be a multiple of --source-sector, which is 512",
@@ -559,5 +560,101 @@ test "two rescues with one map never undo each other, whenever the second starts
     marks = checked_marks()
     expect marks.count(mark => mark is :bad) == 8 and not marks.has(:untried)
     expect first.stdout.starts_with("resumed") == (marks[0] is :good)
+  })
+}
+
+// Runs a pass over `letters`. `held` is how the copy has to end, with a dot for each bad byte.
+fn expect_reread(options: Str, held: Str, listed: Str) {
+  expect run_command("in out --map map --brief {options}")
+    == CommandResult { exit_code: Int(held.has('.')), stdout: listed }
+  expect read_file_bytes("out") == held.bytes.map(byte => if byte == '.' { u8(0) } else { byte })
+  expect read_file("map")
+    == map_text(held.bytes.map(byte => if byte == '.' { Mark.bad } else { :good }))
+  expect read_file("in") == letters
+}
+
+test "--reread reads just its stretches again, and makes no difference to a fresh copy"
+    with scenarios {
+  with_tool(() => {
+    write_file("in", letters)
+    expect_reread(
+      "--source-sector 4 --reread 0..8 --bad 5..6 --bad 12..13",
+      "abcd....ijkl....",
+      "2 bad ranges, 8 bytes filled with zeros:\n  4..8\n  12..16\n",
+    )
+    expect_reread(
+      "--source-sector 4 --reread 2..10",
+      "abcdefghijkl....",
+      "1 bad range, 4 bytes filled with zeros:\n  12..16\n",
+    )
+    expect_reread(
+      "--source-sector 4 --dest-sector 8 --reread 13..15",
+      "abcdefghijkl.no.",
+      "2 bad ranges, 2 bytes filled with zeros:\n  12..13\n  15..16\n",
+    )
+    expect_reread(
+      "--source-sector 1 --reread 15..1K --reread 12..13 --bad 12..13",
+      "abcdefghijkl.nop",
+      "1 bad range, 1 byte filled with zeros:\n  12..13\n",
+    )
+  })
+}
+
+test "--reread mends good bytes, beside untried ones and a retry" with scenarios {
+  with_tool(() => {
+    write_file("in", letters)
+    write_file("out", "aXXXXfghXXXXXXXX")
+    write_file("map", "length 16\n0..8 good\n")
+    expect_reread(
+      "--source-sector 2 --reread 2..5 --reread 1..3 --bad 14..15",
+      "abcdefghijklmn..",
+      "1 bad range, 2 bytes filled with zeros:\n  14..16\n",
+    )
+    expect_reread("--source-sector 2 --retry --reread 0..2", letters, "no bad ranges\n")
+  })
+}
+
+test "a good byte that can't be reread stays as it is, and stays good" with scenarios {
+  with_tool(() => {
+    write_file("in", letters)
+    write_file("out", concat(["abX", [u8(0); 2], "XghXjklmnoX"]))
+    write_file("map", "length 16\n0..3 good\n3..5 bad\n6..16 good\n")
+    expect_reread(
+      "--source-sector 8 --reread 1..15 --bad 0..1 {each("", "--retry", "--no-holes")}",
+      "abX...ghijklmnoX",
+      "1 bad range, 3 bytes filled with zeros:\n  3..6\n",
+    )
+  })
+}
+
+test "a reread's report counts the good bytes that it found, and its own requests" with scenarios {
+  (options, reads, writes) = each(
+    ("--reread 4..20", "3 reads, 0 failed", "3 writes"),
+    ("--reread 4..20 --bad 0..1", "3 reads, 1 failed", "3 writes"),
+    ("--reread 42..9223372036854775807", "1 read, 0 failed", "1 write"),
+    ("--reread 43..1T", "0 reads, 0 failed", "0 writes"),
+  )
+
+  with_tool(() => {
+    write_file("out", concat([sample[..8], [u8(0); 8], sample[16..]]))
+    write_file("map", "length 43\n0..8 good\n8..16 bad\n16..43 good\n")
+    outcome =
+      run_command("in out --map map --source-sector 8 --source-block 8 {small_writes} {options}")
+    lines = outcome.stdout.lines()
+    expect lines[0] == "resumed with 35 bytes already good"
+    expect lines[2].starts_with("reader: {reads};")
+    expect lines[3].starts_with("writer: {writes}, 0 holes;")
+  })
+}
+
+test "a malformed or empty stretch is refused before anything is changed or created"
+    with scenarios {
+  range = each("4..4", "5..4", "1K..1024", "4", "4..", "..4", "a..b", "-1..4")
+  with_tool(() => {
+    expect_map_refusal(
+      "length 43\n",
+      "in {each("out", "new")} --map map --reread 0..2 --reread={range}",
+      "--reread must be START..END, with START below END, such as 4096..8K (see --help)",
+    )
   })
 }

@@ -18,7 +18,7 @@ pub data Options {
   source_block: SizeOption?,      // the largest read, in whole sectors (default: 64K)
   source_latency: Duration = 0s,  // the delay for each read
   source_rate: SizeOption?,       // bytes read per second (default: no limit)
-  bad: List<BadSpot>,             // make the sectors that these bytes touch unreadable
+  bad: List<RangeOption>,         // make the sectors that these bytes touch unreadable
   dest_sector: SizeOption?,       // writes are aligned to this (default: 512)
   dest_block: SizeOption?,        // the size of a write or a hole, in whole sectors (default: 64K)
   dest_latency: Duration = 0s,    // the delay for each write
@@ -27,6 +27,7 @@ pub data Options {
   ring: SizeOption?,              // the ring's size (default: 1536K, 4M with delays, or 4 blocks)
   map: cli.File?,                 // record progress in this file, and resume from it
   retry: Bool,                    // read the map's bad ranges again
+  reread: List<RangeOption>,      // read these bytes again, whatever the map says of them
   brief: Bool,                    // print only the bad ranges
 }
 
@@ -41,7 +42,8 @@ pub Options is cli.Cli {
   dest_block as "--dest-block SIZE",
   dest_rate as "--dest-rate SIZE",
   ring as "--ring SIZE",
-  map as "--map FILE"
+  map as "--map FILE",
+  reread as "--reread START..END"
 }
 
 pub data SizeOption { bytes: ByteCount }
@@ -56,19 +58,19 @@ SizeOption is FromText {
   fn read(text: Str) -> SizeOption? { SizeOption { bytes: try ByteCount.of(try parse_size(text)) } }
 }
 
-pub data BadSpot { range: Range }
+pub data RangeOption { range: Range }
 
-BadSpot is Shown {
+RangeOption is Shown {
   fn text(self) -> Text { "{@range.start}..{@range.end}" }
 }
 
-BadSpot is FromText {
+RangeOption is FromText {
   misfit = "must be START..END, with START below END, such as 4096..8K"
 
-  fn read(text: Str) -> BadSpot? {
+  fn read(text: Str) -> RangeOption? {
     (left, right) = text.cut_text("..")
     (start, end) = (try parse_size(left), try parse_size(try right))
-    if start < end { BadSpot { range: Range { start, end } } } else { none }
+    if start < end { RangeOption { range: Range { start, end } } } else { none }
   }
 }
 
@@ -85,6 +87,9 @@ pub fn Options.plan(self) -> Plan {
   }
 
   if @retry and @map is none { fail InvalidOptions { message: "--retry needs --map" } }
+  if not @reread.is_empty() and @map is none {
+    fail InvalidOptions { message: "--reread needs --map" }
+  }
 
   source = geometry("--source", @source_sector, @source_block)
   destination = geometry("--dest", @dest_sector, @dest_block)
@@ -100,6 +105,14 @@ pub fn Options.plan(self) -> Plan {
     destination_speed,
     bad_spots: RangeSet.of(@bad.map(spot => spot.range)),
   }
+}
+
+pub fn Options.rereads(self) -> RangeSet {
+  claim every offset: Int {
+    result.has(offset) == any stretch in @reread { stretch.range.has(offset) }
+  }
+
+  RangeSet.of(@reread.map(stretch => stretch.range))
 }
 
 // A larger ring evens out slow devices, but without delays it makes a copy no faster.
