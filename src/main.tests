@@ -658,3 +658,54 @@ test "a malformed or empty stretch is refused before anything is changed or crea
     )
   })
 }
+
+// A rescue of `sample` that has good, bad and untried bytes.
+fn write_stopped_rescue() {
+  write_file("map", "length 43\n0..18 good\n18..20 bad\n22..30 good\n30..35 bad\n35..43 good\n")
+  write_file("out", concat([
+    sample[..18],
+    [u8(0); 2],
+    "XX",
+    sample[22..30],
+    [u8(0); 5],
+    sample[35..],
+  ]))
+}
+
+test "whatever stops a reread, no good byte is lost, and the same command finishes it"
+    with scenarios {
+  set_time_limit(120s)
+  devices =
+    "--source-sector 8 --source-block 8 --source-latency 400ms --dest-sector 5 --dest-block 5"
+  command = "in out --map map {devices} --reread 2..33 --bad 0..1 --bad 16..17"
+  with_tool(() => {
+    write_stopped_rescue()
+    before = checked_marks()
+    outcome = simulate(() => run_command(command))
+    expect outcome.exit_code is 1 | 2 | 3 | 137 | 143
+    _ = checked_marks()
+    power_loss()
+    stopped = checked_marks()
+    for i, mark in before { expect mark is not :good or stopped[i] is :good }
+    expect stopped[33..] == before[33..]
+
+    expect run_command(command).exit_code == 1
+    power_loss()
+    expect checked_marks()
+      == List.filled_by(43, i => if 18 <= i < 22 or 33 <= i < 35 { Mark.bad } else { :good })
+  })
+}
+
+test "a source that dies after a stopped reread costs no good byte" with scenarios {
+  with_tool(() => {
+    write_stopped_rescue()
+    before = checked_marks()
+    _ = start_command("in out --map map {slow_reads} {small_writes} --reread 0..43")
+    _ = tasks.sleep(each(500ms, 2500ms, 4500ms))
+    power_loss()
+    _ = run_command("in out --map map --bad 0..43 {each("", "--retry", "--reread 0..43")}")
+    after = checked_marks()
+    expect not after.has(:untried)
+    for i, mark in before { expect mark is not :good or after[i] is :good }
+  })
+}

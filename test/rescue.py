@@ -103,6 +103,28 @@ def little_left_of_a_huge_image():
         assert os.pread(file.fileno(), 4, spots[-1]) == b"mark"
 
 
+def short_stretches_of_a_huge_image():
+    """One has gone unreadable, one is zeros, and one starts a bad range that would take hours."""
+    length = 4 * TIB
+    spots = [TIB + 3, 2 * TIB + 3, 3 * TIB - 2]
+    start_with(b"")
+    for path, parts in [(source, [b"kept", b"", b"mark"]), (dest, [b"kept", b"XXXX", b"XX"])]:
+        with open(path, "wb") as file:
+            file.truncate(length)
+            for at, part in zip(spots, parts):
+                os.pwrite(file.fileno(), part, at)
+    map_file.write_text(f"length {length}\n0..{3 * TIB} good\n{3 * TIB}..{length} bad\n")
+
+    start = time.monotonic()
+    stretches = " ".join(f"--reread {at - MIB}..{at + 4}" for at in spots)
+    rescue(f"{stretches} --bad 0..{TIB + MIB}", exit_code=1)
+    assert time.monotonic() - start < 30
+    assert recorded() == [(0, 3 * TIB + 2, "good"), (3 * TIB + 2, length, "bad")]
+    assert disk_kib() < 64
+    with open(dest, "rb") as file:
+        assert [os.pread(file.fileno(), 4, at) for at in spots] == [b"kept", bytes(4), b"mark"]
+
+
 def old_holes_stay():
     """The first pass leaves 4K holes, and the second writes 1M blocks that have those in them."""
     contents = (b"x" * 8 * KIB + bytes(1016 * KIB)) * 8
@@ -118,4 +140,5 @@ def old_holes_stay():
 killed_again_and_again()
 long_stretches()
 little_left_of_a_huge_image()
+short_stretches_of_a_huge_image()
 old_holes_stay()
