@@ -224,19 +224,26 @@ fn run_thread(plan: Plan, job: Job, batches: Batches, readers: Int, thread: Int)
   }
 }
 
-// This thread has handed in a zero for this offset, by dropping its batch or by sending it.
-spec fn became_zero(offset: Int, batches: Batches) -> Bool {
-  any Handoff.drop(number) returned _ { batches.start(number) <= offset < batches.end(number) }
+// What takes a lost byte's place: the destination's own if that's good, and otherwise a zero.
+spec fn stands_in(byte: u8, offset: Int, job: Job) -> Bool {
+  if job.wanted_good.has(offset) { read_back.gave(offset, byte) } else { byte == 0 }
+}
+
+// This thread has handed that in for this offset, by dropping its batch or by sending it.
+spec fn got_stand_in(offset: Int, job: Job, batches: Batches) -> Bool {
+  any Handoff.drop(number) returned _ {
+    batches.start(number) <= offset < batches.end(number) and stands_in(0, offset, job)
+  }
     or any Handoff.fill(span, bytes) returned _ {
-      bytes.get(offset - batches.start(span.start)) == 0
+      bytes.get(offset - batches.start(span.start)) is some(byte) and stands_in(byte, offset, job)
     }
 }
 
-spec fn lost_bytes_became_zeros(reader: Reader, batches: Batches) -> Bool {
+spec fn lost_bytes_got_stand_ins(reader: Reader, job: Job, batches: Batches) -> Bool {
   every image: List<u8> {
     if source_holds(image) {
       every offset: Int {
-        if reader.has_lost(offset) { became_zero(offset, batches) }
+        if reader.has_lost(offset) { got_stand_in(offset, job, batches) }
       }
     }
   }
@@ -305,11 +312,25 @@ fn read_all(plan: Plan, job: Job, batches: Batches, thread: Int) -> Reading {
       or every offset in batches.start(number)..batches.end(number) { read_back.gave_zero(offset) }
   }
 
-  // Each byte that it lists goes to the writer as a zero.
+  // Whatever fails, a good byte is only ever replaced by the source's or by itself.
+  claim before Handoff.fill(span, bytes) {
+    at = batches.start(span.start)
+    every image: List<u8> {
+      if source_holds(image) {
+        every i in 0..bytes.size {
+          if job.wanted.has(at + i) and job.map.good.has(at + i) {
+            bytes[i] == byte_at(image, at + i) or read_back.gave(at + i, bytes[i])
+          }
+        }
+      }
+    }
+  }
+
+  // Each byte that it lists goes to the writer as a zero, or as it was if it's good.
   claim every image: List<u8> {
     if succeeds and source_holds(image) {
       every offset: Int {
-        if result.bad.has(offset) { became_zero(offset, batches) }
+        if result.bad.has(offset) { got_stand_in(offset, job, batches) }
       }
     }
   }
@@ -331,7 +352,7 @@ fn read_all(plan: Plan, job: Job, batches: Batches, thread: Int) -> Reading {
   loop {
     // Between spans, the claims above already hold of what the reader has lost so far.
     invariant every n: Int { not was_reserved(n) or let_go_of(n) }
-    invariant lost_bytes_became_zeros(reader, batches)
+    invariant lost_bytes_got_stand_ins(reader, job, batches)
     invariant every offset: Int {
       reader.has_lost(offset) == (offset < length and failed_alone(offset, plan.source.sector))
     }
@@ -341,7 +362,7 @@ fn read_all(plan: Plan, job: Job, batches: Batches, thread: Int) -> Reading {
 
     reader.move_to(batches.range(span.start).start)
     for number in span.start..span.end {
-      invariant lost_bytes_became_zeros(reader, batches)
+      invariant lost_bytes_got_stand_ins(reader, job, batches)
       invariant every n: Int {
         not was_reserved(n) or let_go_of(n) or number <= n < span.end
       }

@@ -69,6 +69,15 @@ fn copy_file(
     any io.File.size(_) returned size { size == job.map.length }
   }
 
+  // The run wants all of the stretches, and starts with just the good bytes that the map had.
+  claim before copier.run(_, job, _) {
+    every offset in 0..job.map.length { job.wanted.has(offset) or not rereads.has(offset) }
+  }
+
+  claim before copier.run(_, job, _) {
+    map is none or any opening.read_map returned saved { job.map.good == saved.good }
+  }
+
   claim if succeeds { copier.run(plan) returned result }
 
   source = opening.open_source(from, to) catch e { fail Failure.not_started(e.message) }

@@ -119,6 +119,15 @@ pub fn restore(geometry: Geometry, good: RangeSet, lost: RangeSet, batch: Range,
 
   var at = batch.start, scratch = List<u8>()
   while at < batch.end {
+    invariant at >= batch.start and every i in 0..bytes.size {
+      offset = batch.start + i
+      if offset < at and good.has(offset) and lost.has(offset) {
+        gave(offset, bytes[i])
+      } else {
+        bytes[i] == (old bytes)[i]
+      }
+    }
+
     good_part = good.first_from(at) else return
     lost_part = lost.first_from(good_part.start) else return
     at = lost_part.start

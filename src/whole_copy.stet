@@ -19,24 +19,40 @@ pub spec fn carries(
   bytes.size == end - at and is_next_in(image, wanted, batches.start(delivery.first), at, bytes)
 }
 
-// Rules 1 to 3.
-spec fn is_rescued_copy(image: [u8], source: [u8], wanted: RangeSet, bad: RangeSet) -> Bool {
+// Rules 1 to 3, and 9. `kept` has the destination's own bytes where good ones are reread, and zeros
+// everywhere else.
+spec fn is_rescued_copy(
+  image: [u8],
+  source: [u8],
+  kept: [u8],
+  wanted: RangeSet,
+  bad: RangeSet,
+) -> Bool {
   image.size == source.size and every offset in 0..source.size {
     if wanted.has(offset) {
-      image[offset] == if bad.has(offset) { 0 } else { source[offset] }
+      image[offset] == if bad.has(offset) { byte_at(kept, offset) } else { source[offset] }
     }
   }
 }
 
 // What `read_all` claims of the batch from `at` up to `end`, once it has handed that in and listed
 // what it lost.
-spec fn is_read_from(source: [u8], bad: RangeSet, at: Int, end: Int, slot: Slot) -> Bool {
+spec fn is_read_from(
+  source: [u8],
+  kept: [u8],
+  bad: RangeSet,
+  at: Int,
+  end: Int,
+  slot: Slot,
+) -> Bool {
   match slot {
     :unfinished => true
-    :dropped => every offset in at..end { byte_at(source, offset) == 0 or bad.has(offset) }
+    :dropped => every offset in at..end {
+      if bad.has(offset) { byte_at(kept, offset) == 0 } else { byte_at(source, offset) == 0 }
+    }
     :filled(bytes) => bytes.size == end - at and every i in 0..bytes.size {
       (bytes[i] == byte_at(source, at + i) or bad.has(at + i))
-        and if bad.has(at + i) { bytes[i] == 0 }
+        and if bad.has(at + i) { bytes[i] == byte_at(kept, at + i) }
     }
   }
 }
@@ -46,6 +62,7 @@ spec fn is_read_from(source: [u8], bad: RangeSet, at: Int, end: Int, slot: Slot)
 pub proof fn ring_delivers_the_rescued_copy(
   image: [u8],
   source: [u8],
+  kept: [u8],
   wanted: RangeSet,
   bad: RangeSet,
   batches: Batches,
@@ -54,9 +71,9 @@ pub proof fn ring_delivers_the_rescued_copy(
   bytes: [u8],
 ) {
   require batches.covers(wanted), batches.length == source.size, handed_in.size == batches.count
-  require is_rescued_copy(image, source, wanted, bad)
+  require is_rescued_copy(image, source, kept, wanted, bad)
   require every n, slot in handed_in {
-    is_read_from(source, bad, batches.start(n), batches.end(n), slot)
+    is_read_from(source, kept, bad, batches.start(n), batches.end(n), slot)
   }
 
   require is_delivery_of(handed_in, delivery, bytes)
