@@ -135,19 +135,23 @@ read like any other zeros.
 A fresh copy is as fast with a map as without. A resumed one also has to read the destination
 wherever the source has zeros, which adds about a tenth for the first image, and makes a sparse one
 take two or three times as long. What's already done costs nothing: retrying 20,000 small ranges of
-a 4 TiB image takes 0.3 s. A map of two million ranges adds about a second, and 200 MiB.
+a 4 TiB image takes 0.3 s. A map of two million ranges adds about a second, and 200 MiB. Rereading
+1 MiB of that image takes 0.01 s.
 
 ## What's proved
 
 These hold for any data, and any sector and block sizes. Each rule's number is from NOTES.md.
 
+- **A run with a map wants** (rules 1 and 10) just the untried bytes, those in the `--reread`
+  stretches, and in a retry the bad ones. That the command's options are passed on is only tested.
 - **The batches** (rules 1 and 9) hold every wanted byte, and no sector without one.
 - **Each reading thread** (rules 1, 3 and 4) reads nothing outside the batches. It hands in the
   source's own byte wherever that could be read. It lists a byte exactly if a read of its sector
-  alone has failed, and hands that in as a zero. It only drops a batch whose readable bytes are all
-  zeros, and never with `--no-holes`. In a resumed copy, it must also have read zeros there in the
-  destination. It hands in or gives back every batch that it reserves, and no other. A bad sector
-  never makes a batch's read fail.
+  alone has failed, and hands that in as a zero. For a good byte that's being reread, it hands in
+  what it read back from the destination instead (rule 9). It only drops a batch whose readable
+  bytes are all zeros, and never with `--no-holes`. In a resumed copy, it must also have read zeros
+  there in the destination. It hands in or gives back every batch that it reserves, and no other. A
+  bad sector never makes a batch's read fail.
 - **The ring** (rules 1 and 6) hands each batch to one thread at a time, earliest first, including
   those that are given back. The writer gets what was handed in, once and in order, and only misses
   what was dropped. A thread only has to wait if there's no slot, buffer or batch for it. A call
@@ -159,7 +163,7 @@ These hold for any data, and any sector and block sizes. Each rule's number is f
   zeros is only left out if the destination has zeros there. Which blocks a resumed copy leaves
   alone is otherwise only tested.
 - **Those three fit together:** given what they claim, the image that the writer gets is the source
-  wherever it's wanted, with zeros in the listed ranges (src/whole_copy.stet).
+  wherever it's wanted, with those zeros or kept bytes where it was lost (src/whole_copy.stet).
 - **The simulated devices** (rule 5) serve each call as requests that are aligned and no larger than
   a block, and those requests are what they count. How long they really sleep is only tested. A run
   of reads that's unreadable isn't served, and costs nothing. The reader and the writer only make
@@ -167,20 +171,21 @@ These hold for any data, and any sector and block sizes. Each rule's number is f
   blocks to the reader's count.
 - **Bad ranges** (rule 3). A read that touches a `--bad` range is never answered with data, and any
   other is only unreadable if the file's own read failed. The report's list is sorted and merged,
-  and has just the wanted bytes that the threads listed, and the map's bad bytes that weren't
-  wanted. Which of the system's errors mean a bad sector, and how the list is printed, are only
-  tested.
+  and has just the wanted bytes that the threads listed and that weren't good, and the map's bad
+  bytes that weren't wanted. Which of the system's errors mean a bad sector, and how the list is
+  printed, are only tested.
 - **Opening** (rules 1 and 7). Apart from the map, the only file that's emptied or written is the
   open destination, once it's been found not to be the open source, and has been locked if its disk
   has locks. It's emptied before a fresh copy starts, and not before a resumed one. A refusal leaves
   its bytes and the map alone. A map is only accepted if it has the source's length, and one with
   ranges only if the destination has too.
 - **The map** (rules 8 and 9) never has a byte as both good and bad, and an update only changes
-  untried bytes. The map that a run starts from is saved before the destination changes, and in a
-  retry it has no bad bytes. A save during the copy adds only what the writer had passed, and lost
-  sectors where the destination read as zero. It follows a flush that began after those were noted,
-  and no flush of that thread has failed. The report is only printed once the finished map has been
-  saved. Reading and writing the map's text is only tested.
+  untried bytes. The map that a run starts from is saved before the destination changes. It has all
+  the good bytes that were found, and calls no wanted byte bad. A save during the copy adds only
+  what the writer had passed, and lost sectors where the destination read as zero. It follows a
+  flush that began after those were noted, and no flush of that thread has failed. The report is
+  only printed once the finished map has been saved. Reading and writing the map's text is only
+  tested.
 - **Finishing** (rule 7). The writer only succeeds once the copy's length has been set and then
   synced. A failed write or flush fails its thread. The report is only printed for a copy that
   returned, which exits with 0 only if nothing is listed, and with 1 only if something is.
@@ -225,4 +230,6 @@ These hold for any data, and any sector and block sizes. Each rule's number is f
 - Resumed copies are compared with a byte-by-byte model, in their bytes, map and requests. At each
   write and save, the map is checked against what a power cut would leave. Whole rescues are stopped
   by simulated kills, power cuts and disk errors, and by real kills, and then finished.
+- The same goes for rereads, with good bytes that have gone unreadable. They're also tried over a
+  damaged destination, and compared outside their stretches with a run without the option (rule 10).
 - That the map is saved each second, that old holes stay, and each refusal of a map are tested.
