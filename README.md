@@ -140,63 +140,73 @@ a 4 TiB image takes 0.3 s. A map of two million ranges adds about a second, and 
 
 ## What's proved
 
-These hold for any data, and any sector and block sizes. Each rule's number is from NOTES.md.
+These hold for any data, and any sector and block sizes. Each rule's number is from NOTES.md. The
+*wanted* bytes are those that a run has to copy. Reading threads take them in *batches*, and either
+send each one through the ring to the writer, or *drop* it because it's all zeros. Each part is
+proved by itself, so also see [where the proofs stop](#where-the-proofs-stop).
 
 - **A run with a map wants** (rules 1 and 10) just the untried bytes, those in the `--reread`
-  stretches, and in a retry the bad ones. That the command's options are passed on is only tested.
+  stretches, and in a retry the bad ones.
 - **The batches** (rules 1 and 9) hold every wanted byte, and no sector without one.
-- **Each reading thread** (rules 1, 3 and 4) reads nothing outside the batches. It hands in the
-  source's own byte wherever that could be read. It lists a byte exactly if a read of its sector
-  alone has failed, and hands that in as a zero. For a good byte that's being reread, it hands in
-  what it read back from the destination instead (rule 9). It only drops a batch whose readable
-  bytes are all zeros, and never with `--no-holes`. In a resumed copy, it must also have read zeros
-  there in the destination. It hands in or gives back every batch that it reserves, and no other. A
-  bad sector never makes a batch's read fail.
+- **Each reading thread** (rules 1, 3, 4 and 9) reads nothing outside the batches, and sends the
+  source's own byte wherever that could be read. A bad sector never makes a batch's read fail. A
+  byte is *lost* exactly if a read of its sector alone has failed. It then becomes a zero, unless
+  it's a good byte that's being reread, which keeps what the destination has. A batch is only
+  dropped if its readable bytes are all zeros, and never with `--no-holes`. In a resumed copy, the
+  destination must also have read as zeros there. A thread sends, drops or gives back each batch
+  that it takes, and no other.
 - **The ring** (rules 1 and 6) hands each batch to one thread at a time, earliest first, including
-  those that are given back. The writer gets what was handed in, once and in order, and only misses
-  what was dropped. A thread only has to wait if there's no slot, buffer or batch for it. A call
-  that ends a wait for a slot or a batch wakes the waiters, and a returned buffer wakes one thread.
-- **The writer's loop** (rules 1, 2, 4 and 9) puts each wanted byte that the ring delivers at its
-  own offset, leaves out none but zeros, and then sets the exact length. Any other byte that it
-  writes is the one that it read back from there. In a fresh copy every block of zeros is left as a
-  hole, and with `--no-holes` every wanted byte is written. In a resumed copy, a delivered block of
-  zeros is only left out if the destination has zeros there. Which blocks a resumed copy leaves
-  alone is otherwise only tested.
-- **Those three fit together:** given what they claim, the image that the writer gets is the source
-  wherever it's wanted, with those zeros or kept bytes where it was lost (src/whole_copy.stet).
-- **The simulated devices** (rule 5) serve each call as requests that are aligned and no larger than
-  a block, and those requests are what they count. How long they really sleep is only tested. A run
-  of reads that's unreadable isn't served, and costs nothing. The reader and the writer only make
-  calls that the devices allow. The writer counts one write for each block, and a good read adds its
-  blocks to the reader's count.
+  those that are given back. The writer gets every batch that was sent, once and in order. A thread
+  only has to wait if there's no slot, buffer or batch for it. A call that ends a wait for a slot or
+  a batch wakes the waiters, and a returned buffer wakes one thread.
+- **The writer** (rules 1, 2, 4 and 9) puts each wanted byte that it gets at its own offset, leaves
+  out none but zeros, and then sets the exact length. Any other byte that it writes is the one that
+  it read back from there. With `--no-holes` every wanted byte is written, and otherwise a fresh
+  copy leaves every block of zeros as a hole. In a resumed copy or a reread, zeros have to replace
+  whatever the destination held. That's proved of the step that writes blocks, but that all such
+  zeros reach that step is only tested.
+- **The reader, the ring and the writer fit together.** Given what each claims, the wanted bytes
+  that reach the writer are the source's, with zeros or kept bytes for those that were lost
+  (src/whole_copy.stet).
+- **The simulated devices** (rule 5) serve the source's reads and the destination's writes as
+  requests that are aligned and no larger than a block, and count those requests. A read of several
+  blocks together costs nothing if it fails. The reader and the writer only make reads and writes
+  that the devices allow. The writer counts one write for each block, and a good read adds its
+  blocks to the reader's count. How long the devices really sleep is only tested. So is that the
+  simulated destination passes on the bytes that are read back, which it neither counts nor delays.
 - **Bad ranges** (rule 3). A read that touches a `--bad` range is never answered with data, and any
-  other is only unreadable if the file's own read failed. The report's list is sorted and merged,
-  and has just the wanted bytes that the threads listed and that weren't good, and the map's bad
-  bytes that weren't wanted. Which of the system's errors mean a bad sector, and how the list is
+  other is only unreadable if the file's own read failed. The report's list is sorted and merged. It
+  has just the wanted bytes that were lost, and the map's bad bytes that weren't wanted, but never a
+  byte that was good before. Which of the system's errors mean a bad sector, and how the list is
   printed, are only tested.
 - **Opening** (rules 1 and 7). Apart from the map, the only file that's emptied or written is the
   open destination, once it's been found not to be the open source, and has been locked if its disk
   has locks. It's emptied before a fresh copy starts, and not before a resumed one. A refusal leaves
   its bytes and the map alone. A map is only accepted if it has the source's length, and one with
-  ranges only if the destination has too.
-- **The map** (rules 8 and 9) never has a byte as both good and bad, and an update only changes
-  untried bytes. The map that a run starts from is saved before the destination changes. It has all
-  the good bytes that were found, and calls no wanted byte bad. A save during the copy adds only
-  what the writer had passed, and lost sectors where the destination read as zero. It follows a
-  flush that began after those were noted, and no flush of that thread has failed. The report is
-  only printed once the finished map has been saved. Reading and writing the map's text is only
+  ranges only if the destination has too. That those lengths come from the right files is only
   tested.
+- **The map** (rules 8 and 9) never has a byte as both good and bad. A run saves its starting map
+  before it changes the destination. That map has all the good bytes of the one that was read, and
+  calls no wanted byte bad. A save during the copy only adds untried bytes: those that the writer is
+  said to have passed, and lost ones where the destination read as zero. The destination is flushed
+  between noting those and saving them, and nothing is saved once such a flush has failed. The
+  report is only printed once the finished map has been saved. That the saves during a copy build on
+  the starting map is only tested, and so are reading the map's file and replacing it safely. So
+  rule 8 as a whole, that the map is true after any stop, is tested and not proved.
 - **Finishing** (rule 7). The writer only succeeds once the copy's length has been set and then
-  synced. A failed write or flush fails its thread. The report is only printed for a copy that
-  returned, which exits with 0 only if nothing is listed, and with 1 only if something is.
+  synced. A failed write or flush fails its thread. The report is only printed for a finished copy,
+  which exits with 0 only if nothing is listed, and with 1 only if something is. A reread's good
+  bytes are never listed, so 0 doesn't prove that they could all be read again.
 
 ### Where the proofs stop
 
-- **Between threads.** No proof follows a batch from one thread to another. Each side is proved of
-  its own calls, and the ring of any order of calls. The lemma that joins them restates the reader's
-  claims as its conditions, and nothing checks that restatement. That the threads share one ring,
-  all run, hear the wakes that are meant for them, and pass on their results and failures is tested.
-  So is that the saving thread hears of a lost sector before the writer passes it.
+- **At the command line.** That each option, such as `--no-holes` or `--retry`, reaches the proved
+  code is only tested.
+- **Between threads.** No proof follows a batch from one thread to another. The proof that the parts
+  fit together restates the reader's claims, and nothing checks that restatement. That the threads
+  share one ring, all run, are woken when they should be, and pass on their results and failures is
+  tested. So is that the thread that saves the map hears truly how far the writer has got, and hears
+  of a lost sector before the writer passes it.
 - **At the files.** The claims suppose that no other program changes either file meanwhile. The code
   on the files is proved to pass on the right offsets, bytes and length, but for zeros that it has
   just read there. That it has the right files, and that an emptied destination reads as zeros, is
