@@ -74,3 +74,83 @@ each one alone. README.md now says that these are only tested:
 - The saving thread is told that the writer is a byte further on than it is.
 - The map is checked against the source's length in place of the destination's.
 - `--no-holes` is ignored.
+
+## 2027-01-07, second review, of 990218d
+
+This one looked at slow devices, power cuts and the surroundings of a run. It found three bugs, all
+of time, and no wrong byte, map or list. The code is the same as above, so those two are still open.
+
+### Bugs
+**3. In a retry of small ranges with large blocks, the two devices take turns.**
+
+    head -c 20M /dev/urandom > disk; cp disk copy
+    python3 -c "
+    print('length', 20 << 20)
+    for a in range(0, 20 << 20, 16384): print(f'{a}..{a+512} bad\n{a+512}..{a+16384} good')" > map
+    overcopy disk copy --map map --retry --source-block 1M --source-latency 4ms \
+      --dest-block 1M --dest-rate 4M
+
+- *Right:* about 5.4 s. Each device has 5 s of work, and SPEC.md's whole point is that they do it at
+  once. The run reads only 640K in all, and the ring is 4M. With `--source-block 512`, or with
+  `--ring 128M`, the same 1,280 reads and 20 writes do take 5.4 s.
+- *Seen:* 9.8 s, nearly the sum of the two. The reader "waited 4.379s for room in the ring", and the
+  writer "waited 4.737s for data".
+- With a bad sector in every 4K and a latency of 1ms, either 1M block alone is enough: 8.6 s for the
+  source's and 9.0 s for the destination's, against 5.2 s with neither.
+
+**4. With a large source block and a slow destination, a stop loses far more than a second.**
+
+    head -c 20M /dev/urandom > disk
+    for run in 1 2 3; do
+      timeout -s KILL 15 overcopy disk copy --map map \
+        --source-block 1M --dest-block 512 --dest-latency 10ms
+      cat map
+    done
+
+- *Right:* about 700K more is good after each run. README.md says that the same command "goes on
+  from where it was about a second before", and one run with `--source-block 4K` leaves
+  `0..716800 good`. Unlike the last gap above, no block is slow to fill or to write: the source has
+  no delay, and a write takes 10 ms.
+- *Seen:* the map has no ranges after any of the three runs, so 45 s of work saved nothing. Nor had
+  `--source-block 16M --dest-rate 1M` saved anything after 10 s, against 9M with the default block.
+
+**5. Skipping empty stretches takes minutes if source blocks are small and writes have a latency.**
+
+    truncate -s 64G disk
+    overcopy disk copy --source-block 512 --dest-latency 2ms
+
+- *Right:* about 22 s, as with `--dest-latency 1ms`. Nothing is written, and NOTES.md says that a
+  hole takes none of the destination's time, so its latency shouldn't matter.
+- *Seen:* 206 s, for the same counts of reads and holes. The report says that the writer made
+  0 writes and worked for 194 s. With 4K source blocks it took 39 s.
+
+### For the owner to decide
+README.md or NOTES.md names each of these gaps, or the rule behind it. Each was tried.
+
+- **After a stopped `--retry`, a short `--reread` grinds through the bad ranges,** which is what the
+  ticket wanted to avoid. The stop leaves them untried, and every run copies untried bytes. With
+  `--bad 0..1M --source-latency 5ms` and a retry killed after 3.5 s, `--reread 32M..33M` took 17.5 s.
+  With those bytes listed as bad, it takes 0.08 s.
+- **Repeating a stopped `--retry` starts it over.** Three such runs each got to `0..153600 bad`. To
+  go on, you have to leave `--retry` out, which README.md doesn't say.
+- **A refusal can change the source.** `overcopy disk copy >> disk 2>&1` is refused, and adds its
+  68-byte message to `disk`. The same slip with the copy or the map makes the next run refuse them.
+- **A copy that's still being written is accepted as a source,** though it's locked. During
+  `disk copy --map map --source-latency 100ms`, `copy third` printed `no bad ranges` and exited 0,
+  and `third` was only right for its first 192K. Running `copy disk` during `disk copy` cut a 1M
+  original to 128K, and exited 0. Should a source that another copy has locked be refused?
+- **A slip in a sector size empties the destination.** Without a map, `--source-sector 1T` exits
+  with 102, and leaves an earlier copy at 0 bytes.
+
+### Also tried, with nothing wrong
+- Power cuts, by replaying the system calls of 600 real runs onto a model disk that keeps what was
+  synced and none, some or all of the rest. They were fresh copies, resumes, retries and rereads.
+  The map was true and kept its good bytes in all 79,458 states.
+- The overlap and the reported times of 150 fresh copies with delays, on the real clock.
+- 684 timed copies, resumes, retries and rereads of 256M, with blocks from 512 bytes to 128M, and
+  rings from 1 byte to 1G. All were right, and the slowest took 4 s.
+- A real read, write or flush that stalls for 130 s, a latency as long, and a stalled save.
+- One core, too few threads or descriptors, interrupted calls, and a disk without locks. Each run
+  either finished right or said that it had failed.
+- Either file renamed during a copy, /dev/fd names, names that aren't UTF-8, `..` after a link,
+  a 3G block, and 50,000 `--bad` options.
