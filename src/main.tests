@@ -709,3 +709,27 @@ test "a source that dies after a stopped reread costs no good byte" with scenari
     for i, mark in before { expect mark is not :good or after[i] is :good }
   })
 }
+
+test "a second pass with the names swapped is refused, and the right one still works"
+    with scenarios {
+  with_tool(() => {
+    write_file("in", letters)
+    expect_pass("--source-sector 4 --source-latency 50ms --bad 5..6", Range { start: 4, end: 8 })
+    swapped = run_command("out in --map map --brief --retry")
+    expect read_file("in") == letters
+    expect swapped.exit_code == 2 and swapped.stdout == "" and swapped.stderr.contains("modified")
+    expect_pass("--retry", none)
+  })
+}
+
+test "a run that failed because the source changed doesn't succeed when it's repeated"
+    with scenarios {
+  with_tool(() => {
+    command = "in out --map map {slow_reads} {small_writes}"
+    process = start_command(command)
+    _ = tasks.sleep(2500ms)
+    write_file("in", sample.upper_ascii())
+    expect process.wait_for_exit(1m) == 3
+    expect run_command(command).exit_code == 2
+  })
+}
