@@ -1,7 +1,7 @@
 // These tests run the real main on a simulated machine, or its copy on a simulated disk.
 import file_details
 import sim
-import system { FakeDisk }
+import system { FakeDisk, FileTime }
 import tasks
 import unix { FileControl, FileInfo }
 import server/scenarios {
@@ -731,5 +731,72 @@ test "a run that failed because the source changed doesn't succeed when it's rep
     write_file("in", sample.upper_ascii())
     expect process.wait_for_exit(1m) == 3
     expect run_command(command).exit_code == 2
+  })
+}
+
+// Each file's name, bytes and modification time.
+fn all_files() -> List<(Text, List<u8>, FileTime)> {
+  main_host().run_function(() => {
+    io.list(".")
+      .filter(entry => entry.stat.kind is :file)
+      .map(entry => { (entry.name, io.read("./{entry.name}"), entry.stat.modified) })
+  })
+}
+
+fn set_source_time(time: FileTime) {
+  main_host().run_function(() => file_details.set_times("in", time, time))
+}
+
+// Some of these are before 1970, and some have too many nanoseconds for an Int.
+type SourceSeconds = Int where -2_000_000_000 <= it <= 15_000_000_000
+type Nanos = Int where 0 <= it < 999_999_999
+type Drift = same | nanosecond_later | second_earlier
+type Stop = at_once | midway | never_stopped
+type NextPass = resume | retry | reread
+
+test "a saved map is only ever used with a source that has its time, however far it had got" (
+  seconds: SourceSeconds,
+  nanos: Nanos,
+  stop: Stop,
+  drift: Drift,
+  next: NextPass,
+  dest_is_new: Bool,
+) with scenarios {
+  with_tool(() => {
+    set_source_time(FileTime.from_seconds(seconds, nanos))
+    _ = start_command("in out --map map {slow_reads} {small_writes} --bad 8..9")
+    _ = tasks.sleep(match stop {
+      :at_once => 500ms
+      :midway => 3500ms
+      :never_stopped => 1m
+    })
+
+    power_loss()
+    set_source_time(match drift {
+      :same => FileTime.from_seconds(seconds, nanos)
+      :nanosecond_later => FileTime.from_seconds(seconds, nanos + 1)
+      :second_earlier => FileTime.from_seconds(seconds - 1, nanos)
+    })
+
+    options = match next {
+      :resume => ""
+      :retry => "--retry"
+      :reread => "--reread 0..20"
+    }
+
+    if drift is not :same {
+      before = all_files()
+      refused = run_command("in {if dest_is_new { "new" } else { "out" }} --map map {options}")
+      expect refused.exit_code == 2 and refused.stdout == "" and all_files() == before
+      expect refused.stderr.contains("delete its `modified` line")
+
+      var lines = (read_file("map") else "").lines().map(line => Text(line))
+      expect lines.remove(1) == "modified {i128(seconds) * 1_000_000_000 + nanos}"
+      write_file("map", lines.join("\n"))
+    }
+
+    stays_bad = next is :resume and stop is not :at_once
+    expect run_command("in out --map map {options}").exit_code == Int(stays_bad)
+    expect checked_marks().count(mark => mark is not :good) == 8 * Int(stays_bad)
   })
 }
