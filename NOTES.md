@@ -23,6 +23,7 @@
 9. A byte that's recorded as good is never lost, even if its sector has since become unreadable.
    A reread only replaces it with what the source gives, and the map calls it good throughout.
 10. Outside my `--reread` stretches, my copy and the map end just as they would without the option.
+11. A run that's refused for its map's time changes none of my files.
 
 ## Other rules
 - A device is an ordinary file. Its block size limits the simulated requests, which are what's
@@ -56,6 +57,8 @@
 - Only the contents are copied, and not the source's times. New files get the usual permissions.
 - A map has no blank lines, comments or extra spaces. Its lines may end in CR LF. One of over 1M is
   malformed, so that an image that's named by mistake isn't read whole. So is an empty file.
+- A time before 1970 is a negative number in the map. If the map's length and time are both wrong,
+  the refusal names both.
 - Each save waits for a flush, so if the real disk is far slower than the source, saves can be much
   more than a second apart.
 - A failed flush ends the run, and nothing more is recorded. Rule 8 then only holds if that disk is

@@ -58,6 +58,7 @@ or a power cut, the same command goes on from where it was about a second before
       65536..131072
     $ cat rescue.map
     length 8389608
+    modified 1799308427351264113
     0..65536 good
     65536..131072 bad
     131072..8389608 good
@@ -78,13 +79,16 @@ missing map, or one without ranges, starts a fresh copy.
 
 A run is refused, and changes nothing, if:
 - the map is malformed, or its length isn't the source's
+- its `modified` line isn't the source's modification time, in nanoseconds since 1970, even if it
+  has no ranges. The source has then changed or is another file, as when the two names are swapped.
+  Deleting the line overrides this, and the next save puts it back. It can only be the second line
 - it has ranges, and the destination is missing or has another length
 - it's missing and the destination isn't empty, since a mistyped name would wipe a rescue
 - it's the source, the destination, standard output, or not a regular file
 - `--retry` or `--reread` has no `--map`
 
-Otherwise the map is trusted. **It can't recognize another source or destination of the same
-length,** so with the wrong one you get a mixed copy, and no warning.
+Otherwise the map is trusted. **It can't recognize its destination, or tell its source from another
+of the same length and time,** so with the wrong one you get a mixed copy, and no warning.
 
 If the destination can't be flushed, the run ends with 3 and records nothing more. **After a failed
 flush, unmount the destination's disk and mount it again before you resume.** Until then the system

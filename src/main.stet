@@ -18,6 +18,10 @@ type Failure =
   | not_started(Text)  // The destination's contents haven't been touched.
   | incomplete(Text)
 
+spec fn is_source(file: io.File) -> Bool {
+  any opening.open_source(_, _) returned source { file.handle == source.handle }
+}
+
 spec fn is_destination(file: io.File) -> Bool {
   any opening.open_destination(_, _) returned destination { file.handle == destination.handle }
 }
@@ -66,7 +70,12 @@ fn copy_file(
   }
 
   claim before copier.run(_, job, _) {
-    any io.File.size(_) returned size { size == job.map.length }
+    any io.File.stat(file) returned stat { is_source(file) and stat.size == job.map.length }
+  }
+
+  // The map is checked against the open source's own length and time.
+  claim before opening.read_map(_, _, _, stat, _) {
+    any io.File.stat(file) returned found { is_source(file) and found == stat }
   }
 
   // The run wants all of the stretches, and starts with just the good bytes that the map had.
@@ -81,19 +90,16 @@ fn copy_file(
   claim if succeeds { copier.run(plan) returned result }
 
   source = opening.open_source(from, to) catch e { fail Failure.not_started(e.message) }
-  if map is some(path) {
-    opening.refuse_before_creating(path, from, to, source) catch e {
-      fail Failure.not_started(e.message)
-    }
-  }
-
-  destination = opening.open_destination(to, source) catch e { fail Failure.not_started(e.message) }
   source.fail_if_changed(() => {
-    (source_stat, length) = (source.stat(), source.size())
+    source_stat = source.stat()
+    length = Size(source_stat.size)
+    if map is some(path) { opening.refuse_before_creating(path, from, to, source_stat) }
+    destination = opening.open_destination(to, source)
 
     // The map only counts as it is under the lock, since another run may just have saved it.
     job = if map is some(path) {
-      Job.from_map(opening.read_map(path, from, to, length, destination.size()), retries, rereads)
+      saved = opening.read_map(path, from, to, source_stat, destination.size())
+      Job.from_map(saved, retries, rereads)
     } else {
       Job(length)
     }

@@ -317,19 +317,25 @@ test "a file that has no size and can't be read isn't copied as an empty one"
 
 const letters = "abcdefghijklmnop"
 
+fn nanos_of(path: Path) -> Int {
+  stat = main_host().run_function(() => io.stat(path)) else panic("the file is there")
+  stat.modified.to_nanos() else panic("its time is near ours")
+}
+
 // Runs one pass of a rescue of `letters`, which has to leave just this range bad, or none.
 fn expect_pass(options: Str, bad: Range?) {
-  var bytes = copy letters.bytes, listed = "no bad ranges\n", map = "length 16\n0..16 good\n"
+  var bytes = copy letters.bytes, listed = "no bad ranges\n", ranges = "0..16 good\n"
   if bad is some(range) {
     (start, end) = (range.start, range.end)
     bytes[start..end].fill(0)
     listed = "1 bad range, {end - start} bytes filled with zeros:\n  {start}..{end}\n"
-    map = "length 16\n0..{start} good\n{start}..{end} bad\n{end}..16 good\n"
+    ranges = "0..{start} good\n{start}..{end} bad\n{end}..16 good\n"
   }
 
   expect run_command("in out --map map --brief {options}")
     == CommandResult { exit_code: Int(bad is not none), stdout: listed }
-  expect read_file_bytes("out") == bytes and read_file("map") == map and read_file("in") == letters
+  expect read_file_bytes("out") == bytes and read_file("in") == letters
+  expect read_file("map") == "length 16\nmodified {nanos_of("in")}\n{ranges}"
 }
 
 test "each pass of a rescue saves more, and loses nothing to sectors that have gone bad since"
@@ -364,7 +370,7 @@ test "a map without ranges starts a fresh copy, over any destination" with scena
     expect run_command("in out --map map {each("", "--retry")}").stdout
       .starts_with("copied 16 bytes")
     expect read_file_bytes("out") == List.filled(16, u8(0))
-    expect read_file("map") == "length 16\n0..16 good\n"
+    expect read_file("map") == "length 16\nmodified {nanos_of("in")}\n0..16 good\n"
   })
 }
 
@@ -372,7 +378,8 @@ test "an empty source can have a map, again and again" with scenarios {
   with_tool(() => {
     for _ in 0..2 {
       expect run_command("folder/file out --map map").exit_code == 0
-      expect read_file("out") == "" and read_file("map") == "length 0\n"
+      expect read_file("out") == ""
+      expect read_file("map") == "length 0\nmodified {nanos_of("folder/file")}\n"
     }
   })
 }
@@ -402,7 +409,10 @@ fn expect_map_refusal(map: Str, arguments: Str, message: Str) {
 
 test "a map that doesn't fit is refused before anything is changed or created" with scenarios {
   started = "length 43\n0..2 good\n"
+  other_time = "the map's time is 1 (line 2), but the source's is 2, so the source has changed or "
+    + "is another file. To override this, delete the map's `modified` line"
   with_tool(() => {
+    set_source_time(FileTime.from_nanos(2))
     for dest in ["out", "new"] {
       command = "in {dest} --map map --retry"
       expect_map_refusal(
@@ -419,6 +429,17 @@ test "a map that doesn't fit is refused before anything is changed or created" w
         "length 3\n",
         command,
         "the map's length is 3 (line 1), but the source's is 43",
+      )
+      expect_map_refusal("length 43\nmodified 1\n", command, other_time)
+      expect_map_refusal(
+        "length 3\nmodified 1\n",
+        command,
+        "the map's length is 3 (line 1), but the source's is 43. Also, {other_time}",
+      )
+      expect_map_refusal(
+        "{started}modified 2\n",
+        command,
+        "the map is malformed: line 3: only the second line can be a `modified` line",
       )
       expect_map_refusal(started, "in {dest} --retry", "--retry needs --map")
       expect_map_refusal(started, "in {dest} --map ./in", "the map is also the source")
@@ -569,7 +590,7 @@ fn expect_reread(options: Str, held: Str, listed: Str) {
     == CommandResult { exit_code: Int(held.has('.')), stdout: listed }
   expect read_file_bytes("out") == held.bytes.map(byte => if byte == '.' { u8(0) } else { byte })
   expect read_file("map")
-    == map_text(held.bytes.map(byte => if byte == '.' { Mark.bad } else { :good }))
+    == map_text(held.bytes.map(byte => if byte == '.' { Mark.bad } else { :good }), nanos_of("in"))
   expect read_file("in") == letters
 }
 
@@ -788,7 +809,7 @@ test "a saved map is only ever used with a source that has its time, however far
       before = all_files()
       refused = run_command("in {if dest_is_new { "new" } else { "out" }} --map map {options}")
       expect refused.exit_code == 2 and refused.stdout == "" and all_files() == before
-      expect refused.stderr.contains("delete its `modified` line")
+      expect refused.stderr.contains("delete the map's `modified` line")
 
       var lines = (read_file("map") else "").lines().map(line => Text(line))
       expect lines.remove(1) == "modified {i128(seconds) * 1_000_000_000 + nanos}"

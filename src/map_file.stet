@@ -34,7 +34,7 @@ pub data MapFile {
 pub MapFile is MapStore {
   fn save(self, map: RescueMap) -> MapStore.save {
     path = @path else panic("only a copy with a map saves one")
-    @replace(path, map.text()) catch e { return :failed(e) }
+    @replace(path, map.text(@source_stat.modified)) catch e { return :failed(e) }
     :done
   }
 }

@@ -2,7 +2,7 @@
 import file_details
 import io
 import ./file_devices
-import ./rescue_map { Malformed, Parser, RescueMap }
+import ./rescue_map { Malformed, Parser, RescueMap, SavedMap }
 
 pub data Refusal { message: Text }
 
@@ -92,16 +92,25 @@ pub fn open_destination(to: Path, source: io.File) -> io.File {
 
 // Returns the map that a copy starts from. `held` is the destination's length, or none if it's
 // missing.
-pub fn read_map(path: Path, from: Path, to: Path, length: Size, held: Size?) -> RescueMap {
+pub fn read_map(path: Path, from: Path, to: Path, source: io.Stat, held: Size?) -> RescueMap {
   claim never uses files except [files.read]
-  claim if succeeds { result.length == length }
-  claim if succeeds and result.has_ranges() { held == length }
+  claim if succeeds { result.length == source.size }
+  claim if succeeds and result.has_ranges() { held == source.size }
   claim if succeeds {
     io.is_same_file(path, from) returned false and io.is_same_file(path, to) returned false
   }
 
   // A destination that has anything in it is only used with a map that was really there.
-  claim if succeeds and (held else 0) > 0 { parse_map returned result }
+  claim if succeeds and (held else 0) > 0 {
+    any parse_map returned parsed { parsed.map == result }
+  }
+
+  // A map that gives a time is only used with a source that has it.
+  claim if succeeds {
+    every parse_map returned parsed {
+      parsed.modified is none or parsed.modified == source.modified
+    }
+  }
 
   saved = {
     refuse_special_file(path)
@@ -118,17 +127,17 @@ pub fn read_map(path: Path, from: Path, to: Path, length: Size, held: Size?) -> 
     }
   }
 
-  if mismatch(saved, length, held) is some(message) { fail Refusal { message } }
-  saved else RescueMap(length)
+  if mismatch(saved, source, held) is some(message) { fail Refusal { message } }
+  saved?.map else RescueMap(source.size)
 }
 
 // Opening a missing destination creates it, so a map that doesn't fit has to be refused first.
-pub fn refuse_before_creating(map: Path, from: Path, to: Path, source: io.File) {
+pub fn refuse_before_creating(map: Path, from: Path, to: Path, source: io.Stat) {
   claim never uses files except [files.read]
 
   {
     if io.stat(to) is not none { return }
-    _ = read_map(map, from, to, source.size(), none) catch refusal {
+    _ = read_map(map, from, to, source, none) catch refusal {
       // Another run may have made both files since the look above.
       if io.stat(to) is none { fail refusal }
     }
@@ -144,27 +153,36 @@ fn is_same_name(first: Path, second: Path) -> Bool {
 }
 
 // Why a copy can't start from this map, or without one.
-fn mismatch(saved: RescueMap?, length: Size, held: Size?) -> Text? {
-  map = saved else {
+fn mismatch(saved: SavedMap?, source: io.Stat, held: Size?) -> Text? {
+  some(SavedMap { map, modified }) = saved else {
     if (held else 0) == 0 { return none }
     return "the map is missing, but the destination isn't empty. To start again, remove that first"
   }
 
-  if map.length != length {
-    return "the map's length is {map.length} (line 1), but the source's is {length}"
+  var differences = List<Text>()
+  if map.length != source.size {
+    differences.push("the map's length is {map.length} (line 1), but the source's is {source.size}")
   }
 
+  if modified is some(time) and time != source.modified {
+    differences.push(
+      "the map's time is {time} (line 2), but the source's is {source.modified}, so the source has "
+        + "changed or is another file. To override this, delete the map's `modified` line"
+    )
+  }
+
+  if not differences.is_empty() { return differences.join(". Also, ") }
   if not map.has_ranges() { return none }
   size = held else return "the map has ranges, but the destination is missing"
-  if size == length { return none }
-  "the map has ranges, but the destination's length is {size} and not {length}"
+  if size == source.size { return none }
+  "the map has ranges, but the destination's length is {size} and not {source.size}"
 }
 
 // No line that's saved comes near this, but a disk image that's named by mistake may have no end of
 // line in it at all.
 const max_line_bytes = 1 << 20
 
-fn parse_map(file: io.File) -> RescueMap {
+fn parse_map(file: io.File) -> SavedMap {
   refuse_standard_output(file, "map")
   var parser = Parser()
   {

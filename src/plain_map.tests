@@ -1,10 +1,11 @@
 // The plainest form of a map, which has a mark for each byte.
-import ./rescue_map { Parser, RescueMap }
+import ./rescue_map { Parser, RescueMap, SavedMap }
 
 pub type Mark = untried | good | bad
 
-pub fn map_text(marks: [Mark]) -> Text {
+pub fn map_text(marks: [Mark], modified: Int? = none) -> Text {
   var text = "length {marks.size}\n", start = 0
+  if modified is some(nanos) { text.add("modified {nanos}\n") }
   for i, mark in marks {
     if marks.get(i + 1) == mark { continue }
     if mark is not :untried { text.add("{start}..{i + 1} {mark.name}\n") }
@@ -21,7 +22,9 @@ pub fn marks_of(map: RescueMap) -> List<Mark> {
   marks
 }
 
-pub fn parse(text: Str) -> RescueMap {
+pub fn parse(text: Str) -> RescueMap { parse_saved(text).map }
+
+pub fn parse_saved(text: Str) -> SavedMap {
   var parser = Parser()
   for line in text.lines() { parser.add_line(line) }
   parser.finish()

@@ -1,4 +1,5 @@
 // How far a rescue has got, and the text that's saved of it.
+import system { FileTime }
 import ./byte_ranges { Range, RangeSet }
 
 // A byte that's neither good nor bad is untried.
@@ -61,18 +62,21 @@ pub fn RescueMap.with_results(self, done: RangeSet, lost: RangeSet) -> RescueMap
 
 type Kind = good | bad
 
-pub fn RescueMap.text(self) -> Text {
+// `modified` is the source's modification time.
+pub fn RescueMap.text(self, modified: FileTime) -> Text {
   var entries = @good.ranges.map(range => (range, Kind.good))
   entries.append(@bad.ranges.map(range => (range, Kind.bad)))
   entries.sort_by_int(((range, _)) => range.start)
 
-  var text = "length {@length}\n"
+  var text = "length {@length}\nmodified {modified}\n"
   for (range, kind) in entries { text.add("{range.start}..{range.end} {kind.name}\n") }
   text
 }
 
 pub table Problem | message: Str {
   no_length       | "expected the source's length, as in `length 16`"
+  no_time         | "expected the source's time in nanoseconds, as in `modified 1700000000000000000`"
+  misplaced_time  | "only the second line can be a `modified` line"
   no_range        | "expected a range, as in `0..4 good` or `4..8 bad`"
   empty_range     | "the range has to end after it starts"
   past_the_length | "the range goes past the length"
@@ -82,15 +86,21 @@ pub table Problem | message: Str {
 
 pub data Malformed { line_number: Int, problem: Problem }
 
+// What a map's file holds. It needn't give the source's modification time.
+pub data SavedMap { map: RescueMap, modified: FileTime? }
+
 // Takes a map's text a line at a time, so that a wrong file is refused without being read whole.
-pub type Parser { map: RescueMap? = none, line_number: Int = 0 }
+pub type Parser { map: RescueMap? = none, modified: FileTime? = none, line_number: Int = 0 }
 
 pub fn Parser.new() -> Parser { Parser {} }
 
 pub fn Parser.add_line(edit self, line: [u8]) {
   @line_number += 1
   {
-    if edit @map is some(map) {
+    if line.strip_prefix("modified ") is some(digits) {
+      if @line_number != 2 { fail Problem.misplaced_time }
+      @modified = parse_time(digits) else fail Problem.no_time
+    } else if edit @map is some(map) {
       (range, kind) = parse_entry(line)
       map.add(range, kind)
     } else {
@@ -101,13 +111,16 @@ pub fn Parser.add_line(edit self, line: [u8]) {
   }
 }
 
-pub fn Parser.finish(take self) -> RescueMap {
-  take @map else fail Malformed { line_number: 1, problem: :no_length }
+pub fn Parser.finish(take self) -> SavedMap {
+  map = take @map else fail Malformed { line_number: 1, problem: :no_length }
+  SavedMap { map, modified: @modified }
 }
 
 fn parse_length(line: [u8]) -> Size? {
   Size.of(try (try line.strip_prefix("length ")).parse_digits(10))
 }
+
+fn parse_time(digits: [u8]) -> FileTime? { FileTime.read(try digits.utf8()) }
 
 fn parse_entry(line: [u8]) -> (Range, Kind) {
   text = line.utf8() else fail Problem.no_range
