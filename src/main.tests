@@ -233,6 +233,17 @@ test "two copies to one destination are never mixed, whenever the second starts"
   })
 }
 
+test "a second copy can't read a copy that's unfinished, or write over its source" with scenarios {
+  with_tool(() => {
+    first = start_command("in out {slow_reads} {small_writes}")
+    _ = tasks.sleep(2500ms)
+    second = run_command(each("out in", "out third"))
+    expect read_file("in") == sample and read_file("third") is none
+    expect second.exit_code == 2 and second.stderr.contains("locked")
+    expect first.wait_for_exit(1m) == 0 and read_file("out") == sample
+  })
+}
+
 test "a disk without locks still takes a copy" with scenarios {
   with_tool(() => {
     main_host().edit_disk(disk => { disk.has_flock = false })
