@@ -244,6 +244,51 @@ test "a second copy can't read a copy that's unfinished, or write over its sourc
   })
 }
 
+test "copies can only share a file that neither writes, under any of its names" with scenarios {
+  from = each("in", "hard-in", "out", "soft-out", "other")
+  to = each("in", "hard-in", "out", "soft-out", "other", "new")
+  options = each("", "--map second-map")
+  with_tool(() => {
+    write_file("other", "")
+    main_host().run_function(() => {
+      file_details.make_hard_link("in", "hard-in")
+      file_details.make_symlink("out", "soft-out")
+    })
+
+    // The first copy changes nothing for an hour.
+    first = start_command("in out --source-latency 1h")
+    _ = tasks.sleep(1m)
+    before = all_files()
+    second = run_command("{from} {to} {options}")
+    is_one_file = from.last_bytes(2) == to.last_bytes(2)
+    if is_one_file or from.ends_with("out") or to.ends_with("in") or to.ends_with("out") {
+      expect second.exit_code == 2 and second.stdout == "" and all_files() == before
+      expect second.stderr.contains(if is_one_file { "the same file" } else { "locked" })
+    } else {
+      expect second.exit_code == 0 and read_file(to) == if from == "other" { "" } else { sample }
+    }
+
+    expect first.wait_for_exit(2h) == 0 and read_file("in") == sample and read_file("out") == sample
+  })
+}
+
+test "a second copy never gets part of the first one's, whenever it starts" with scenarios {
+  to = each("in", "third")
+  with_tool(() => {
+    write_file("out", "old")
+    first = run_interrupted("in out {slow_reads} {small_writes}", 50, () => {
+      second = run_command("out {to}")
+      if second.exit_code == 0 {
+        expect read_file(to) == "old" or read_file(to) == sample
+      } else {
+        expect second.exit_code == 2 and read_file("in") == sample and read_file("third") is none
+      }
+    })
+
+    expect first.exit_code == 0 and read_file("out") == read_file("in")
+  })
+}
+
 test "a disk without locks still takes a copy" with scenarios {
   with_tool(() => {
     main_host().edit_disk(disk => { disk.has_flock = false })

@@ -28,6 +28,7 @@ fn refuse_standard_output(file: io.File, role: Str) {
 pub fn open_source(from: Path, to: Path) -> io.File {
   claim never uses files except [files.read]
   claim if succeeds { io.is_same_file(from, to) returned false }
+  claim if succeeds { is_locked(result, true) }
 
   {
     refuse_special_file(from)
@@ -55,10 +56,11 @@ spec fn are_different_files(first: io.File, second: io.File) -> Bool {
   }
 }
 
-// No other copy can get this file until it's closed, unless its disk has no locks.
-spec fn keeps_other_copies_out(file: io.File) -> Bool {
-  any io.File.lock(locked, _, is_shared) returned _ {
-    locked.handle == file.handle and not is_shared
+// Until this file is closed, no other copy can write it, or read it unless the lock is shared. That
+// is, unless its disk has no locks.
+spec fn is_locked(file: io.File, is_shared: Bool) -> Bool {
+  any io.File.lock(locked, _, shared) returned _ {
+    locked.handle == file.handle and shared == is_shared
   } or io.File.lock failed io.Error { reason: :unsupported, .. }
 }
 
@@ -66,7 +68,7 @@ spec fn keeps_other_copies_out(file: io.File) -> Bool {
 pub fn open_destination(to: Path, source: io.File) -> io.File {
   claim never uses files except [files.read, io.open_to_write, io.File.lock]
   claim if succeeds { are_different_files(result, source) }
-  claim if succeeds { keeps_other_copies_out(result) }
+  claim if succeeds { is_locked(result, false) }
 
   {
     // A new file's name is synced in the folder that the path gives, so that mustn't be a link's.
