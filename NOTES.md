@@ -23,7 +23,7 @@
 9. A byte that's recorded as good is never lost, even if its sector has since become unreadable.
    A reread only replaces it with what the source gives, and the map calls it good throughout.
 10. Outside my `--reread` stretches, my copy and the map end just as they would without the option.
-11. A run that's refused for its map's time changes none of my files.
+11. A run that's refused for its map's time, or for a lock, changes none of my files.
 
 ## Other rules
 - A device is an ordinary file. Its block size limits the simulated requests, which are what's
@@ -33,14 +33,16 @@
 - A failed copy prints no bad ranges, and its map stays as it was last saved. A sector size that
   doesn't fit in memory, or a file in /sys that's shorter than its size, only fails once the
   destination has been emptied.
-- Nothing watches for programs that ignore the lock. If one writes the destination, or rewrites the
+- Nothing watches for programs that ignore the locks. If one writes the destination, or rewrites the
   source and puts its time back, the copy is wrong and still exits with 0.
 - Both files have to be regular files, though links to them are followed. A source that holds more
   than its size says, as in /proc, is refused.
 - Neither file may be standard output, since the report goes there. That isn't checked if
   /dev/stdout can't be looked up. Errors go to standard error, even if that's one of the two files.
-- A copy holds an flock on its destination, and is refused if anyone else has one. On a disk without
-  locks it goes ahead unlocked.
+- A copy holds an exclusive flock on its destination and a shared one on its source, so another
+  program's flock can get it refused too. On a disk without locks it goes ahead unlocked.
+- A new destination is created and then locked. If another copy opens it in that instant, the first
+  may be refused, and the empty file stays.
 - A real I/O error from the source's file counts as a failed read, like a simulated one. That's EIO,
   or ENODATA, EBADMSG, EILSEQ or EUCLEAN, which also mean damage. Any other error, such as a lost
   mount's, and any failed write, fails the copy.

@@ -26,8 +26,9 @@ The two devices need 2.2 s between them, and the copy takes as long as the slowe
 
 Each device is a regular file. Every option is optional, sizes take binary units, and a range leaves
 out its end. **The destination is overwritten in place,** so a failed copy leaves only a part.
-The copy is refused if the destination is the source or is locked by another copy, or if either file
-is standard output.
+The copy is refused if the destination is the source, or if either file is standard output. It's
+also refused, as locked, if another copy is writing either file or reading the destination. Several
+copies may read one source.
 
 | Option | What it sets | Default |
 |-|-|-|

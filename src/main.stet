@@ -46,6 +46,7 @@ fn copy_file(
   claim never uses files except [
     files.read,
     opening.open_destination,
+    io.File.lock,
     io.File.resize,
     io.File.write_at,
     io.File.sync,

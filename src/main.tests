@@ -296,6 +296,13 @@ test "a disk without locks still takes a copy" with scenarios {
   })
 }
 
+test "a read-only source is copied" with scenarios {
+  with_tool(() => {
+    main_host().run_function(() => file_details.chmod("in", 0x124))  // r--r--r--
+    expect run_command("in out").exit_code == 0 and read_file("out") == sample
+  })
+}
+
 test "a copy that's made through a link survives a power cut" with scenarios {
   target: Path = each("copies/old", "new", "copies/new")
   with_tool(() => {

@@ -7,7 +7,6 @@ import ./rescue_map { Malformed, Parser, RescueMap, SavedMap }
 pub data Refusal { message: Text }
 
 const same_file = "the source and the destination are the same file"
-const in_use = "the destination is locked by another copy, or another program"
 
 // A pipe has no offsets and a real device has no size, so only regular files will do.
 fn refuse_special_file(path: Path) {
@@ -25,8 +24,19 @@ fn refuse_standard_output(file: io.File, role: Str) {
   }
 }
 
+// Several copies may read a file, but one that writes it has to be alone.
+fn lock(file: io.File, role: Str, shared: Bool) {
+  file.lock(0s, shared) catch e {
+    match e.reason {
+      :busy => fail Refusal { message: "the {role} is locked by another copy, or another program" }
+      :unsupported => {}  // A disk without locks can still be copied to and from.
+      else => fail e
+    }
+  }
+}
+
 pub fn open_source(from: Path, to: Path) -> io.File {
-  claim never uses files except [files.read]
+  claim never uses files except [files.read, io.File.lock]
   claim if succeeds { io.is_same_file(from, to) returned false }
   claim if succeeds { is_locked(result, true) }
 
@@ -37,6 +47,9 @@ pub fn open_source(from: Path, to: Path) -> io.File {
 
     source = io.open(from)
     refuse_standard_output(source, "source")
+
+    // This comes before any look at its size, which another copy may be changing.
+    lock(source, "source", shared: true)
     if file_devices.has_more_than_its_size(source) {
       fail Refusal { message: "the source has more bytes than its size says" }
     }
@@ -66,26 +79,22 @@ spec fn is_locked(file: io.File, is_shared: Bool) -> Bool {
 
 // Opens the file that the copy may overwrite, and leaves its bytes alone.
 pub fn open_destination(to: Path, source: io.File) -> io.File {
-  claim never uses files except [files.read, io.open_to_write, io.File.lock]
+  claim never uses files except [files.read, io.open_to_write, io.File.lock, io.sync_parent]
   claim if succeeds { are_different_files(result, source) }
   claim if succeeds { is_locked(result, false) }
 
   {
     // A new file's name is synced in the folder that the path gives, so that mustn't be a link's.
-    is_new = io.stat(to) is none
-    destination = io.open_to_write(if is_new { file_details.resolve_link(to) } else { to })
+    name = if io.stat(to) is none { file_details.resolve_link(to) } else { to }
+    destination = io.open_to_write(name, durable: false)
 
     // The name may have come to lead to the source since `open_source` looked.
     if destination.stat().is_same_file(source.stat()) { fail Refusal { message: same_file } }
     refuse_standard_output(destination, "destination")
-    destination.lock(wait: 0s) catch e {
-      match e.reason {
-        :busy => fail Refusal { message: in_use }
-        :unsupported => {}  // A disk without locks can still take a copy.
-        else => fail e
-      }
-    }
+    lock(destination, "destination", shared: false)
 
+    // This can be slow, and until it's locked, another copy could take a new file for its source.
+    io.sync_parent(name)
     destination
   } catch io.Error(e) {
     fail Refusal { message: "{e}" }
