@@ -650,7 +650,7 @@ test "two rescues with one map never undo each other, whenever the second starts
 // Runs a pass over `letters`. `held` is how the copy has to end, with a dot for each bad byte.
 fn expect_reread(options: Str, held: Str, listed: Str) {
   expect run_command("in out --map map --brief {options}")
-    == CommandResult { exit_code: Int(held.has('.')), stdout: listed }
+    == CommandResult { exit_code: Int(listed != "no bad ranges\n"), stdout: listed }
   expect read_file_bytes("out") == held.bytes.map(byte => if byte == '.' { u8(0) } else { byte })
   expect read_file("map")
     == map_text(held.bytes.map(byte => if byte == '.' { Mark.bad } else { :good }), nanos_of("in"))
@@ -882,5 +882,39 @@ test "a saved map is only ever used with a source that has its time, however far
     stays_bad = next is :resume and stop is not :at_once
     expect run_command("in out --map map {options}").exit_code == Int(stays_bad)
     expect checked_marks().count(mark => mark is not :good) == 8 * Int(stays_bad)
+  })
+}
+
+test "a reread lists the good bytes that it couldn't read, and only then exits with 1"
+    with scenarios {
+  with_tool(() => {
+    write_file("in", letters)
+    write_file("out", "abcdXXXXijklmnop")
+    write_file("map", "length 16\n0..16 good\n")
+    expect_reread(
+      "--source-sector 4 --reread 4..8 --bad 4..5",
+      "abcdXXXXijklmnop",
+      "no bad ranges\n1 range not reread, 4 bytes left unchanged:\n  4..8\n",
+    )
+    expect_reread(
+      "--source-sector 1 --reread 4..8 --bad 7..9",
+      "abcdefgXijklmnop",
+      "no bad ranges\n1 range not reread, 1 byte left unchanged:\n  7..8\n",
+    )
+    expect_reread("--source-sector 4 --reread 4..8 --bad 8..16", letters, "no bad ranges\n")
+  })
+}
+
+test "what wasn't reread is sorted and merged, and comes after the bad ranges" with scenarios {
+  with_tool(() => {
+    write_file("in", letters)
+    write_file("out", "abcXXXXXijklmnop")
+    write_file("map", "length 16\n0..6 good\n8..16 good\n")
+    expect_reread(
+      "--source-sector 4 --reread 15..1K --reread 10..11 --reread 3..10 --bad 4..13",
+      "abcdXX..ijklmnop",
+      "1 bad range, 2 bytes filled with zeros:\n  6..8\n"
+        + "3 ranges not reread, 6 bytes left unchanged:\n  4..6\n  8..11\n  15..16\n",
+    )
   })
 }
