@@ -918,3 +918,43 @@ test "what wasn't reread is sorted and merged, and comes after the bad ranges" w
     )
   })
 }
+
+type Letter = Int where 0 <= it < 16
+type FewLetters = List<Letter> where it.size <= 3
+type LetterSector = Int where 1 <= it <= 5
+
+test "a run exits with 0 just if no byte is bad and every byte of its stretches was read" (
+  marks: [Mark; 16],
+  stretches: List<(Letter, Letter)>,
+  spots: FewLetters,
+  sector: LetterSector,
+  retries: Bool,
+) with scenarios {
+  var command = "in out --map map --source-sector {sector} {if retries { "--retry" } else { "" }}"
+  for (start, extra) in stretches { command.add(" --reread {start}..{start + 1 + extra}") }
+  for spot in spots { command.add(" --bad {spot}..{spot + 1}") }
+
+  with_tool(() => {
+    // The copy is damaged all over, so a byte is only right afterward if it was read.
+    write_file("in", letters)
+    write_file("out", marks.map(mark => if mark is :bad { u8(0) } else { 'X' }))
+    write_file("map", map_text(marks))
+    outcome = run_command(command)
+    bytes = read_file_bytes("out") else []
+
+    var missed = List<Range>()
+    for i, byte in bytes {
+      if byte == 'X' and stretches.any(((start, extra)) => start <= i <= start + extra) {
+        missed.push(Range { start: i, end: i + 1 })
+      }
+    }
+
+    expect outcome.exit_code == Int(bytes.has(0) or not missed.is_empty())
+    expect outcome.stdout.cut_text(" left unchanged:\n").1.map(listed => Text(listed))
+      == if missed.is_empty() {
+        none
+      } else {
+        RangeSet.of(missed).ranges.map(range => "  {range.start}..{range.end}\n").join("")
+      }
+  })
+}
