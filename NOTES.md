@@ -1,19 +1,16 @@
 # Notes
 
 ## Open questions
-- What should `--reread` do with a good byte that can't be read any more? To treat it "as `--retry`
-  does" would make it bad and zero, which breaks rule 9. So it stays as it is in the destination,
-  and stays good. If it had been damaged there, it still is, and the run can exit with 0. Only the
-  report's count of failed reads shows that, and `--brief` leaves it out. Should such bytes be
-  listed too? That would change the report's form.
+None.
 
 ## Rules that must always hold
 1. Every wanted byte that can be read is at the same offset in my copy, even if it's beside a bad
    sector, and whatever my copy held there. A fresh copy wants every byte. A resumed one wants those
    that its map calls untried, those in my `--reread` stretches, and with `--retry` the bad ones.
 2. My copy is exactly as long as the source.
-3. Every wanted byte whose sector can't be read is zero in my copy and is listed, unless the map
-   calls it good (rule 9). Nothing else is listed, but for the map's bad bytes that weren't wanted.
+3. Every wanted byte whose sector can't be read is zero in my copy and is listed as bad. If the map
+   calls it good, it's kept (rule 9) and listed as not reread. Nothing else is listed, but for the
+   map's bad bytes that weren't wanted.
 4. A block becomes a hole only when all of it is zero.
 5. Neither simulated device is ever asked for a transfer that's misaligned or larger than its block.
 6. Neither side waits for the other while the ring has work for it, and a copy never hangs.
@@ -24,6 +21,7 @@
    A reread only replaces it with what the source gives, and the map calls it good throughout.
 10. Outside my `--reread` stretches, my copy and the map end just as they would without the option.
 11. A run that's refused for its map's time, or for a lock, changes none of my files.
+12. Exit 0 means that no byte is bad, and that every byte I asked to reread was read.
 
 ## Other rules
 - A device is an ordinary file. Its block size limits the simulated requests, which are what's

@@ -42,11 +42,11 @@ copies may read one source.
 | `--map FILE` | Records progress there, and resumes from it | none |
 | `--retry` | Reads the map's bad ranges again | off |
 | `--reread START..END` | Reads these bytes again, whatever the map says of them. It can be repeated | none |
-| `--brief` | Prints only the report's last part, on bad ranges | off |
+| `--brief` | Prints only the report's last part, on bad ranges and those not reread | off |
 
-It exits with 0 for a perfect copy, 1 for a finished copy with bad ranges, 2 if it refused to start,
-and 3 if the copy failed, its map couldn't be saved or its report couldn't be printed. Sizes that
-don't fit in memory end it with 102.
+It exits with 0 for a perfect copy, 1 for a finished copy with ranges that are bad or couldn't be
+reread, 2 if it refused to start, and 3 if the copy failed, its map couldn't be saved or its report
+couldn't be printed. Sizes that don't fit in memory end it with 102.
 
 ## A rescue in two passes
 
@@ -109,10 +109,15 @@ end is ignored, and an empty range is refused. Untried bytes are still copied, a
 the stretches stay bad unless you add `--retry`. In a fresh copy the option makes no difference.
 
 **A good byte that can't be read any more keeps what the destination has, and stays good,** since
-that may be the only copy left. It isn't listed and doesn't change the exit code, so look at the
-report's failed reads: if there are none, all of your stretches were read. The map doesn't record
-which good bytes have been reread, so after a stop, the same command reads the stretches from their
-start.
+that may be the only copy left. The run lists such bytes after the bad ranges, and exits with 1:
+
+    $ ./overcopy disk.img rescued.img --map rescue.map --brief --retry --reread 4K..8K --bad 4K..5K
+    no bad ranges
+    1 range not reread, 1,024 bytes left unchanged:
+      4096..5120
+
+The map doesn't record which good bytes have been reread, so after a stop, the same command reads
+the stretches from their start.
 
 ## Speed
 
@@ -200,8 +205,7 @@ proved by itself, so also see [where the proofs stop](#where-the-proofs-stop).
   rule 8 as a whole, that the map is true after any stop, is tested and not proved.
 - **Finishing** (rule 7). The writer only succeeds once the copy's length has been set and then
   synced. A failed write or flush fails its thread. The report is only printed for a finished copy,
-  which exits with 0 only if nothing is listed, and with 1 only if something is. A reread's good
-  bytes are never listed, so 0 doesn't prove that they could all be read again.
+  which exits with 0 only if nothing is listed, and with 1 only if something is.
 
 ### Where the proofs stop
 

@@ -163,6 +163,18 @@ pub fn run(plan: Plan, job: Job, core_count: Int = 1) -> Report {
       }
   }
 
+  // Such good bytes are listed apart, so every wanted byte that a thread lost is in one of the
+  // lists.
+  claim if succeeds {
+    any Collected.parts(_) returned parts {
+      every offset: Int {
+        is_lost = job.wanted.has(offset) and any reading in parts.0 { reading.bad.has(offset) }
+        result.not_reread.has(offset) == (is_lost and job.map.good.has(offset))
+          and if is_lost { result.map.bad.has(offset) != result.not_reread.has(offset) }
+      }
+    }
+  }
+
   claim if succeeds and job.saves_map { save_finished(result.map) returned _ }
 
   start = Clock.monotonic()
@@ -181,6 +193,7 @@ pub fn run(plan: Plan, job: Job, core_count: Int = 1) -> Report {
     if job.saves_map { save_finished(map) }
     Report {
       map,
+      not_reread: job.wanted_good.intersection(reading.bad),
       already_good: if job.is_resumed { job.map.good.byte_count() } else { none },
       elapsed: Clock.monotonic() - start,
       reading,

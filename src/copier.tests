@@ -453,6 +453,9 @@ test "a resumed copy gets the plain one's bytes, map and requests" (
 
     expect pass.resume(source, before) == Resumed {
       rescue: Rescue { bytes: Destination.bytes, marks: marks_of(report.map) },
+      not_reread: report.not_reread.ranges.flat_map(range => {
+        List.filled_by(range.size(), i => range.start + i)
+      }),
       reading: report.reading.counts,
       written: Destination.requests,
       holes: report.writing.counts.holes,

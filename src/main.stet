@@ -133,7 +133,7 @@ fn report_error(exit_code: u8, message: Str) -> u8 {
 }
 
 fn main() -> u8 {
-  // Only a copy that has finished is reported, and the exit code says whether it lost any bytes.
+  // Only a copy that has finished is reported, and the exit code says whether it lists any bytes.
   claim before io.write_stdout(printed) {
     any Options.plan(given) returned _ {
       any copy_file(_, _, _, _, _, _) returned report { printed == report.text(given.brief).bytes }
@@ -141,12 +141,12 @@ fn main() -> u8 {
   }
 
   claim if result == 1 {
-    any copy_file(_, _, _, _, _, _) returned report { report.has_lost_bytes() }
+    any copy_file(_, _, _, _, _, _) returned report { report.lists_any_bytes() }
   }
 
   claim if result == 0 {
     Options.plan never called
-      or any copy_file(_, _, _, _, _, _) returned report { not report.has_lost_bytes() }
+      or any copy_file(_, _, _, _, _, _) returned report { not report.lists_any_bytes() }
   }
 
   options = cli.read<Options>("overcopy") catch e { return cli.report(e) }
@@ -167,5 +167,5 @@ fn main() -> u8 {
 
   text = report.text(options.brief)
   io.write_stdout(text) catch e { return report_error(3, "the report was lost: {e}") }
-  if report.has_lost_bytes() { 1 } else { 0 }
+  if report.lists_any_bytes() { 1 } else { 0 }
 }

@@ -706,7 +706,8 @@ test "a good byte that can't be reread stays as it is, and stays good" with scen
     expect_reread(
       "--source-sector 8 --reread 1..15 --bad 0..1 {each("", "--retry", "--no-holes")}",
       "abX...ghijklmnoX",
-      "1 bad range, 3 bytes filled with zeros:\n  3..6\n",
+      "1 bad range, 3 bytes filled with zeros:\n  3..6\n"
+        + "2 ranges not reread, 4 bytes left unchanged:\n  1..3\n  6..8\n",
     )
   })
 }

@@ -28,7 +28,7 @@ pub data Options {
   map: cli.File?,                 // record progress in this file, and resume from it
   retry: Bool,                    // read the map's bad ranges again
   reread: List<RangeOption>,      // read these bytes again, whatever the map says of them
-  brief: Bool,                    // print only the bad ranges
+  brief: Bool,                    // print only the bad ranges, and those not reread
 }
 
 pub Options is cli.Cli {

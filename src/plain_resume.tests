@@ -9,6 +9,7 @@ pub data Rescue { bytes: List<u8>, marks: List<Mark> }
 
 pub data Resumed {
   rescue: Rescue,
+  not_reread: List<Int> = [],  // each byte's offset
   reading: reader.Counts = reader.Counts {},
   written: List<Int> = [],  // where each block was written
   holes: Int = 0,
@@ -41,7 +42,11 @@ pub fn Pass.resume(self, source: [u8], before: Rescue) -> Resumed {
   for i, mark in before.marks {
     if not @wants(i, mark) { continue }
     is_bad = @bad_sectors.has(i / @from.sector)
-    if is_bad and mark is :good { continue }  // Rule 9.
+    if is_bad and mark is :good {
+      after.not_reread.push(i)
+      continue  // Rule 9.
+    }
+
     after.rescue.marks[i] = if is_bad { :bad } else { :good }
     after.rescue.bytes[i] = if is_bad { 0 } else { source[i] }
   }

@@ -13,7 +13,8 @@ pub data Writing { counts: writer.Counts, times: Times }
 // The map is the whole copy's, and the counts and times are this run's.
 pub data Report {
   map: RescueMap,
-  already_good: Int? = none,  // how many bytes a resumed run started with
+  not_reread: RangeSet = RangeSet(),  // good bytes that this run wanted, and couldn't read
+  already_good: Int? = none,          // how many bytes a resumed run started with
   elapsed: Duration,
   reading: Reading,
   writing: Writing,
@@ -42,20 +43,22 @@ pub fn Reading.joined(parts: [Reading]) -> Reading {
   }
 }
 
-pub fn Report.has_lost_bytes(self) -> Bool {
-  claim result == any offset: Int { @map.bad.has(offset) }
+pub fn Report.lists_any_bytes(self) -> Bool {
+  claim result == any offset: Int { @map.bad.has(offset) or @not_reread.has(offset) }
 
   prove if @map.bad.ranges.first() is some(range) { @map.bad.has(range.start) }
-  not @map.bad.ranges.is_empty()
+  prove if @not_reread.ranges.first() is some(range) { @not_reread.has(range.start) }
+  not (@map.bad.ranges.is_empty() and @not_reread.ranges.is_empty())
 }
 
 pub fn Report.text(self, is_brief: Bool = false) -> Text {
-  if is_brief { return bad_range_lines(@map.bad) }
+  lists = bad_range_lines(@map.bad) + not_reread_lines(@not_reread)
+  if is_brief { return lists }
   (@already_good.map(resumed_line) else "")
     + "copied {@map.length.with_noun("byte", "bytes")} in {seconds(@elapsed)}\n"
     + @reading.line()
     + @writing.line()
-    + bad_range_lines(@map.bad)
+    + lists
 }
 
 fn resumed_line(already_good: Int) -> Text {
@@ -78,8 +81,16 @@ fn seconds(time: Duration) -> Text { "{time.float_seconds().to_fixed(3)}s" }
 
 fn bad_range_lines(bad: RangeSet) -> Text {
   if bad.ranges.is_empty() { return "no bad ranges\n" }
-  count = bad.ranges.size.with_noun("bad range", "bad ranges")
-  var text = "{count}, {bad.byte_count().with_noun("byte", "bytes")} filled with zeros:\n"
-  for range in bad.ranges { text.add("  {range.start}..{range.end}\n") }
+  range_lines(bad, bad.ranges.size.with_noun("bad range", "bad ranges"), "filled with zeros")
+}
+
+fn not_reread_lines(kept: RangeSet) -> Text {
+  if kept.ranges.is_empty() { return "" }
+  range_lines(kept, "{kept.ranges.size.with_noun("range", "ranges")} not reread", "left unchanged")
+}
+
+fn range_lines(set: RangeSet, count: Str, fate: Str) -> Text {
+  var text = "{count}, {set.byte_count().with_noun("byte", "bytes")} {fate}:\n"
+  for range in set.ranges { text.add("  {range.start}..{range.end}\n") }
   text
 }

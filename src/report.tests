@@ -30,6 +30,12 @@ test "a report has each side's times and every bad range" {
   resumed = Report { ..report, already_good: 4096 }
   expect resumed.text() == "resumed with 4,096 bytes already good\n" + report.text()
   expect resumed.text(is_brief: true).lines() == report.text().lines()[3..]
+
+  reread = Report { ..report, not_reread: RangeSet.of([Range { start: 1000, end: 3000 }]) }
+  for is_brief in [false, true] {
+    expect reread.text(is_brief)
+      == report.text(is_brief) + "1 range not reread, 2,000 bytes left unchanged:\n  1000..3000\n"
+  }
 }
 
 test "the reader's threads have one count, one list and their average times" {
