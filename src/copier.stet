@@ -183,7 +183,7 @@ pub fn run(plan: Plan, job: Job, core_count: Int = 1) -> Report {
   flushers = Int(job.saves_map or job.length() > plan.bytes_per_flush)
   with Handoff = plan.new_ring(batches, readers),
       Backlog = Unflushed(plan.bytes_per_flush),
-      Progress = Reached {},
+      Progress = Reached(),
       Results = Collected {} {
     cores.each(readers + 1 + flushers, thread => run_thread(plan, job, batches, readers, thread))
 

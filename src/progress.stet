@@ -6,10 +6,18 @@ import ./rescue_map { RescueMap }
 
 pub locked port Progress = Reached { advance, add_lost, snapshot }
 
-pub data Reached {
-  written: Int = 0,        // the destination has every wanted byte before this offset
-  lost: List<Range> = [],  // sectors that have been given up, in any order
+pub type Reached {
+  pub readonly written: Int = 0,        // the destination has every wanted byte before this offset
+  pub readonly lost: List<Range> = [],  // sectors that have been given up, in any order
 }
+  // A stretch of lost sectors takes one range, however long it is and whoever found them.
+  claim every i in 0..@lost.size {
+    every j in 0..i {
+      @lost[j].end < @lost[i].start or @lost[i].end < @lost[j].start
+    }
+  }
+
+pub fn Reached.new() -> Reached { Reached {} }
 
 fn Reached.advance(edit self, written: Int) { @written = written }
 

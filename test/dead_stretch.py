@@ -3,9 +3,11 @@
 import os
 import pathlib
 import subprocess
+import time
 
-GIB = 1 << 30
+GIB, TIB = 1 << 30, 1 << 40
 LENGTH = 4 * GIB
+PASSES = [("", None), ("--retry", "bad"), ("--reread 0..1024T", "bad"), ("--reread 0..1024T", "good")]
 map_file = pathlib.Path("map")
 
 
@@ -27,10 +29,27 @@ def cost(options, recorded_as=None):
 
 
 def costs_about_the_same():
-    plain_seconds, plain_mib = cost("")
-    seconds, mib = cost("--map map")
-    assert map_file.read_text().endswith(f"\n0..{LENGTH} bad\n")
-    assert mib < plain_mib + 16 and seconds < 2 * plain_seconds + 1, (mib, seconds, plain_seconds)
+    for sizes in ["", "--source-block 512", "--source-block 4M", "--dest-latency 1us"]:
+        plain = cost(sizes)
+        for options, recorded_as in PASSES:
+            seconds, mib = cost(f"--map map {sizes} {options}", recorded_as)
+            case = (sizes, options, recorded_as, seconds, mib, plain)
+            assert seconds < 2 * plain[0] + 1 and mib < plain[1] + 16, case
+            kind = "good" if recorded_as == "good" else "bad"
+            assert map_file.read_text().splitlines()[2:] == [f"0..{LENGTH} {kind}"], case
+
+
+def saves_keep_up():
+    """Large sectors are given up far faster than the destination could be read back."""
+    for sizes, (options, recorded_as) in [("--source-sector 1M", PASSES[0]), ("", PASSES[1])]:
+        with start(8 * TIB, f"--map map {sizes} {options}", recorded_as) as process:
+            saves, deadline = set(), time.monotonic() + 10
+            while len(saves) < 7 and time.monotonic() < deadline:
+                saves.add(map_file.stat().st_mtime_ns)
+                time.sleep(0.02)
+            process.kill()
+        assert len(saves) == 7, (sizes, options, saves)
 
 
 costs_about_the_same()
+saves_keep_up()
