@@ -46,6 +46,24 @@ pub fn RangeSet.add(edit self, range: Range) {
   }
 }
 
+// Adds a range anywhere. That's quick if few ranges come after it.
+pub fn RangeSet.insert(edit self, range: Range) {
+  claim every offset: Int {
+    @has(offset) == ((old self).has(offset) or range.has(offset))
+  }
+
+  // It takes the place of those that it overlaps or touches.
+  first = @ranges.partition_point(each => each.end < range.start)
+  next = @ranges.partition_point(each => each.start <= range.end)
+  if first >= next { return @ranges.insert(first, range) }
+  @ranges[first] = Range {
+    start: min(@ranges[first].start, range.start),
+    end: max(@ranges[next - 1].end, range.end),
+  }
+
+  @ranges.remove_range(first + 1, next)
+}
+
 pub fn RangeSet.byte_count(self) -> Int { @ranges.sum(Range.size) }
 
 // The ranges may overlap, and may be in any order.

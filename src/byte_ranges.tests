@@ -13,6 +13,12 @@ test "a set of unsorted ranges has just their bytes" (spans: List<Span>, probe: 
   expect set.overlaps(wanted) == members.any(i => wanted.start <= i < wanted.end)
 }
 
+test "ranges that are inserted in any order are merged" (spans: List<Span>) {
+  var set = RangeSet()
+  for span in spans { set.insert(span.range()) }
+  expect set == RangeSet.of(spans.map(Span.range))
+}
+
 fn members(set: RangeSet) -> List<Int> {
   List.filled_by(30, i => i).filter(i => set.ranges.any(range => range.start <= i < range.end))
 }

@@ -183,7 +183,7 @@ pub fn run(plan: Plan, job: Job, core_count: Int = 1) -> Report {
   flushers = Int(job.saves_map or job.length() > plan.bytes_per_flush)
   with Handoff = plan.new_ring(batches, readers),
       Backlog = Unflushed(plan.bytes_per_flush),
-      Progress = Reached(),
+      Progress = Reached {},
       Results = Collected {} {
     cores.each(readers + 1 + flushers, thread => run_thread(plan, job, batches, readers, thread))
 
@@ -224,7 +224,11 @@ fn run_thread(plan: Plan, job: Job, batches: Batches, readers: Int, thread: Int)
 
   if thread < readers {
     with Source = SimulatedSource(plan.source, plan.source_speed, plan.bad_spots) {
-      with Source = WatchedSource { sector: plan.source.sector, is_watched: job.saves_map } {
+      with Source = WatchedSource {
+        sector: plan.source.sector,
+        is_watched: job.saves_map,
+        last_told: Clock.monotonic(),
+      } {
         Results.add_reading(read_all(plan, job, batches, thread))
       }
     }
@@ -259,6 +263,12 @@ spec fn lost_bytes_got_stand_ins(reader: Reader, job: Job, batches: Batches) -> 
         if reader.has_lost(offset) { got_stand_in(offset, job, batches) }
       }
     }
+  }
+}
+
+spec fn has_told_of(number: Int, batches: Batches) -> Bool {
+  every offset in batches.start(number)..batches.end(number) {
+    if failed_alone(offset, batches.geometry.sector) { progress.was_told_lost(offset) }
   }
 }
 
@@ -348,6 +358,13 @@ fn read_all(plan: Plan, job: Job, batches: Batches, thread: Int) -> Reading {
     }
   }
 
+  // With a map, Progress hears of each lost byte before the writer can pass it, and of no other.
+  claim before Handoff.drop(number) { not job.saves_map or has_told_of(number, batches) }
+  claim before Handoff.fill(span, _) { not job.saves_map or has_told_of(span.start, batches) }
+  claim before progress.tell_lost(lost, _) {
+    every offset: Int { not lost.has(offset) or failed_alone(offset, sector) }
+  }
+
   // It only hands in what it has reserved, keeps none of that, and goes on until there's no more.
   claim before Handoff.drop(number) { last ring.End.reserve returned held and held.has(number) }
   claim before Handoff.fill(span, _) {
@@ -382,6 +399,7 @@ fn read_all(plan: Plan, job: Job, batches: Batches, thread: Int) -> Reading {
 
       batch = batches.range(number)
       reader.read_batch(batch, edit end.buffer)
+      if job.saves_map { progress.tell_lost(reader.bad, batch) }
       read_back.restore(plan.destination, job.wanted_good, reader.bad, batch, edit end.buffer)
 
       // The last batch is always sent, since it ends the copy.

@@ -6,52 +6,82 @@ import ./rescue_map { RescueMap }
 
 pub locked port Progress = Reached { advance, add_lost, snapshot }
 
-pub type Reached {
-  pub readonly written: Int = 0,        // the destination has every wanted byte before this offset
-  pub readonly lost: List<Range> = [],  // sectors that have been given up, in any order
+// As `lost` is a set, a dead stretch takes one range, in whatever order threads get through it.
+pub data Reached {
+  written: Int = 0,             // the destination has every wanted byte before this offset
+  lost: RangeSet = RangeSet(),  // sectors that have been given up
 }
-  // A stretch of lost sectors takes one range, however long it is and whoever found them.
-  claim every i in 0..@lost.size {
-    every j in 0..i {
-      @lost[j].end < @lost[i].start or @lost[i].end < @lost[j].start
-    }
-  }
-
-pub fn Reached.new() -> Reached { Reached {} }
 
 fn Reached.advance(edit self, written: Int) { @written = written }
 
-fn Reached.add_lost(edit self, sector: Range) {
+fn Reached.add_lost(edit self, sectors: Range) {
   claim every offset: Int {
-    is_in(@lost, offset) == (is_in(old @lost, offset) or sector.has(offset))
+    @lost.has(offset) == ((old @lost).has(offset) or sectors.has(offset))
   }
 
-  if edit @lost.last() is some(last) and last.end == sector.start {
-    last.end = sector.end
-  } else {
-    @lost.push(sector)
-  }
+  @lost.insert(sectors)
 }
 
 fn Reached.snapshot(self) -> Reached { self }
 
-// Tells Progress of each bad sector as it's found, which is always before the writer gets to it.
-pub data WatchedSource { sector: ByteCount, is_watched: Bool }
+pub spec fn was_told_lost(offset: Int) -> Bool {
+  any Progress.add_lost(sectors) returned _ { sectors.has(offset) }
+}
+
+// Tells Progress of a batch's lost bytes, which has to be done before the writer can pass them.
+pub fn tell_lost(lost: RangeSet, batch: Range) {
+  claim before Progress.add_lost(sectors) {
+    every offset in sectors.start..sectors.end { lost.has(offset) }
+  }
+
+  claim every offset in batch.start..batch.end {
+    if lost.has(offset) { was_told_lost(offset) }
+  }
+
+  var at = batch.start
+  while lost.first_from(at) is some(part) and part.start < batch.end {
+    invariant every offset in batch.start..at {
+      if lost.has(offset) { was_told_lost(offset) }
+    }
+
+    Progress.add_lost(part)
+    at = part.end
+  }
+}
+
+// Threads that took the lock for each sector would spend most of a dead stretch waiting for it.
+const telling_interval = 1ms
+
+// Tells Progress of bad sectors early, since a batch that's full of them can take many minutes.
+pub data WatchedSource {
+  sector: ByteCount,
+  is_watched: Bool,
+  untold: RangeSet = RangeSet(),
+  last_told: MonotonicTime,
+}
 
 pub WatchedSource is Source {
-  fn read(self, at: Int, edit into: [u8]) -> Source.read {
+  fn read(edit self, at: Int, edit into: [u8]) -> Source.read {
     claim Source.read.calls.size == 1
       and any Source.read(from, bytes) returned answer {
         from == at and bytes == into and answer == result
       }
 
-    claim before Progress.add_lost(range) { range.start == at and range.end == at + @sector }
-    claim (Progress.add_lost called)
-      == (@is_watched and result is :unreadable and into.size == @sector)
+    // It notes just the sectors that have failed alone, and keeps each until it has told of it.
+    claim every offset: Int {
+      is_lost = @is_watched and result is :unreadable and into.size == @sector
+      (@untold.has(offset) or was_told_lost(offset))
+        == ((old @untold).has(offset) or (is_lost and at <= offset < at + @sector))
+    }
 
     answer = Source.read(at, edit into)
     if @is_watched and answer is :unreadable and into.size == @sector {
-      Progress.add_lost(Range { start: at, end: at + @sector })
+      @untold.insert(Range { start: at, end: at + @sector })
+      now = Clock.monotonic()
+      if now - @last_told >= telling_interval {
+        for sectors in @untold.ranges { Progress.add_lost(sectors) }
+        (@untold, @last_told) = (RangeSet(), now)
+      }
     }
 
     answer
@@ -76,7 +106,7 @@ pub fn update(map: RescueMap, destination: Geometry) -> RescueMap {
       and any Progress.snapshot() returned reached {
         every offset: Int {
           if map.is_untried(offset) {
-            is_lost = is_in(reached.lost, offset)
+            is_lost = reached.lost.has(offset)
             if offset < reached.written {
               result.bad.has(offset) == is_lost and result.good.has(offset) != is_lost
             } else {
@@ -89,7 +119,7 @@ pub fn update(map: RescueMap, destination: Geometry) -> RescueMap {
   }
 
   reached = Progress.snapshot()
-  (written, lost) = (RangeSet.below(reached.written), RangeSet.of(reached.lost))
+  (written, lost) = (RangeSet.below(reached.written), reached.lost)
   ahead = lost.without(written).intersection(map.untried())
   var blank = List<Range>(), scratch = List<u8>()
   for range in ahead.ranges {
