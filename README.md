@@ -142,11 +142,12 @@ three fifths of it data, and starts in the system's cache.
 The first five are limited by how fast the system takes writes to one file. A source's holes are
 read like any other zeros.
 
-A fresh copy is as fast with a map as without. A resumed one also has to read the destination
-wherever the source has zeros, which adds about a tenth for the first image, and makes a sparse one
-take two or three times as long. What's already done costs nothing: retrying 20,000 small ranges of
-a 4 TiB image takes 0.3 s. A map of two million ranges adds about a second, and 200 MiB. Rereading
-1 MiB of that image takes 0.01 s.
+A fresh copy is about as fast with a map as without, and as small. 32 GiB of dead sectors takes
+3.8 s with one and 3.2 s without, in under 15 MiB. A resumed copy also has to read the destination
+wherever the source has zeros or is unreadable. That adds about a tenth for the first image, and
+makes a sparse or a dead one take two or three times as long. What's already done costs nothing:
+retrying 20,000 small ranges of a 4 TiB image takes 0.3 s. A map of two million ranges adds about a
+second, and 200 MiB. Rereading 1 MiB of that image takes 0.01 s.
 
 ## What's proved
 

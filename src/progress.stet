@@ -90,8 +90,9 @@ pub WatchedSource is Source {
 
 // Adds what has been done to the map, which can be saved once the destination has been flushed.
 // One block can take many minutes if it's full of bad sectors, so those are added ahead of the
-// writer, wherever the destination is zero already.
-pub fn update(map: RescueMap, destination: Geometry) -> RescueMap {
+// writer, wherever the destination is zero already. It looks at `look_ahead` bytes at most, since
+// sectors can also be given up far faster than the destination can be read.
+pub fn update(map: RescueMap, destination: Geometry, look_ahead: Size = 32 << 20) -> RescueMap {
   // Nothing that's recorded ever changes.
   claim every offset: Int {
     if succeeds and not map.is_untried(offset) {
@@ -121,13 +122,16 @@ pub fn update(map: RescueMap, destination: Geometry) -> RescueMap {
   reached = Progress.snapshot()
   (written, lost) = (RangeSet.below(reached.written), reached.lost)
   ahead = lost.without(written).intersection(map.untried())
-  var blank = List<Range>(), scratch = List<u8>()
+  var blank = List<Range>(), scratch = List<u8>(), left = look_ahead
   for range in ahead.ranges {
     invariant every offset: Int {
       if is_in(blank, offset) { lost.has(offset) and read_back.gave_zero(offset) }
     }
 
-    if read_back.is_blank(destination, range, edit scratch) { blank.push(range) }
+    if left == 0 { break }
+    part = Range { start: range.start, end: range.start + min(range.size(), left) }
+    left -= part.size()
+    if read_back.is_blank(destination, part, edit scratch) { blank.push(part) }
   }
 
   map.with_results(written.union(RangeSet.of(blank)), lost)

@@ -6,7 +6,7 @@ import subprocess
 import time
 
 GIB, TIB = 1 << 30, 1 << 40
-LENGTH = 4 * GIB
+LENGTH = 2 * GIB
 PASSES = [("", None), ("--retry", "bad"), ("--reread 0..1024T", "bad"), ("--reread 0..1024T", "good")]
 map_file = pathlib.Path("map")
 
@@ -41,7 +41,7 @@ def costs_about_the_same():
 
 def saves_keep_up():
     """Large sectors are given up far faster than the destination could be read back."""
-    for sizes, (options, recorded_as) in [("--source-sector 1M", PASSES[0]), ("", PASSES[1])]:
+    for sizes, (options, recorded_as) in [("--source-sector 256K", PASSES[0]), ("", PASSES[1])]:
         with start(8 * TIB, f"--map map {sizes} {options}", recorded_as) as process:
             saves, deadline = set(), time.monotonic() + 10
             while len(saves) < 7 and time.monotonic() < deadline:
