@@ -605,6 +605,19 @@ test "a power cut only loses the last second, and what was in flight" with scena
   })
 }
 
+test "each stopped run adds what a slow destination took, though a source block takes far longer"
+    with scenarios {
+  speed = each("--dest-latency 400ms", "--dest-rate 2")
+  with_tool(() => {
+    for run in 1..=3 {
+      _ = start_command("in out --map map --source-block 1M --dest-sector 1 --dest-block 1 {speed}")
+      _ = tasks.sleep(4500ms)
+      power_loss()
+      expect checked_marks().count(mark => mark is :good) >= 7 * run
+    }
+  })
+}
+
 test "nothing more is recorded once the source has changed" with scenarios {
   with_tool(() => {
     process = start_command("in out --map map {slow_reads} {small_writes}")
