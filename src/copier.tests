@@ -535,6 +535,65 @@ test "bad sectors are recorded while their block is still being split" {
   for i in 0..11 { expect 50 * (i + 1) - 5 <= recorded[i] <= 50 * (i + 1) }
 }
 
+// Notes when each map was saved, and how much of the copy's start it had recorded.
+locked type TimedMaps { saves: List<(MonotonicTime, Int)> = [] }
+
+TimedMaps is MapStore {
+  fn save(edit self, map: RescueMap) -> MapStore.save {
+    @saves.push((Clock.monotonic(), map.untried().ranges.first()?.start else map.length))
+    :done
+  }
+}
+
+type Blocks = ByteCount where it <= 300
+type WriteMillis = Int where 20 <= it <= 300
+
+test "whatever the block sizes, a stop only loses about a second of the destination's work" (
+  source_block: Blocks,
+  to: SmallGeometry,
+  millis: WriteMillis,
+  has_rate: Bool,
+  is_resumed: Bool,
+  core_count: CoreCount,
+) {
+  sim.set_max_delay(0ms)
+  destination = to.geometry()
+  (block, length) = (destination.block, 200 * destination.block)
+  speed = if has_rate {
+    Speed { bytes_per_second: (1000 * block).ceil_div(millis) }
+  } else {
+    Speed { latency: 1ms * millis }
+  }
+
+  source = Geometry { sector: 1, block: source_block * block + 1 }
+  plan = Plan { source, destination, ring_size: 4 * source.block, destination_speed: speed }
+
+  // A resumed copy has to write even zeros, as its destination has other bytes.
+  job = Job.from_map(parse("length {length}{if is_resumed { "\n0..1 bad" } else { "" }}"), true)
+  start = Clock.monotonic()
+  with Source = MemorySource {
+    geometry: source,
+    bytes: List.filled(length, u8(Int(not is_resumed))),
+  },
+      Destination = MemoryDestination {
+        geometry: destination,
+        bytes: List.filled(length, u8(Int(is_resumed))),
+      },
+      MapStore = TimedMaps {} {
+    _ = run(plan, job, core_count)
+
+    // The worst time to stop is just before a save. The destination is never idle.
+    var recorded = 0
+    for (time, next_recorded) in MapStore.saves {
+      done = speed.time_for(recorded / block, recorded)
+      expect time - start - done <= 1s + max(100ms, 1ms * millis) + 5ms
+      recorded = next_recorded
+    }
+
+    expect recorded == length
+  }
+}
+
 // A destination that keeps apart what a power cut would leave, and checks each map against that.
 locked type Audited {
   source: List<u8>,
