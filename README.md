@@ -51,7 +51,9 @@ couldn't be printed. Sizes that don't fit in memory end it with 102.
 ## A rescue in two passes
 
 The first pass uses large sectors, to get past the damage quickly. If it's stopped, even by a kill
-or a power cut, the same command goes on from where it was about a second before.
+or a power cut, the same command goes on from where it was about a second before, whatever the
+block sizes. It loses more if one write or flush takes longer than that, and **a destination block
+isn't saved until it's filled,** so keep that small if the source is slow.
 
     $ ./overcopy disk.img rescued.img --map rescue.map --brief \
         --source-sector 64K --bad 100000..100001
@@ -75,8 +77,9 @@ The second reads only the bad range, in smaller sectors. Every size may differ b
       99840..100352
 
 The counts and times are that run's. The length, the bad ranges and the exit code are the whole
-copy's. Bytes that the map doesn't list are untried, and a stopped retry may leave bad ones so. A
-missing map, or one without ranges, starts a fresh copy.
+copy's. Bytes that the map doesn't list are untried, and a stopped retry leaves the bad ones that it
+hadn't reached so. **To go on with a stopped retry, leave `--retry` out,** or it starts over on the
+ranges that have failed again. A missing map, or one without ranges, starts a fresh copy.
 
 A run is refused, and changes nothing, if:
 - the map is malformed, or its length isn't the source's

@@ -68,6 +68,23 @@ fn Plan.longest_delay(self, size: Size) -> Duration {
   )
 }
 
+const max_step_delay = 100ms
+
+// How much the writer takes at once. A map can't record any of that until it's all written, so it's
+// then no more than a usual batch, and less for a slow destination.
+fn Plan.write_step(self, job: Job) -> Int {
+  claim result >= @destination.block
+
+  block = @destination.block
+  if not job.saves_map { return block + job.length() }
+  var blocks = max(1, max_batch_bytes / block)
+  while blocks > 1 and @destination_speed.time_for(blocks, blocks * block) > max_step_delay {
+    blocks /= 2
+  }
+
+  blocks * block
+}
+
 // Whether the reader drops a batch that's all zeros, while it's still in that core's cache. The
 // writer then only hears of it with the next batch, so a slow destination could sit idle meanwhile,
 // with a block that those zeros would have completed.
@@ -479,6 +496,7 @@ fn write_all(plan: Plan, job: Job, batches: Batches, thread: Int) -> Writing {
   start = Clock.monotonic()
   var writer = Writer(plan.destination, plan.leaves_holes, starts_empty: not job.is_resumed)
   var end = ring.End { thread }, received = 0
+  step = plan.write_step(job)
   feeding.skip_unwanted(edit writer, job)
   proof nothing_between(batches, job.wanted, 0)
   while received < batches.count {
@@ -497,9 +515,8 @@ fn write_all(plan: Plan, job: Job, batches: Batches, thread: Int) -> Writing {
 
     delivery = end.receive()
     if delivery.first != received { panic("the ring delivers each batch in turn") }
-    feeding.add_batch(edit writer, job, batches.range(delivery.last), end.buffer)
+    feeding.add_batch(edit writer, job, batches.range(delivery.last), end.buffer, step)
     Backlog.add(end.buffer.size)
-    Progress.advance(writer.output.position)
     received = delivery.last + 1
     proof nothing_between(batches, job.wanted, received)
   }

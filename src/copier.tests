@@ -262,6 +262,20 @@ test "a batch is whole blocks, and smaller for a small ring or a slow device" {
   expect Plan { ..plan, destination_speed: Speed { bytes_per_second: 1 } }.batch_size() == 1000
 }
 
+test "with a map, even a destination with no delay gets a large block in steps" {
+  geometry = Geometry { sector: 500, block: 1000 }
+  plan = Plan {
+    source: Geometry { sector: 1, block: 1 << 30 },
+    destination: geometry,
+    ring_size: 1,
+  }
+
+  job = Job.from_map(RescueMap(1 << 30), false)
+  expect plan.write_step(job) == 262_000 and plan.write_step(Job(1 << 30)) >= 1 << 30
+  expect Plan { ..plan, destination_speed: Speed { latency: 10ms } }.write_step(job) == 8000
+  expect Plan { ..plan, destination_speed: Speed { latency: 1h } }.write_step(job) == 1000
+}
+
 test "a slow destination writes a block as soon as zeros complete it" {
   sim.set_max_delay(0ms)
   plan = Plan {

@@ -2,6 +2,7 @@
 import ./byte_ranges { Range, RangeSet }
 import ./device { Destination, byte_at }
 import ./job { Job }
+import ./progress { Progress }
 import ./writer { Writer, a_write_failed, is_written }
 
 // Wherever nothing is wanted, `image` has what the destination held.
@@ -49,14 +50,24 @@ spec fn has_gone_on(writer: Writer, before: Writer, image: [u8], job: Job) -> Bo
 }
 
 // Gives the writer the wanted bytes up to the batch's end. Those before its start were dropped.
-pub fn add_batch(edit writer: Writer, job: Job, batch: Range, bytes: [u8]) {
-  require bytes.size == batch.size()
+// A batch can take minutes to write, so it goes in steps of at most `step` bytes, and Progress
+// hears of each.
+pub fn add_batch(edit writer: Writer, job: Job, batch: Range, bytes: [u8], step: Int) {
+  require bytes.size == batch.size() and step >= writer.output.geometry.block
   proved require is_ready(writer, job)
   spec was = old writer
   claim before Destination.write(at, run) { was.output.geometry.allows_run(at, run.size) }
   claim before Destination.write(at, run) {
     every image: List<u8> {
       if can_take(was, image, job, batch, bytes) { was.output.may_write(image, at, run) }
+    }
+  }
+
+  claim before Progress.advance(written) {
+    every image: List<u8> {
+      if can_take(was, image, job, batch, bytes) {
+        has_copied(image, job, was.output.position, written, was.output.leaves_holes)
+      }
     }
   }
 
@@ -84,10 +95,12 @@ pub fn add_batch(edit writer: Writer, job: Job, batch: Range, bytes: [u8]) {
     if part.start < batch.start {
       writer.add_zeros(min(part.end, batch.start) - part.start)
     } else {
-      writer.add(bytes[part.start - batch.start..min(part.end, batch.end) - batch.start])
+      end = min(min(part.end, batch.end), writer.output.position + step)
+      writer.add(bytes[part.start - batch.start..end - batch.start])
     }
 
     skip_unwanted(edit writer, job)
+    Progress.advance(writer.output.position)
   }
 }
 
