@@ -283,9 +283,9 @@ spec fn lost_bytes_got_stand_ins(reader: Reader, job: Job, batches: Batches) -> 
   }
 }
 
-spec fn has_told_of(number: Int, batches: Batches) -> Bool {
-  every offset in batches.start(number)..batches.end(number) {
-    if failed_alone(offset, batches.geometry.sector) { progress.was_told_lost(offset) }
+spec fn has_told_of_losses(job: Job, sector: Int) -> Bool {
+  not job.saves_map or every offset in 0..job.map.length {
+    if failed_alone(offset, sector) { progress.was_told_lost(offset) }
   }
 }
 
@@ -376,8 +376,8 @@ fn read_all(plan: Plan, job: Job, batches: Batches, thread: Int) -> Reading {
   }
 
   // With a map, Progress hears of each lost byte before the writer can pass it, and of no other.
-  claim before Handoff.drop(number) { not job.saves_map or has_told_of(number, batches) }
-  claim before Handoff.fill(span, _) { not job.saves_map or has_told_of(span.start, batches) }
+  claim before Handoff.drop(_) { has_told_of_losses(job, sector) }
+  claim before Handoff.fill(_, _) { has_told_of_losses(job, sector) }
   claim before progress.tell_lost(lost, _) {
     every offset: Int { not lost.has(offset) or failed_alone(offset, sector) }
   }
@@ -400,6 +400,7 @@ fn read_all(plan: Plan, job: Job, batches: Batches, thread: Int) -> Reading {
     // Between spans, the claims above already hold of what the reader has lost so far.
     invariant every n: Int { not was_reserved(n) or let_go_of(n) }
     invariant lost_bytes_got_stand_ins(reader, job, batches)
+    invariant has_told_of_losses(job, plan.source.sector)
     invariant every offset: Int {
       reader.has_lost(offset) == (offset < length and failed_alone(offset, plan.source.sector))
     }
@@ -410,6 +411,7 @@ fn read_all(plan: Plan, job: Job, batches: Batches, thread: Int) -> Reading {
     reader.move_to(batches.range(span.start).start)
     for number in span.start..span.end {
       invariant lost_bytes_got_stand_ins(reader, job, batches)
+      invariant has_told_of_losses(job, plan.source.sector)
       invariant every n: Int {
         not was_reserved(n) or let_go_of(n) or number <= n < span.end
       }

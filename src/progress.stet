@@ -79,7 +79,14 @@ pub WatchedSource is Source {
       @untold.insert(Range { start: at, end: at + @sector })
       now = Clock.monotonic()
       if now - @last_told >= telling_interval {
-        for sectors in @untold.ranges { Progress.add_lost(sectors) }
+        for done, sectors in @untold.ranges {
+          invariant every offset: Int {
+            was_told_lost(offset) == is_in(@untold.ranges[..done], offset)
+          }
+
+          Progress.add_lost(sectors)
+        }
+
         (@untold, @last_told) = (RangeSet(), now)
       }
     }
