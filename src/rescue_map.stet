@@ -75,7 +75,7 @@ pub fn RescueMap.text(self, modified: FileTime) -> Text {
 
 pub table Problem | message: Str {
   no_length       | "expected the source's length, as in `length 16`"
-  no_time         | "expected the source's time in nanoseconds, as in `modified 1700000000000000000`"
+  no_time         | "expected a whole number of nanoseconds after `modified`"
   misplaced_time  | "only the second line can be a `modified` line"
   no_range        | "expected a range, as in `0..4 good` or `4..8 bad`"
   empty_range     | "the range has to end after it starts"

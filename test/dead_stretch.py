@@ -7,7 +7,7 @@ import time
 
 GIB, TIB = 1 << 30, 1 << 40
 LENGTH = 2 * GIB
-PASSES = [("", None), ("--retry", "bad"), ("--reread 0..1024T", "bad"), ("--reread 0..1024T", "good")]
+PASSES = [("", None), ("--retry", "bad"), ("--reread 0..1T", "bad"), ("--reread 0..1T", "good")]
 map_file = pathlib.Path("map")
 
 
@@ -16,7 +16,8 @@ def start(length, options, recorded_as=None):
     for name in ["in", "out"]:
         with open(name, "wb") as file:
             file.truncate(length)
-    map_file.write_text(f"length {length}\n" + (f"0..{length} {recorded_as}" if recorded_as else ""))
+    ranges = f"0..{length} {recorded_as}\n" if recorded_as else ""
+    map_file.write_text(f"length {length}\n{ranges}")
     command = [os.environ["PROGRAM"], "in", "out", "--bad", f"0..{length}", *options.split()]
     return subprocess.Popen(command, stdout=subprocess.DEVNULL)
 

@@ -67,6 +67,26 @@ def killed_again_and_again():
     assert dest.read_bytes() == contents
 
 
+def two_copies_at_once():
+    """The first has a map, so that the script can see when it's under way."""
+    contents = random.Random(5).randbytes(MIB)
+    start_with(contents)
+    with subprocess.Popen(command("--source-latency 1h"), stdout=subprocess.DEVNULL) as first:
+        try:
+            while not map_file.exists() and first.poll() is None:
+                time.sleep(0.01)
+            for names, exit_code in [("out in", 2), ("out third", 2), ("in second", 0)]:
+                second = [os.environ["PROGRAM"], *names.split()]
+                done = subprocess.run(second, capture_output=True, text=True, timeout=60)
+                assert done.returncode == exit_code, done
+                assert ("locked" in done.stderr) == (exit_code == 2), done
+        finally:
+            first.kill()
+    assert source.read_bytes() == pathlib.Path("second").read_bytes() == contents
+    assert not os.path.exists("third")
+    assert map_file.read_text() == f"length {MIB}\nmodified {source.stat().st_mtime_ns}\n"
+
+
 def long_stretches():
     """Neither run would finish for minutes, and the second wouldn't finish its first block."""
     start_with(b"")
@@ -138,6 +158,7 @@ def old_holes_stay():
 
 
 killed_again_and_again()
+two_copies_at_once()
 long_stretches()
 little_left_of_a_huge_image()
 short_stretches_of_a_huge_image()
