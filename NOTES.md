@@ -1,10 +1,10 @@
 # Notes
 
 ## Open questions
-- May a `--retry` or a `--reread` trust that what the map calls bad is still zero in my copy? Through
-  a dead stretch it should take about as long as a copy without a map, but rule 3 has it read my
-  copy there, in case something else has written to it. That makes it two or three times as long,
-  if the source fails instantly. The rule was kept.
+- May a `--retry` or a `--reread` trust that what the map calls bad is still zero in my copy?
+  Through a dead stretch it should take about as long as a copy without a map, but rule 3 has it
+  read my copy there, in case something else has written to it. That makes it two or three times as
+  long, if the source fails instantly. The rule was kept.
 
 ## Rules that must always hold
 1. Every wanted byte that can be read is at the same offset in my copy, even if it's beside a bad

@@ -146,7 +146,7 @@ The first five are limited by how fast the system takes writes to one file. A so
 read like any other zeros.
 
 A fresh copy is about as fast with a map as without, and as small. 32 GiB of dead sectors takes
-3.8 s with one and 3.2 s without, in under 15 MiB. A resumed copy also has to read the destination
+about 4 s without one and 5 s with, in under 15 MiB. A resumed copy also has to read the destination
 wherever the source has zeros or is unreadable. That adds about a tenth for the first image, and
 makes a sparse or a dead one take two or three times as long. What's already done costs nothing:
 retrying 20,000 small ranges of a 4 TiB image takes 0.3 s. A map of two million ranges adds about a
@@ -168,7 +168,7 @@ proved by itself, so also see [where the proofs stop](#where-the-proofs-stop).
   it's a good byte that's being reread, which keeps what the destination has. A batch is only
   dropped if its readable bytes are all zeros, and never with `--no-holes`. In a resumed copy, the
   destination must also have read as zeros there. A thread sends, drops or gives back each batch
-  that it takes, and no other.
+  that it takes, and no other. With a map, it first tells the saving thread of every byte it's lost.
 - **The ring** (rules 1 and 6) hands each batch to one thread at a time, earliest first, including
   those that are given back. The writer gets every batch that was sent, once and in order. A thread
   only has to wait if there's no slot, buffer or batch for it. A call that ends a wait for a slot or
@@ -188,28 +188,32 @@ proved by itself, so also see [where the proofs stop](#where-the-proofs-stop).
   that the devices allow. The writer counts one write for each block, and a good read adds its
   blocks to the reader's count. How long the devices really sleep is only tested. So is that the
   simulated destination passes on the bytes that are read back, which it neither counts nor delays.
-- **Bad ranges** (rule 3). A read that touches a `--bad` range is never answered with data, and any
-  other is only unreadable if the file's own read failed. The report's list is sorted and merged. It
-  has just the wanted bytes that were lost, and the map's bad bytes that weren't wanted, but never a
-  byte that was good before. Which of the system's errors mean a bad sector, and how the list is
+- **Bad ranges** (rules 3 and 12). A read that touches a `--bad` range is never answered with data,
+  and any other is only unreadable if the file's own read failed. The report's list is sorted and
+  merged. It has just the wanted bytes that were lost, and the map's bad bytes that weren't wanted,
+  but never a byte that was good before. The wanted good bytes that were lost, and no others, are
+  listed as not reread. Which of the system's errors mean a bad sector, and how the lists are
   printed, are only tested.
-- **Opening** (rules 1 and 7). Apart from the map, the only file that's emptied or written is the
-  open destination, once it's been found not to be the open source, and has been locked if its disk
-  has locks. It's emptied before a fresh copy starts, and not before a resumed one. A refusal leaves
-  its bytes and the map alone. A map is only accepted if it has the source's length, and one with
-  ranges only if the destination has too. That those lengths come from the right files is only
-  tested.
+- **Opening** (rules 1, 7 and 11). The source gets a shared lock before the destination is opened.
+  Apart from the map, the only file that's emptied or written is the open destination, once it's
+  been found not to be the open source, and has got an exclusive lock. A disk without locks gets
+  neither. The destination is emptied before a fresh copy starts, and not before a resumed one. A
+  refusal leaves its bytes and the map alone. A map is only accepted if it has the open source's
+  length, and its time if it gives one. One with ranges also needs a destination of that length.
+  It's only tested that this length comes from the right file, that a refusal creates no file, and
+  that the locks are held to the end.
 - **The map** (rules 8 and 9) never has a byte as both good and bad. A run saves its starting map
   before it changes the destination. That map has all the good bytes of the one that was read, and
   calls no wanted byte bad. A save during the copy only adds untried bytes: those that the writer is
   said to have passed, and lost ones where the destination read as zero. The destination is flushed
   between noting those and saving them, and nothing is saved once such a flush has failed. The
   report is only printed once the finished map has been saved. That the saves during a copy build on
-  the starting map is only tested, and so are reading the map's file and replacing it safely. So
-  rule 8 as a whole, that the map is true after any stop, is tested and not proved.
-- **Finishing** (rule 7). The writer only succeeds once the copy's length has been set and then
-  synced. A failed write or flush fails its thread. The report is only printed for a finished copy,
-  which exits with 0 only if nothing is listed, and with 1 only if something is.
+  the starting map is only tested, and so are reading the map's file, saving the source's time in
+  it and replacing it safely. So rule 8 as a whole, that the map is true after any stop, is tested
+  and not proved.
+- **Finishing** (rules 7 and 12). The writer only succeeds once the copy's length has been set and
+  then synced. A failed write or flush fails its thread. The report is only printed for a finished
+  copy, which exits with 0 only if nothing is listed, and with 1 only if something is.
 
 ### Where the proofs stop
 
@@ -218,8 +222,8 @@ proved by itself, so also see [where the proofs stop](#where-the-proofs-stop).
 - **Between threads.** No proof follows a batch from one thread to another. The proof that the parts
   fit together restates the reader's claims, and nothing checks that restatement. That the threads
   share one ring, all run, are woken when they should be, and pass on their results and failures is
-  tested. So is that the thread that saves the map hears truly how far the writer has got, and hears
-  of a lost sector before the writer passes it.
+  tested. So is that the thread that saves the map hears just what the others tell it, of how far
+  the writer has got and of lost sectors.
 - **At the files.** The claims suppose that no other program changes either file meanwhile. The code
   on the files is proved to pass on the right offsets, bytes and length, but for zeros that it has
   just read there. That it has the right files, and that an emptied destination reads as zeros, is
@@ -247,7 +251,8 @@ proved by itself, so also see [where the proofs stop](#where-the-proofs-stop).
 - Reading the options and writing the report's text are tested, and so is keeping the report out of
   both files.
 - A second copy, and a destination that becomes a link to the source, are tried at each of a copy's
-  file operations. Bad sectors are also tried on a simulated disk, below the simulated source.
+  file operations. The second is also given each pair of the first one's files. Bad sectors are also
+  tried on a simulated disk, below the simulated source.
 - That a finished copy is whole and durable is tested with failing disks, kills and power cuts, and
   through a link. A failed flush is tested with a fake destination.
 - Resumed copies are compared with a byte-by-byte model, in their bytes, map and requests. At each
@@ -255,4 +260,5 @@ proved by itself, so also see [where the proofs stop](#where-the-proofs-stop).
   by simulated kills, power cuts and disk errors, and by real kills, and then finished.
 - The same goes for rereads, with good bytes that have gone unreadable. They're also tried over a
   damaged destination, and compared outside their stretches with a run without the option (rule 10).
-- That the map is saved each second, that old holes stay, and each refusal of a map are tested.
+- That the map is saved each second, that old holes stay, and each refusal of a map are tested. So
+  are how much a stop loses of a slow destination's work, and the time and memory of a dead stretch.
