@@ -410,6 +410,8 @@ fn read_all(plan: Plan, job: Job, batches: Batches, thread: Int) -> Reading {
 
     reader.move_to(batches.range(span.start).start)
     for number in span.start..span.end {
+      // A span's batches are in order, so the reader never has to go back within it.
+      invariant reader.bad.ends_by(batches.start(number))
       invariant lost_bytes_got_stand_ins(reader, job, batches)
       invariant has_told_of_losses(job, plan.source.sector)
       invariant every n: Int {
