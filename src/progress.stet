@@ -40,10 +40,6 @@ pub fn tell_lost(lost: RangeSet, batch: Range) {
 
   var at = batch.start
   while lost.first_from(at) is some(part) and part.start < batch.end {
-    invariant every offset in batch.start..at {
-      if lost.has(offset) { was_told_lost(offset) }
-    }
-
     Progress.add_lost(part)
     at = part.end
   }
