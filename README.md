@@ -77,8 +77,8 @@ The second reads only the bad range, in smaller sectors. Every size may differ b
       99840..100352
 
 The counts and times are that run's. The length, the bad ranges and the exit code are the whole
-copy's. Bytes that the map doesn't list are untried, and a stopped retry leaves the bad ones that it
-hadn't reached so. **To go on with a stopped retry, leave `--retry` out,** or it starts over on the
+copy's. Bytes that the map doesn't list are untried, including the bad ones that a stopped retry
+hadn't reached. **To go on with a stopped retry, leave `--retry` out,** or it starts over on the
 ranges that have failed again. A missing map, or one without ranges, starts a fresh copy.
 
 A run is refused, and changes nothing, if:
