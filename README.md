@@ -162,18 +162,18 @@ proved by itself, so also see [where the proofs stop](#where-the-proofs-stop).
 - **A run with a map wants** (rules 1 and 10) just the untried bytes, those in the `--reread`
   stretches, and in a retry the bad ones.
 - **The batches** (rules 1 and 9) hold every wanted byte, and no sector without one.
-- **Each reading thread** (rules 1, 3, 4 and 9) reads nothing outside the batches, and sends the
+- **Each reading thread** (rules 1, 2, 3 and 9) reads nothing outside the batches, and sends the
   source's own byte wherever that could be read. A bad sector never makes a batch's read fail. A
   byte is *lost* exactly if a read of its sector alone has failed. It then becomes a zero, unless
   it's a good byte that's being reread, which keeps what the destination has. A batch is only
   dropped if its readable bytes are all zeros, and never with `--no-holes`. In a resumed copy, the
   destination must also have read as zeros there. A thread sends, drops or gives back each batch
   that it takes, and no other. With a map, it first tells the saving thread of every byte it's lost.
-- **The ring** (rules 1 and 6) hands each batch to one thread at a time, earliest first, including
+- **The ring** (rules 1 and 5) hands each batch to one thread at a time, earliest first, including
   those that are given back. The writer gets every batch that was sent, once and in order. A thread
   only has to wait if there's no slot, buffer or batch for it. A call that ends a wait for a slot or
   a batch wakes the waiters, and a returned buffer wakes one thread.
-- **The writer** (rules 1, 2, 4 and 9) puts each wanted byte that it gets at its own offset, leaves
+- **The writer** (rules 1, 3 and 9) puts each wanted byte that it gets at its own offset, leaves
   out none but zeros, and then sets the exact length. Any other byte that it writes is the one that
   it read back from there. With `--no-holes` every wanted byte is written, and otherwise a fresh
   copy leaves every block of zeros as a hole. In a resumed copy or a reread, zeros have to replace
@@ -182,19 +182,19 @@ proved by itself, so also see [where the proofs stop](#where-the-proofs-stop).
 - **The reader, the ring and the writer fit together.** Given what each claims, the wanted bytes
   that reach the writer are the source's, with zeros or kept bytes for those that were lost
   (src/whole_copy.stet).
-- **The simulated devices** (rule 5) serve the source's reads and the destination's writes as
+- **The simulated devices** (rule 4) serve the source's reads and the destination's writes as
   requests that are aligned and no larger than a block, and count those requests. A read of several
   blocks together costs nothing if it fails. The reader and the writer only make reads and writes
   that the devices allow. The writer counts one write for each block, and a good read adds its
   blocks to the reader's count. How long the devices really sleep is only tested. So is that the
   simulated destination passes on the bytes that are read back, which it neither counts nor delays.
-- **Bad ranges** (rules 3 and 12). A read that touches a `--bad` range is never answered with data,
+- **Bad ranges** (rules 2, 7 and 9). A read that touches a `--bad` range is never answered with data,
   and any other is only unreadable if the file's own read failed. The report's list is sorted and
   merged. It has just the wanted bytes that were lost, and the map's bad bytes that weren't wanted,
   but never a byte that was good before. The wanted good bytes that were lost, and no others, are
   listed as not reread. Which of the system's errors mean a bad sector, and how the lists are
   printed, are only tested.
-- **Opening** (rules 1, 7 and 11). The source gets a shared lock before the destination is opened.
+- **Opening** (rules 1 and 6). The source gets a shared lock before the destination is opened.
   Apart from the map, the only file that's emptied or written is the open destination, once it's
   been found not to be the open source, and has got an exclusive lock. A disk without locks gets
   neither. The destination is emptied before a fresh copy starts, and not before a resumed one. A
@@ -211,7 +211,7 @@ proved by itself, so also see [where the proofs stop](#where-the-proofs-stop).
   the starting map is only tested, and so are reading the map's file, saving the source's time in
   it and replacing it safely. So rule 8 as a whole, that the map is true after any stop, is tested
   and not proved.
-- **Finishing** (rules 7 and 12). The writer only succeeds once the copy's length has been set and
+- **Finishing** (rule 7). The writer only succeeds once the copy's length has been set and
   then synced. A failed write or flush fails its thread. The report is only printed for a finished
   copy, which exits with 0 only if nothing is listed, and with 1 only if something is.
 

@@ -32,7 +32,7 @@ pub fn Geometry.block_count(self, size: Size) -> Size { size.ceil_div(@block) }
 
 pub spec data Request { at: Int, size: Int }
 
-// Rule 5. This is kept apart from `allows`, so that a slip in the code can't change the rule too.
+// Rule 4. This is kept apart from `allows`, so that a slip in the code can't change the rule too.
 pub spec fn Geometry.is_legal(self, request: Request) -> Bool {
   request.at % @sector == 0 and request.size % @sector == 0 and 0 < request.size <= @block
 }

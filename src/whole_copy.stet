@@ -19,7 +19,7 @@ pub spec fn carries(
   bytes.size == end - at and is_next_in(image, wanted, batches.start(delivery.first), at, bytes)
 }
 
-// Rules 1 to 3, and 9. `kept` has the destination's own bytes where good ones are reread, and zeros
+// Rules 1, 2 and 9. `kept` has the destination's own bytes where good ones are reread, and zeros
 // everywhere else.
 spec fn is_rescued_copy(
   image: [u8],
