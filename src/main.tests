@@ -70,6 +70,10 @@ test "a wrong option is refused before anything is changed" with scenarios {
       "in out --dest-sector 3 --dest-block 4",
       "--dest-block has to be a multiple of --dest-sector, which is 3",
     )
+    expect_refusal(
+      "in out --dest-sector 4 --dest-block 6",
+      "--dest-block has to be a multiple of --dest-sector, which is 4",
+    )
   })
 }
 
@@ -970,5 +974,66 @@ test "a run exits with 0 just if no byte is bad and every byte of its stretches 
       } else {
         RangeSet.of(missed).ranges.map(range => "  {range.start}..{range.end}\n").join("")
       }
+  })
+}
+
+test "bad spots may come in any order, and the last sector may be short" with scenarios {
+  devices = "--source-sector 4 --source-block 8 --dest-sector 3 --dest-block 6 --ring 1"
+  with_tool(() => {
+    write_file("in", "abcdefghijklmnopqrs")
+    write_file("out", "X".repeat(40))
+    expect run_command("in out --brief {devices} --bad 17..18 --bad 3..5 --bad 1K..2K")
+      == CommandResult {
+        exit_code: 1,
+        stdout: "2 bad ranges, 11 bytes filled with zeros:\n  0..8\n  16..19\n",
+      }
+
+    expect read_file_bytes("out") == concat([[u8(0); 8], "ijklmnop", [u8(0); 3]])
+  })
+}
+
+test "bad sectors that touch are listed as one range" with scenarios {
+  with_tool(() => {
+    write_file("in", letters.repeat(100))
+    expect run_command("in out --brief --bad 511..513 --bad 1024..1025 --no-holes")
+      == CommandResult {
+        exit_code: 1,
+        stdout: "1 bad range, 1,536 bytes filled with zeros:\n  0..1536\n",
+      }
+
+    expect read_file_bytes("out") == concat([[u8(0); 1536], letters.repeat(4)])
+  })
+}
+
+test "an empty source has no sector to be bad, and empties an older file" with scenarios {
+  with_tool(() => {
+    write_file("out", "old")
+    expect run_command("folder/file out --brief --bad 0..1")
+      == CommandResult { stdout: "no bad ranges\n" }
+    expect read_file("out") == ""
+  })
+}
+
+test "a map's lines may end in CR LF" with scenarios {
+  with_tool(() => {
+    write_file("in", letters)
+    write_file("out", "abcdXXXXXXXXXXXX")
+    write_file("map", "length 16\r\n0..4 good\r\n")
+    expect_pass("--source-sector 4 --bad 0..1 --bad 9..10", Range { start: 8, end: 12 })
+  })
+}
+
+test "a destination that ends with its good bytes is still too short to resume" with scenarios {
+  with_tool(() => {
+    write_file("in", letters)
+    write_file("out", "abcd")
+    write_file("map", "length 16\n0..4 good\n")
+    before = all_files()
+    expect run_command("in out --map map") == CommandResult {
+      exit_code: 2,
+      stderr: "overcopy: the map has ranges, but the destination's length is 4 and not 16\n",
+    }
+
+    expect all_files() == before
   })
 }
