@@ -7,7 +7,7 @@ import ./feeding { has_copied, keeps_the_rest }
 import ./flusher { Backlog, Unflushed }
 import ./job { Job }
 import ./map_file
-import ./progress { Progress, Reached, WatchedSource }
+import ./progress { Progress, Reached }
 import ./read_back
 import ./reader { Reader, failed_alone, source_holds }
 import ./report { Reading, Report, Times, Writing }
@@ -170,7 +170,7 @@ pub fn run(plan: Plan, job: Job, core_count: Int = 1) -> Report {
       and any Collected.parts(_) returned parts {
         every offset: Int {
           if job.map.is_untried(offset) {
-            result.map.bad.has(offset) == any reading in parts.0 { reading.bad.has(offset) }
+            result.map.bad.has(offset) == any reading in parts.0 { reading.lost.has(offset) }
               and result.map.good.has(offset) != result.map.bad.has(offset)
           } else {
             result.map.bad.has(offset) == job.map.bad.has(offset)
@@ -185,7 +185,7 @@ pub fn run(plan: Plan, job: Job, core_count: Int = 1) -> Report {
   claim if succeeds {
     any Collected.parts(_) returned parts {
       every offset: Int {
-        is_lost = job.wanted.has(offset) and any reading in parts.0 { reading.bad.has(offset) }
+        is_lost = job.wanted.has(offset) and any reading in parts.0 { reading.lost.has(offset) }
         result.not_reread.has(offset) == (is_lost and job.map.good.has(offset))
           and if is_lost { result.map.bad.has(offset) != result.not_reread.has(offset) }
       }
@@ -206,11 +206,11 @@ pub fn run(plan: Plan, job: Job, core_count: Int = 1) -> Report {
 
     (readings, some(writing)) = Results.parts() else panic("both sides have finished")
     reading = Reading.joined(readings)
-    map = job.map.with_results(job.wanted, reading.bad)
+    map = job.map.with_results(job.wanted, reading.lost)
     if job.saves_map { save_finished(map) }
     Report {
       map,
-      not_reread: job.wanted_good.intersection(reading.bad),
+      not_reread: job.wanted_good.intersection(reading.lost),
       already_good: if job.is_resumed { job.map.good.byte_count() } else { none },
       elapsed: Clock.monotonic() - start,
       reading,
@@ -241,13 +241,7 @@ fn run_thread(plan: Plan, job: Job, batches: Batches, readers: Int, thread: Int)
 
   if thread < readers {
     with Source = SimulatedSource(plan.source, plan.source_speed, plan.bad_spots) {
-      with Source = WatchedSource {
-        sector: plan.source.sector,
-        is_watched: job.saves_map,
-        last_told: Clock.monotonic(),
-      } {
-        Results.add_reading(read_all(plan, job, batches, thread))
-      }
+      Results.add_reading(read_all(plan, job, batches, thread))
     }
   } else if thread == readers {
     with Destination = SimulatedDestination(plan.destination, plan.destination_speed) {
@@ -277,7 +271,7 @@ spec fn lost_bytes_got_stand_ins(reader: Reader, job: Job, batches: Batches) -> 
   every image: List<u8> {
     if source_holds(image) {
       every offset: Int {
-        if reader.has_lost(offset) { got_stand_in(offset, job, batches) }
+        if reader.lost.has(offset) { got_stand_in(offset, job, batches) }
       }
     }
   }
@@ -320,7 +314,7 @@ fn read_all(plan: Plan, job: Job, batches: Batches, thread: Int) -> Reading {
   // It lists exactly the bytes whose own sectors couldn't be read.
   claim every offset: Int {
     if succeeds {
-      result.bad.has(offset) == (offset < length and failed_alone(offset, sector))
+      result.lost.has(offset) == (offset < length and failed_alone(offset, sector))
     }
   }
 
@@ -370,7 +364,7 @@ fn read_all(plan: Plan, job: Job, batches: Batches, thread: Int) -> Reading {
   claim every image: List<u8> {
     if succeeds and source_holds(image) {
       every offset: Int {
-        if result.bad.has(offset) { got_stand_in(offset, job, batches) }
+        if result.lost.has(offset) { got_stand_in(offset, job, batches) }
       }
     }
   }
@@ -378,8 +372,8 @@ fn read_all(plan: Plan, job: Job, batches: Batches, thread: Int) -> Reading {
   // With a map, Progress hears of each lost byte before the writer can pass it, and of no other.
   claim before Handoff.drop(_) { has_told_of_losses(job, sector) }
   claim before Handoff.fill(_, _) { has_told_of_losses(job, sector) }
-  claim before progress.tell_lost(lost, _) {
-    every offset: Int { not lost.has(offset) or failed_alone(offset, sector) }
+  claim before Progress.add_lost(sectors) {
+    every offset in sectors.start..sectors.end { failed_alone(offset, sector) }
   }
 
   // It only hands in what it has reserved, keeps none of that, and goes on until there's no more.
@@ -394,7 +388,7 @@ fn read_all(plan: Plan, job: Job, batches: Batches, thread: Int) -> Reading {
   }
 
   start = Clock.monotonic()
-  var reader = Reader(plan.source, job.length()), end = ring.End { thread }, dropped = 0
+  var reader = Reader(plan.source), end = ring.End { thread }, dropped = 0
   var last_sent = start, scratch = List<u8>()
   loop {
     // Between spans, the claims above already hold of what the reader has lost so far.
@@ -402,16 +396,13 @@ fn read_all(plan: Plan, job: Job, batches: Batches, thread: Int) -> Reading {
     invariant lost_bytes_got_stand_ins(reader, job, batches)
     invariant has_told_of_losses(job, plan.source.sector)
     invariant every offset: Int {
-      reader.has_lost(offset) == (offset < length and failed_alone(offset, plan.source.sector))
+      reader.lost.has(offset) == (offset < length and failed_alone(offset, plan.source.sector))
     }
 
     span = end.reserve(min(1 + dropped / 4, plan.max_span))
     if span.start == span.end { break }
 
-    reader.move_to(batches.range(span.start).start)
     for number in span.start..span.end {
-      // A span's batches are in order, so the reader never has to go back within it.
-      invariant reader.bad.ends_by(batches.start(number))
       invariant lost_bytes_got_stand_ins(reader, job, batches)
       invariant has_told_of_losses(job, plan.source.sector)
       invariant every n: Int {
@@ -419,9 +410,8 @@ fn read_all(plan: Plan, job: Job, batches: Batches, thread: Int) -> Reading {
       }
 
       batch = batches.range(number)
-      reader.read_batch(batch, edit end.buffer)
-      if job.saves_map { progress.tell_lost(reader.bad, batch) }
-      read_back.restore(plan.destination, job.wanted_good, reader.bad, batch, edit end.buffer)
+      reader.read_batch(job, batch, edit end.buffer)
+      read_back.restore(plan.destination, job.wanted_good, reader.lost, batch, edit end.buffer)
 
       // The last batch is always sent, since it ends the copy.
       is_due = number + 1 == batches.count
@@ -437,7 +427,7 @@ fn read_all(plan: Plan, job: Job, batches: Batches, thread: Int) -> Reading {
     }
   }
 
-  Reading { counts: reader.counts, bad: reader.all_bad(), times: times_since(start, end.waiting) }
+  Reading { counts: reader.counts, lost: reader.lost, times: times_since(start, end.waiting) }
 }
 
 // Whether the destination already has this batch, because both are zeros. A resumed copy has to

@@ -1,6 +1,6 @@
 // How far the threads have got, for the map that's saved while they work.
 import ./byte_ranges { Range, RangeSet, is_in }
-import ./device { ByteCount, Geometry, Source }
+import ./device { Geometry }
 import ./read_back
 import ./rescue_map { RescueMap }
 
@@ -9,7 +9,7 @@ pub locked port Progress = Reached { advance, add_lost, snapshot }
 // As `lost` is a set, a dead stretch takes one range, in whatever order threads get through it.
 pub data Reached {
   written: Int = 0,             // the destination has every wanted byte before this offset
-  lost: RangeSet = RangeSet(),  // sectors that have been given up
+  lost: RangeSet = RangeSet(),  // what the readers have told of their lost bytes
 }
 
 fn Reached.advance(edit self, written: Int) { @written = written }
@@ -26,69 +26,6 @@ fn Reached.snapshot(self) -> Reached { self }
 
 pub spec fn was_told_lost(offset: Int) -> Bool {
   any Progress.add_lost(sectors) returned _ { sectors.has(offset) }
-}
-
-// Tells Progress of a batch's lost bytes, which has to be done before the writer can pass them.
-pub fn tell_lost(lost: RangeSet, batch: Range) {
-  claim before Progress.add_lost(sectors) {
-    every offset in sectors.start..sectors.end { lost.has(offset) }
-  }
-
-  claim every offset in batch.start..batch.end {
-    if lost.has(offset) { was_told_lost(offset) }
-  }
-
-  var at = batch.start
-  while lost.first_from(at) is some(part) and part.start < batch.end {
-    Progress.add_lost(part)
-    at = part.end
-  }
-}
-
-// Threads that took the lock for each sector would spend most of a dead stretch waiting for it.
-const telling_interval = 1ms
-
-// Tells Progress of bad sectors early, since a batch that's full of them can take many minutes.
-pub data WatchedSource {
-  sector: ByteCount,
-  is_watched: Bool,
-  untold: RangeSet = RangeSet(),
-  last_told: MonotonicTime,
-}
-
-pub WatchedSource is Source {
-  fn read(edit self, at: Int, edit into: [u8]) -> Source.read {
-    claim Source.read.calls.size == 1
-      and any Source.read(from, bytes) returned answer {
-        from == at and bytes == into and answer == result
-      }
-
-    // It notes just the sectors that have failed alone, and keeps each until it has told of it.
-    claim every offset: Int {
-      is_lost = @is_watched and result is :unreadable and into.size == @sector
-      (@untold.has(offset) or was_told_lost(offset))
-        == ((old @untold).has(offset) or (is_lost and at <= offset < at + @sector))
-    }
-
-    answer = Source.read(at, edit into)
-    if @is_watched and answer is :unreadable and into.size == @sector {
-      @untold.insert(Range { start: at, end: at + @sector })
-      now = Clock.monotonic()
-      if now - @last_told >= telling_interval {
-        for done, sectors in @untold.ranges {
-          invariant every offset: Int {
-            was_told_lost(offset) == is_in(@untold.ranges[..done], offset)
-          }
-
-          Progress.add_lost(sectors)
-        }
-
-        (@untold, @last_told) = (RangeSet(), now)
-      }
-    }
-
-    answer
-  }
 }
 
 // Adds what has been done to the map, which can be saved once the destination has been flushed.

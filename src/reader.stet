@@ -1,43 +1,24 @@
 // The reading side, which takes the source a batch of blocks at a time, and saves what it can of a
 // block that can't be read whole.
-import ./byte_ranges { Range, RangeSet, is_in }
-import ./device { Geometry, Source }
+import ./byte_ranges { Range, RangeSet }
+import ./device { Geometry, Source, byte_at }
+import ./job { Job }
+import ./progress { Progress, was_told_lost }
 
+// `lost` is a thread's only record of the bytes that it has given up. The finished map and the
+// report are made from it, and the saves before then from what `tell_until` has passed on of it.
 pub type Reader {
   pub readonly geometry: Geometry,
-  pub readonly length: Size,
   pub readonly counts: Counts = Counts {},
-  pub readonly bad: RangeSet,
-  pub readonly set_aside: List<Range> = [],  // what was in `bad` when the reader went back
+  pub readonly lost: RangeSet = RangeSet(),
+  told_until: Int = 0,  // Progress has heard of this batch's lost bytes up to this offset
+  last_told: MonotonicTime,
 }
 
 pub data Counts { reads: Int = 0, failed: Int = 0 }
 
-pub fn Reader.new(geometry: Geometry, length: Size) -> Reader {
-  Reader { geometry, length, bad: RangeSet() }
-}
-
-pub spec fn Reader.has_lost(self, offset: Int) -> Bool {
-  @bad.has(offset) or is_in(@set_aside, offset)
-}
-
-// Gets ready to read on from `at`. That may be behind a bad range, which is then set aside, since a
-// RangeSet only grows at its end.
-pub fn Reader.move_to(edit self, at: Size) {
-  claim @bad.ends_by(at)
-  claim @set_aside + @bad.ranges == old @set_aside + old @bad.ranges
-  claim every offset: Int { @has_lost(offset) == (old self).has_lost(offset) }
-
-  if @bad.ranges.last() is some(last) and last.end > at {
-    @set_aside.extend(@bad.ranges)
-    @bad = RangeSet()
-  }
-}
-
-pub fn Reader.all_bad(self) -> RangeSet {
-  claim every offset: Int { result.has(offset) == @has_lost(offset) }
-
-  RangeSet.of(@set_aside + @bad.ranges)
+pub fn Reader.new(geometry: Geometry) -> Reader {
+  Reader { geometry, last_told: Clock.monotonic() }
 }
 
 // Every read that succeeded gave what `image` has at that offset.
@@ -61,85 +42,108 @@ spec fn source_broke() -> Bool {
   any Source.read(_, _) returned answer { answer is not :done | :unreadable }
 }
 
-// What the copy should have at this offset.
-spec fn saved_byte(image: [u8], bad: RangeSet, offset: Int) -> u8 {
-  if bad.has(offset) { 0 } else { image.get(offset) else 0 }
+// A byte is given up exactly if its own sector is bad, and nothing is ever taken off the list.
+spec fn Reader.has_noted_losses(self, before: Reader, job: Job) -> Bool {
+  @geometry == before.geometry and every offset: Int {
+    @lost.has(offset)
+      == (before.lost.has(offset)
+        or (offset < job.map.length and failed_alone(offset, @geometry.sector)))
+  }
 }
 
-// Replaces the buffer's contents with the batch's bytes. Batches have to be read in order, unless
-// `move_to` comes between them.
-pub fn Reader.read_batch(edit self, batch: Range, edit buffer: List<u8>) {
-  proved require @geometry.allows_batch(batch.start, batch.end, @length)
-    and @bad.ends_by(batch.start)
+// These bytes were all lost before the call, or have been since.
+spec fn are_lost(sectors: Range, before: Reader) -> Bool {
+  every offset in sectors.start..sectors.end {
+    before.lost.has(offset) or failed_alone(offset, before.geometry.sector)
+  }
+}
+
+spec fn Reader.has_told_from(self, start: Int) -> Bool {
+  every offset in start..@told_until {
+    if @lost.has(offset) { was_told_lost(offset) }
+  }
+}
+
+// Replaces the buffer's contents with the batch's bytes. Batches may come in any order.
+pub fn Reader.read_batch(edit self, job: Job, batch: Range, edit buffer: List<u8>) {
+  proved require @geometry.allows_batch(batch.start, batch.end, job.map.length)
   spec at = batch.start
-  claim @geometry == old @geometry and @length == old @length and @set_aside == old @set_aside
+  spec sector = (old @geometry).sector
   claim before Source.read(from, into) { (old @geometry).allows_read(from, into.size) }
   claim before Source.read(from, into) {
-    at <= from and min(from + into.size, old @length) <= batch.end
+    at <= from and min(from + into.size, job.map.length) <= batch.end
   }
 
   claim if fails { source_broke() }
   claim if succeeds { buffer.size == batch.size() }
   claim every image: List<u8> {
     if succeeds and source_holds(image) {
-      every i in 0..buffer.size { buffer[i] == saved_byte(image, @bad, at + i) }
-    }
-  }
-
-  claim if succeeds { @bad.ends_by(at + buffer.size) }
-
-  // A byte is given up exactly if its own sector is bad, and nothing is ever taken off the list.
-  claim every offset: Int {
-    @bad.has(offset)
-      == ((old @bad).has(offset) or (offset < @length and failed_alone(offset, @geometry.sector)))
-  }
-
-  claim every offset: Int {
-    if failed_alone(offset, @geometry.sector) { offset >= at }
-  }
-
-  padded_size = batch.size().round_up(@geometry.sector)
-  buffer.grow_to(padded_size, 0)
-  @rescue(batch.start, edit buffer[..padded_size])
-  buffer.truncate(batch.size())
-}
-
-// Reads whole sectors. If that fails, it tries each half in turn, down to single blocks and then to
-// single sectors, so one bad sector among a block's n costs about 2 log2(n) more reads.
-fn Reader.rescue(edit self, at: Int, edit into: [u8]) {
-  proved require @geometry.allows_read(at, into.size) and @bad.ends_by(at)
-  claim before Source.read(from, part) { (old @geometry).allows_read(from, part.size) }
-  claim before Source.read(from, part) { at <= from and from + part.size <= at + old into.size }
-  claim if fails { source_broke() }
-  claim @geometry == old @geometry and @length == old @length and @set_aside == old @set_aside
-  claim every image: List<u8> {
-    if succeeds and source_holds(image) {
-      every i in 0..into.size {
-        if at + i < @length { into[i] == saved_byte(image, @bad, at + i) }
+      every i in 0..buffer.size {
+        buffer[i] == byte_at(image, at + i) or failed_alone(at + i, sector)
       }
     }
   }
 
-  claim every offset: Int {
-    @bad.has(offset)
-      == ((old @bad).has(offset) or (offset < @length and failed_alone(offset, @geometry.sector)))
+  claim if succeeds {
+    every offset in at..batch.end { not failed_alone(offset, sector) or buffer[offset - at] == 0 }
   }
 
+  claim @has_noted_losses(old self, job)
   claim every offset: Int {
-    if failed_alone(offset, @geometry.sector) { at <= offset < at + into.size }
+    if failed_alone(offset, @geometry.sector) { offset >= at }
   }
 
-  claim every offset: Int {
-    if @bad.has(offset) != (old @bad).has(offset) { at <= offset < min(at + into.size, @length) }
+  // The map's truth rests on this, since a byte that the writer passes is otherwise saved as good.
+  claim before Progress.add_lost(sectors) { are_lost(sectors, old self) }
+  claim if succeeds and job.saves_map {
+    every offset in 0..job.map.length { not failed_alone(offset, sector) or was_told_lost(offset) }
   }
+
+  @told_until = batch.start
+  padded_size = batch.size().round_up(@geometry.sector)
+  buffer.grow_to(padded_size, 0)
+  @rescue(job, batch.start, edit buffer[..padded_size])
+  buffer.truncate(batch.size())
+  if job.saves_map { @tell_until(batch.end) }
+}
+
+// Reads whole sectors. If that fails, it tries each half in turn, down to single blocks and then to
+// single sectors, so one bad sector among a block's n costs about 2 log2(n) more reads.
+fn Reader.rescue(edit self, job: Job, at: Int, edit into: [u8]) {
+  proved require @geometry.allows_read(at, into.size) and @told_until <= at
+  spec sector = (old @geometry).sector
+  claim before Source.read(from, part) { (old @geometry).allows_read(from, part.size) }
+  claim before Source.read(from, part) { at <= from and from + part.size <= at + old into.size }
+  claim if fails { source_broke() }
+  claim every image: List<u8> {
+    if succeeds and source_holds(image) {
+      every i in 0..into.size {
+        into[i] == byte_at(image, at + i) or failed_alone(at + i, sector)
+      }
+    }
+  }
+
+  claim if succeeds {
+    every offset in at..at + into.size {
+      not failed_alone(offset, sector) or into[offset - at] == 0
+    }
+  }
+
+  claim @has_noted_losses(old self, job)
+  claim every offset: Int {
+    if failed_alone(offset, sector) { at <= offset < at + into.size }
+  }
+
+  // It only tells of lost bytes, and passes over none of them.
+  claim before Progress.add_lost(sectors) { are_lost(sectors, old self) }
+  claim @told_until <= at + into.size and @has_told_from(old @told_until)
 
   if try_read(@geometry, at, edit into, edit @counts) { return }
 
   blocks = @geometry.block_count(into.size)
   if into.size == @geometry.sector {
     into.fill(0)
-    prove if @bad.ranges.last() is some(last) { @bad.has(last.start) }
-    @bad.add(Range { start: at, end: min(at + into.size, @length) })
+    @give_up(job, Range { start: at, end: min(at + into.size, job.length()) })
   } else {
     half = if blocks > 1 {
       blocks / 2 * @geometry.block
@@ -147,9 +151,40 @@ fn Reader.rescue(edit self, at: Int, edit into: [u8]) {
       into.size / @geometry.sector / 2 * @geometry.sector
     }
 
-    @rescue(at, edit into[..half])
-    @rescue(at + half, edit into[half..])
+    @rescue(job, at, edit into[..half])
+    @rescue(job, at + half, edit into[half..])
   }
+}
+
+// Threads that took Progress's lock for each sector would spend most of a dead stretch waiting.
+const telling_interval = 1ms
+
+// A batch that's full of bad sectors can take many minutes, so Progress hears of them as it goes.
+inline fn Reader.give_up(edit self, job: Job, sector: Range) {
+  @lost.insert(sector)
+  if not job.saves_map { return }
+  now = Clock.monotonic()
+  if now - @last_told >= telling_interval {
+    @tell_until(sector.end)
+    @last_told = now
+  }
+}
+
+// Tells Progress of the lost bytes from where it had got to up to `end`. Nothing else tells it any.
+fn Reader.tell_until(edit self, end: Int) {
+  claim identical(self, Reader { ..old self, told_until: end })
+  claim @has_told_from(old @told_until)
+  claim before Progress.add_lost(sectors) {
+    every offset in sectors.start..sectors.end { (old @lost).has(offset) }
+  }
+
+  var at = @told_until
+  while @lost.first_from(at) is some(part) and part.start < end {
+    Progress.add_lost(part)
+    at = part.end
+  }
+
+  @told_until = end
 }
 
 // Makes one request, or a run of them, and counts them. Returns false if they're unreadable.

@@ -7,7 +7,7 @@ import ./writer
 // A side is waiting while the ring holds it up, and working for the rest of its time.
 pub data Times { working: Duration, waiting: Duration }
 
-pub data Reading { counts: reader.Counts, bad: RangeSet, times: Times }
+pub data Reading { counts: reader.Counts, lost: RangeSet, times: Times }
 pub data Writing { counts: writer.Counts, times: Times }
 
 // The map is the whole copy's, and the counts and times are this run's.
@@ -24,7 +24,7 @@ pub data Report {
 pub fn Reading.joined(parts: [Reading]) -> Reading {
   require not parts.is_empty()
   claim every offset: Int {
-    result.bad.has(offset) == any part in parts { part.bad.has(offset) }
+    result.lost.has(offset) == any part in parts { part.lost.has(offset) }
   }
 
   var working = 0s, waiting = 0s
@@ -38,7 +38,7 @@ pub fn Reading.joined(parts: [Reading]) -> Reading {
       reads: parts.sum(part => part.counts.reads),
       failed: parts.sum(part => part.counts.failed),
     },
-    bad: RangeSet.of(parts.flat_map(part => part.bad.ranges)),
+    lost: RangeSet.of(parts.flat_map(part => part.lost.ranges)),
     times: Times { working: working / parts.size, waiting: waiting / parts.size },
   }
 }

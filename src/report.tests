@@ -9,7 +9,7 @@ test "a report has each side's times and every bad range" {
     elapsed: 2500ms,
     reading: Reading {
       counts: reader.Counts { reads: 1200, failed: 9 },
-      bad,
+      lost: bad,
       times: Times { working: 2s, waiting: 250ms },
     },
     writing: Writing {
@@ -41,18 +41,18 @@ test "a report has each side's times and every bad range" {
 test "the reader's threads have one count, one list and their average times" {
   first = Reading {
     counts: reader.Counts { reads: 5, failed: 2 },
-    bad: RangeSet.of([Range { start: 4, end: 6 }, Range { start: 8, end: 9 }]),
+    lost: RangeSet.of([Range { start: 4, end: 6 }, Range { start: 8, end: 9 }]),
     times: Times { working: 1s, waiting: 4s },
   }
 
   second = Reading {
     counts: reader.Counts { reads: 7, failed: 1 },
-    bad: RangeSet.of([Range { start: 2, end: 4 }]),
+    lost: RangeSet.of([Range { start: 2, end: 4 }]),
     times: Times { working: 3s, waiting: 2s },
   }
 
   joined = Reading.joined([first, second])
   expect joined.counts == reader.Counts { reads: 12, failed: 3 }
-  expect joined.bad.ranges == [Range { start: 2, end: 6 }, Range { start: 8, end: 9 }]
+  expect joined.lost.ranges == [Range { start: 2, end: 6 }, Range { start: 8, end: 9 }]
   expect joined.times == Times { working: 2s, waiting: 3s }
 }
