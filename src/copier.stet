@@ -1,124 +1,23 @@
 // Runs the reader and the writer at once, on threads of their own, with the ring between them.
 import cores
 import ./batches { Batches, nothing_between }
-import ./byte_ranges { Range, RangeSet }
-import ./device { ByteCount, Destination, Geometry, Source, byte_at }
+import ./byte_ranges { Range }
+import ./device { Destination, Source, byte_at }
 import ./feeding { has_copied, keeps_the_rest }
 import ./flusher { Backlog, Unflushed }
 import ./job { Job }
 import ./map_file
+import ./plan { Plan, are_for }
 import ./progress { Progress, Reached }
 import ./read_back
 import ./reader { Reader, failed_alone, source_holds }
 import ./report { Reading, Report, Times, Writing }
 import ./rescue_map { RescueMap }
-import ./ring { Handoff, SharedRing, Span }
-import ./simulated { SimulatedDestination, SimulatedSource, Speed }
+import ./ring { Handoff, Span }
+import ./simulated { SimulatedDestination, SimulatedSource }
 import ./whole_copy
 import ./writer { Writer, a_write_failed, is_right, writes_made }
 import ./zeros { is_all_zero }
-
-pub data Plan {
-  source: Geometry,
-  destination: Geometry,
-  ring_size: Int,
-  leaves_holes: Bool = true,
-  source_speed: Speed = Speed {},
-  destination_speed: Speed = Speed {},
-  bad_spots: RangeSet = RangeSet(),
-  bytes_per_flush: ByteCount = 8 << 20,
-  max_span: ring.Count = 256,  // the most batches that a reading thread takes at once
-}
-
-// A batch should be large enough to spread the cost of a system call and a handoff, and small
-// enough to stay in a core's cache. It also mustn't keep the other side waiting for a slow device.
-const max_batch_bytes = 256 << 10
-const max_batch_delay = 1ms
-
-// A slot holds a batch of whole source blocks, and is at most a quarter of the ring if it has more
-// than one.
-fn Plan.batch_size(self) -> ByteCount {
-  claim result % @source.block == 0
-
-  var blocks = max(1, min(max_batch_bytes, @ring_size / 4) / @source.block)
-  while blocks > 1 and @longest_delay(blocks * @source.block) > max_batch_delay { blocks /= 2 }
-  blocks * @source.block
-}
-
-spec fn are_for(batches: Batches, plan: Plan, job: Job) -> Bool {
-  batches.geometry == plan.source
-    and batches.length == job.map.length
-    and batches.covers(job.wanted)
-}
-
-fn Plan.batches(self, job: Job) -> Batches {
-  claim are_for(result, self, job)
-  claim every offset: Int {
-    if result.has(offset) { job.wanted.touches_sector_of(offset, @source.sector) }
-  }
-
-  Batches(@source, job.length(), job.wanted, @batch_size())
-}
-
-// The time that the slower device is made to take over this many bytes.
-fn Plan.longest_delay(self, size: Size) -> Duration {
-  max(
-    @source_speed.time_for(@source.block_count(size), size),
-    @destination_speed.time_for(@destination.block_count(size), size),
-  )
-}
-
-const max_step_delay = 100ms
-
-// How much the writer takes at once. A map can't record any of that until it's all written, so it's
-// then no more than a usual batch, and less for a slow destination.
-fn Plan.write_step(self, job: Job) -> Int {
-  claim result >= @destination.block
-
-  block = @destination.block
-  if not job.saves_map { return block + job.length() }
-  var blocks = max(1, max_batch_bytes / block)
-  while blocks > 1 and @destination_speed.time_for(blocks, blocks * block) > max_step_delay {
-    blocks /= 2
-  }
-
-  blocks * block
-}
-
-// Whether the reader drops a batch that's all zeros, while it's still in that core's cache. The
-// writer then only hears of it with the next batch, so a slow destination could sit idle meanwhile,
-// with a block that those zeros would have completed.
-fn Plan.drops_zeros(self) -> Bool { @leaves_holes and @destination_speed.is_unlimited() }
-
-// A small source doesn't need more buffers than it has batches.
-fn Plan.buffer_count(self, batches: Batches) -> Size {
-  max(1, min(@ring_size.ceil_div(@batch_size()), batches.count))
-}
-
-const max_reading_threads = 4
-
-// A slow device takes one request at a time. Without delays, reading is work for the processor, so
-// threads can share it.
-fn Plan.reading_threads(self, batches: Batches, core_count: Int) -> Int {
-  claim 1 <= result <= @buffer_count(batches)
-  claim if not @source_speed.is_unlimited() { result == 1 }
-
-  if not @source_speed.is_unlimited() { return 1 }
-  max(1, min(min(core_count, max_reading_threads), @buffer_count(batches)))
-}
-
-// The reader's other threads take their buffers out of the ring's share. There are extra slots for
-// zeros, which need no buffer, so that each thread can get a whole span ahead of the others.
-fn Plan.new_ring(self, batches: Batches, readers: Int) -> SharedRing {
-  proved require readers <= @buffer_count(batches)
-
-  // It has just these batches, and a buffer to trade for the first that's filled.
-  claim result.batch_count == batches.count and not result.spares.is_empty()
-
-  buffers = @buffer_count(batches)
-  slots = buffers + min(batches.count, 2 * readers * @max_span)
-  SharedRing(batches.count, slots, buffers - (readers - 1))
-}
 
 // Carries each thread's part of the report back from it.
 locked port Results = Collected { add_reading, set_writing, parts }

@@ -1,14 +1,14 @@
 import io
 import sim
 import tasks
-import ./byte_ranges { Range }
-import ./device { ByteCount, Destination, Source }
+import ./byte_ranges { Range, RangeSet }
+import ./device { ByteCount, Destination, Geometry, Source }
 import ./fakes { MemoryDestination, MemoryMaps, MemorySource, SmallGeometry }
 import ./map_file { MapStore }
 import ./plain_copy { Answers, plain_copy }
 import ./plain_map { Mark, map_text, marks_of, parse }
 import ./plain_resume { Pass, Rescue, Resumed }
-import ./rescue_map { RescueMap }
+import ./simulated { Speed }
 
 with MapStore = MemoryMaps {}
 
@@ -187,12 +187,6 @@ test "several threads can read at once, and run out of slots or buffers behind a
   }
 }
 
-test "a slow source is only read by one thread" {
-  speed = each(Speed { latency: 1us }, Speed { bytes_per_second: 1 << 40 })
-  plan = Plan { source: reads, destination: writes, ring_size: 1 << 30, source_speed: speed }
-  expect plan.reading_threads(plan.batches(Job(1 << 30)), 4) == 1
-}
-
 test "a failed write stops a reader that's waiting for room"
     with Source = MemorySource { geometry: reads, bytes: alphabet.bytes },
       Destination = MemoryDestination { geometry: writes } {
@@ -250,30 +244,6 @@ test "a slow destination keeps the reader waiting, once it has filled the ring" 
 
   // The last block gets its slot when the writer takes the 16th, at 10 + 15 * 30 ms.
   expect report.reading.times == Times { working: 200ms, waiting: 260ms }
-}
-
-test "a batch is whole blocks, and smaller for a small ring or a slow device" {
-  geometry = Geometry { sector: 500, block: 1000 }
-  plan = Plan { source: geometry, destination: geometry, ring_size: 4 << 20 }
-  expect plan.batch_size() == 262_000
-  expect Plan { ..plan, ring_size: 10_000 }.batch_size() == 2000
-  expect Plan { ..plan, ring_size: 1 }.batch_size() == 1000
-  expect Plan { ..plan, source_speed: Speed { latency: 100us } }.batch_size() == 8000
-  expect Plan { ..plan, destination_speed: Speed { bytes_per_second: 1 } }.batch_size() == 1000
-}
-
-test "with a map, even a destination with no delay gets a large block in steps" {
-  geometry = Geometry { sector: 500, block: 1000 }
-  plan = Plan {
-    source: Geometry { sector: 1, block: 1 << 30 },
-    destination: geometry,
-    ring_size: 1,
-  }
-
-  job = Job.from_map(RescueMap(1 << 30), false)
-  expect plan.write_step(job) == 262_000 and plan.write_step(Job(1 << 30)) >= 1 << 30
-  expect Plan { ..plan, destination_speed: Speed { latency: 10ms } }.write_step(job) == 8000
-  expect Plan { ..plan, destination_speed: Speed { latency: 1h } }.write_step(job) == 1000
 }
 
 test "a slow destination writes a block as soon as zeros complete it" {

@@ -50,10 +50,11 @@ spec fn has_gone_on(writer: Writer, before: Writer, image: [u8], job: Job) -> Bo
 }
 
 // Gives the writer the wanted bytes up to the batch's end. Those before its start were dropped.
-// A batch can take minutes to write, so it goes in steps of at most `step` bytes, and Progress
-// hears of each.
-pub fn add_batch(edit writer: Writer, job: Job, batch: Range, bytes: [u8], step: Int) {
-  require bytes.size == batch.size() and step >= writer.output.geometry.block
+// A batch can take minutes to write, so it goes in steps of at most `step` bytes, if that's given.
+// Progress hears of each.
+pub fn add_batch(edit writer: Writer, job: Job, batch: Range, bytes: [u8], step: Int?) {
+  require bytes.size == batch.size()
+  require if step is some(most) { most >= writer.output.geometry.block }
   proved require is_ready(writer, job)
   spec was = old writer
   claim before Destination.write(at, run) { was.output.geometry.allows_run(at, run.size) }
@@ -95,7 +96,8 @@ pub fn add_batch(edit writer: Writer, job: Job, batch: Range, bytes: [u8], step:
     if part.start < batch.start {
       writer.add_zeros(min(part.end, batch.start) - part.start)
     } else {
-      end = min(min(part.end, batch.end), writer.output.position + step)
+      var end = min(part.end, batch.end)
+      if step is some(most) { end = min(end, writer.output.position + most) }
       writer.add(bytes[part.start - batch.start..end - batch.start])
     }
 

@@ -4,7 +4,7 @@ import cores
 import io
 import system { Disk }
 import ./byte_ranges { RangeSet }
-import ./copier { Plan }
+import ./copier
 import ./device { Destination, Source }
 import ./file_devices { DestinationFile, SourceFile }
 import ./job { Job }
@@ -12,6 +12,7 @@ import ./map_file { MapFile, MapStore }
 import ./old_holes { OldHoles }
 import ./opening
 import ./options { Options }
+import ./plan { Plan }
 import ./report { Report }
 
 type Failure =

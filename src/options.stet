@@ -2,8 +2,8 @@
 import cli
 import settings
 import ./byte_ranges { Range, RangeSet }
-import ./copier { Plan }
 import ./device { ByteCount, Geometry }
+import ./plan { Plan }
 import ./simulated { Speed }
 
 const default_sector = 512
