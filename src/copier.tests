@@ -8,6 +8,7 @@ import ./map_file { MapStore }
 import ./plain_copy { Answers, plain_copy }
 import ./plain_map { Mark, map_text, marks_of, parse }
 import ./plain_resume { Pass, Rescue, Resumed }
+import ./report { Times }
 import ./simulated { Speed }
 
 with MapStore = MemoryMaps {}

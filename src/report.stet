@@ -7,6 +7,10 @@ import ./writer
 // A side is waiting while the ring holds it up, and working for the rest of its time.
 pub data Times { working: Duration, waiting: Duration }
 
+pub fn Times.since(start: MonotonicTime, waiting: Duration) -> Times {
+  Times { working: Clock.monotonic() - start - waiting, waiting }
+}
+
 pub data Reading { counts: reader.Counts, lost: RangeSet, times: Times }
 pub data Writing { counts: writer.Counts, times: Times }
 
