@@ -1,8 +1,7 @@
-// Runs the reader and the writer at once, on threads of their own, with the ring between them.
+// Starts a copy's threads, with the ring between them, and makes the report from their results.
 import cores
 import ./batches { Batches }
 import ./device { Destination, Source }
-import ./flusher { Backlog, Unflushed }
 import ./job { Job }
 import ./map_file
 import ./plan { Plan, are_for }
@@ -11,6 +10,7 @@ import ./reading_thread { read_all }
 import ./report { Reading, Report, Writing }
 import ./rescue_map { RescueMap }
 import ./ring { Handoff }
+import ./saving_thread { Backlog, Unflushed }
 import ./simulated { SimulatedDestination, SimulatedSource }
 import ./writing_thread { write_all }
 
@@ -45,7 +45,7 @@ pub fn run(plan: Plan, job: Job, core_count: Int = 1) -> Report {
     its_plan == plan and its_job == job and Plan.batches(plan, job) returned its_batches
   }
 
-  claim before write_all(its_plan, its_job, its_batches, _) {
+  claim before write_all(its_plan, its_job, its_batches) {
     its_plan == plan and its_job == job and Plan.batches(plan, job) returned its_batches
   }
 
@@ -91,12 +91,12 @@ pub fn run(plan: Plan, job: Job, core_count: Int = 1) -> Report {
   start = Clock.monotonic()
   batches = plan.batches(job)
   readers = plan.reading_threads(batches, core_count)
-  flushers = Int(job.saves_map or job.length() > plan.bytes_per_flush)
+  roles = roles_for(plan, job, readers)
   with Handoff = plan.new_ring(batches, readers),
       Backlog = Unflushed(plan.bytes_per_flush),
       Progress = Reached {},
       Results = Collected {} {
-    cores.each(readers + 1 + flushers, thread => run_thread(plan, job, batches, readers, thread))
+    cores.each(roles.size, thread => run_thread(plan, job, batches, roles[thread]))
 
     (readings, some(writing)) = Results.parts() else panic("both sides have finished")
     reading = Reading.joined(readings)
@@ -113,35 +113,56 @@ pub fn run(plan: Plan, job: Job, core_count: Int = 1) -> Report {
   }
 }
 
-// The flusher's saves are another thread's, which a claim of `run` can't tell from this one.
+// A claim of `run` couldn't otherwise tell this save from those of the saving thread.
 fn save_finished(map: RescueMap) {
   claim if succeeds { map_file.save(map) returned _ }
 
   map_file.save(map)
 }
 
-// The first threads read, the next one writes, and any other flushes.
-fn run_thread(plan: Plan, job: Job, batches: Batches, readers: Int, thread: Int) {
+// The ring tells the reading threads apart by their numbers.
+type Role = reading(number: Int) | writing | saving
+
+// A short copy with no map needs no saving thread, since the writer makes the last sync.
+fn roles_for(plan: Plan, job: Job, readers: Size) -> List<Role> {
+  claim readers < result.size <= readers + 2 and every thread, role in result {
+    match role {
+      :reading(number) => number == thread and thread < readers
+      :writing => thread == readers
+      :saving => thread > readers
+    }
+  }
+
+  var roles = List<Role>()
+  for number in 0..readers { roles.push(:reading(number)) }
+  roles.push(:writing)
+  if job.saves_map or job.length() > plan.bytes_per_flush { roles.push(:saving) }
+  roles
+}
+
+fn run_thread(plan: Plan, job: Job, batches: Batches, role: Role) {
   proved require are_for(batches, plan, job)
 
   // A thread only succeeds if its work did, and it leaves just that work's results.
   claim before Results.add_reading(reading) { read_all returned reading }
   claim before Results.set_writing(writing) { write_all returned writing }
   claim if succeeds {
-    (Results.add_reading called) == (thread < readers)
-      and (Results.set_writing called) == (thread == readers)
-      and (flusher.run returned _) == (thread > readers)
+    (Results.add_reading called) == (role is :reading(_))
+      and (Results.set_writing called) == (role is :writing)
+      and (saving_thread.run returned _) == (role is :saving)
   }
 
-  if thread < readers {
-    with Source = SimulatedSource(plan.source, plan.source_speed, plan.bad_spots) {
-      Results.add_reading(read_all(plan, job, batches, thread))
+  match role {
+    :reading(number) => {
+      with Source = SimulatedSource(plan.source, plan.source_speed, plan.bad_spots) {
+        Results.add_reading(read_all(plan, job, batches, number))
+      }
     }
-  } else if thread == readers {
-    with Destination = SimulatedDestination(plan.destination, plan.destination_speed) {
-      Results.set_writing(write_all(plan, job, batches, thread))
+    :writing => {
+      with Destination = SimulatedDestination(plan.destination, plan.destination_speed) {
+        Results.set_writing(write_all(plan, job, batches))
+      }
     }
-  } else {
-    flusher.run(job, plan.destination)
+    :saving => saving_thread.run(job, plan.destination)
   }
 }

@@ -8,7 +8,7 @@ import ./progress { Progress }
 import ./read_back
 import ./reader { Reader, failed_alone, source_holds }
 import ./report { Reading, Times }
-import ./ring { Handoff, Span }
+import ./ring { Handoff, ReadingEnd, Span }
 import ./zeros { is_all_zero }
 
 // What takes a lost byte's place: the destination's own if that's good, and otherwise a zero.
@@ -43,7 +43,7 @@ spec fn has_told_of_losses(job: Job, sector: Int) -> Bool {
 }
 
 spec fn was_reserved(number: Int) -> Bool {
-  any ring.End.reserve returned span { span.has(number) }
+  any ReadingEnd.reserve returned span { span.has(number) }
 }
 
 // This thread has dropped the batch, sent it or given it back.
@@ -136,18 +136,18 @@ pub fn read_all(plan: Plan, job: Job, batches: Batches, thread: Int) -> Reading 
   }
 
   // It only hands in what it has reserved, keeps none of that, and goes on until there's no more.
-  claim before Handoff.drop(number) { last ring.End.reserve returned held and held.has(number) }
+  claim before Handoff.drop(number) { last ReadingEnd.reserve returned held and held.has(number) }
   claim before Handoff.fill(span, _) {
-    last ring.End.reserve returned held and held.has(span.start) and held.end == span.end
+    last ReadingEnd.reserve returned held and held.has(span.start) and held.end == span.end
   }
 
   claim if succeeds {
-    (last ring.End.reserve returned held and held.start == held.end)
+    (last ReadingEnd.reserve returned held and held.start == held.end)
       and every n: Int { not was_reserved(n) or let_go_of(n) }
   }
 
   start = Clock.monotonic()
-  var reader = Reader(plan.source), end = ring.End { thread }, dropped = 0
+  var reader = Reader(plan.source), end = ReadingEnd { thread }, dropped = 0
   var last_sent = start, scratch = List<u8>()
   loop {
     // Between spans, the claims above already hold of what the reader has lost so far.

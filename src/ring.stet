@@ -325,12 +325,12 @@ fn SharedRing.try_receive(edit self, edit buffer: List<u8>) -> Delivery? {
   Delivery { first: replace(edit @received, number + 1), last: number }
 }
 
-// One thread's end of the ring.
-pub data End { thread: Int, buffer: List<u8> = [], waiting: Duration = 0s }
+// A reading thread's end of the ring.
+pub data ReadingEnd { thread: Int, buffer: List<u8> = [], waiting: Duration = 0s }
 
 // Returns at most this many batches, which no other thread will read. It's only empty if there are
 // none left.
-pub fn End.reserve(edit self, most: Count) -> Span {
+pub fn ReadingEnd.reserve(edit self, most: Count) -> Span {
   claim if succeeds { Handoff.try_reserve returned some(result) }
 
   timed_wait(edit @waiting, slot_freed, () => Handoff.try_reserve(most))
@@ -339,7 +339,7 @@ pub fn End.reserve(edit self, most: Count) -> Span {
 // Puts the buffer in the slot of the span's first batch, and waits for a used one to replace it.
 // The rest of the span is given back first. Otherwise later batches could take every buffer, while
 // the writer waited for this thread's next one.
-pub fn End.send(edit self, span: Span) {
+pub fn ReadingEnd.send(edit self, span: Span) {
   Handoff.fill(span, replace(edit @buffer, []))
   thread = @thread
   @buffer =
@@ -348,8 +348,10 @@ pub fn End.send(edit self, span: Span) {
 
 pub fn drop(number: Size) { Handoff.drop(number) }
 
+pub data WritingEnd { buffer: List<u8> = [], waiting: Duration = 0s }
+
 // Replaces the buffer with the oldest batch that wasn't dropped.
-pub fn End.receive(edit self) -> Delivery {
+pub fn WritingEnd.receive(edit self) -> Delivery {
   claim if succeeds {
     any Handoff.try_receive(bytes) returned some(delivery) {
       delivery == result and bytes == @buffer

@@ -2,12 +2,12 @@
 import ./batches { Batches, nothing_between }
 import ./device { Destination }
 import ./feeding { has_copied, keeps_the_rest }
-import ./flusher { Backlog }
 import ./job { Job }
 import ./plan { Plan, are_for }
 import ./progress { Progress }
 import ./report { Times, Writing }
-import ./ring { Handoff }
+import ./ring { Handoff, WritingEnd }
+import ./saving_thread { Backlog }
 import ./whole_copy
 import ./writer { Writer, a_write_failed, is_right, writes_made }
 
@@ -23,7 +23,7 @@ spec fn is_made_of(image: [u8], job: Job, batches: Batches) -> Bool {
     }
 }
 
-pub fn write_all(plan: Plan, job: Job, batches: Batches, thread: Int) -> Writing {
+pub fn write_all(plan: Plan, job: Job, batches: Batches) -> Writing {
   proved require are_for(batches, plan, job)
   spec length = job.map.length
   claim before Destination.write(at, run) {
@@ -49,7 +49,7 @@ pub fn write_all(plan: Plan, job: Job, batches: Batches, thread: Int) -> Writing
     }
   }
 
-  // What it tells Progress is true, and the flusher is told before the last sync starts.
+  // What it tells Progress is true, and the saving thread is told before the last sync starts.
   claim before Progress.advance(written) {
     every image: List<u8> {
       if is_made_of(image, job, batches) { has_copied(image, job, 0, written, plan.leaves_holes) }
@@ -62,7 +62,7 @@ pub fn write_all(plan: Plan, job: Job, batches: Batches, thread: Int) -> Writing
 
   start = Clock.monotonic()
   var writer = Writer(plan.destination, plan.leaves_holes, starts_empty: not job.is_resumed)
-  var end = ring.End { thread }, received = 0
+  var end = WritingEnd {}, received = 0
   step = plan.write_step(job)
   feeding.skip_unwanted(edit writer, job)
   proof nothing_between(batches, job.wanted, 0)

@@ -1,7 +1,7 @@
-// Sends the copy on to the real disk while it's still being written. The system would otherwise
-// keep it all in its cache, and the disk would only start work at the final sync.
+// The saving thread, which sends the copy on to the real disk while it's still being written. The
+// system would otherwise keep it all in its cache, and the disk would only start at the final sync.
 //
-// It also saves the map meanwhile. A disk may report a lost write to just one of the threads that
+// It also saves any map meanwhile. A disk may report a lost write to just one of the threads that
 // sync it, so only the thread that makes every flush can know what's safe to record.
 import tasks
 import ./device { ByteCount, Destination, Geometry }
