@@ -8,7 +8,7 @@ import ./progress { Progress }
 import ./read_back
 import ./reader { Reader, failed_alone, source_holds }
 import ./report { Reading, Times }
-import ./ring { Handoff, ReadingEnd, Span }
+import ./ring { Count, Handoff, ReadingEnd, Span }
 import ./zeros { is_all_zero }
 
 // What takes a lost byte's place: the destination's own if that's good, and otherwise a zero.
@@ -52,13 +52,7 @@ spec fn let_go_of(number: Int) -> Bool {
     or any Handoff.fill(span, _) returned _ { span.has(number) }
 }
 
-// With a map, a thread sends a batch at least this often, even one of zeros. The writer only hears
-// of dropped batches with the next that's sent, and only then can they be recorded.
-const max_silence = 100ms
-
-// Reads batches until there are none left for this thread. The more zeros it has seen in a row, the
-// more batches it takes at once, since threads that read side by side in a sparse file on a disk
-// wait for each other's pages.
+// Reads batches until there are none left for this thread, and sends or drops each.
 pub fn read_all(plan: Plan, job: Job, batches: Batches, thread: Int) -> Reading {
   proved require are_for(batches, plan, job)
   spec sector = plan.source.sector
@@ -147,8 +141,8 @@ pub fn read_all(plan: Plan, job: Job, batches: Batches, thread: Int) -> Reading 
   }
 
   start = Clock.monotonic()
-  var reader = Reader(plan.source), end = ReadingEnd { thread }, dropped = 0
-  var last_sent = start, scratch = List<u8>()
+  var reader = Reader(plan.source), end = ReadingEnd { thread }
+  var streak = Streak(), scratch = List<u8>()
   loop {
     // Between spans, the claims above already hold of what the reader has lost so far.
     invariant every n: Int { not was_reserved(n) or let_go_of(n) }
@@ -158,7 +152,7 @@ pub fn read_all(plan: Plan, job: Job, batches: Batches, thread: Int) -> Reading 
       reader.lost.has(offset) == (offset < length and failed_alone(offset, plan.source.sector))
     }
 
-    span = end.reserve(min(1 + dropped / 4, plan.max_span))
+    span = end.reserve(streak.span_size(plan))
     if span.start == span.end { break }
 
     for number in span.start..span.end {
@@ -169,24 +163,29 @@ pub fn read_all(plan: Plan, job: Job, batches: Batches, thread: Int) -> Reading 
       }
 
       batch = batches.range(number)
-      reader.read_batch(job, batch, edit end.buffer)
-      read_back.restore(plan.destination, job.wanted_good, reader.lost, batch, edit end.buffer)
+      load(edit reader, plan, job, batch, edit end.buffer)
 
       // The last batch is always sent, since it ends the copy.
-      is_due = number + 1 == batches.count
-        or (job.saves_map and Clock.monotonic() - last_sent >= max_silence)
+      is_due = number + 1 == batches.count or streak.is_too_long(job)
       if is_due or not may_drop(plan, job, batch, end.buffer, edit scratch) {
         end.send(Span { start: number, end: span.end })
-        (dropped, last_sent) = (0, Clock.monotonic())
+        streak = Streak()
         break
       }
 
       ring.drop(number)
-      dropped += 1
+      streak.dropped += 1
     }
   }
 
   Reading { counts: reader.counts, lost: reader.lost, times: Times.since(start, end.waiting) }
+}
+
+// Fills the buffer with what the copy should have for this batch. A good byte that can't be reread
+// is taken from the destination, so the writer needn't know of rereads.
+inline fn load(edit reader: Reader, plan: Plan, job: Job, batch: Range, edit buffer: List<u8>) {
+  reader.read_batch(job, batch, edit buffer)
+  read_back.restore(plan.destination, job.wanted_good, reader.lost, batch, edit buffer)
 }
 
 // Whether the destination already has this batch, because both are zeros. A resumed copy has to
@@ -195,4 +194,21 @@ fn may_drop(plan: Plan, job: Job, batch: Range, bytes: [u8], edit scratch: List<
   plan.drops_zeros()
     and is_all_zero(bytes)
     and (not job.is_resumed or read_back.is_blank(plan.destination, batch, edit scratch))
+}
+
+// The batches that a thread has dropped since it last sent one.
+data Streak { start: MonotonicTime, dropped: Size = 0 }
+
+fn Streak.new() -> Streak { Streak { start: Clock.monotonic() } }
+
+// The more zeros a thread has seen in a row, the more batches it takes at once, since threads that
+// read side by side in a sparse file on a disk wait for each other's pages.
+fn Streak.span_size(self, plan: Plan) -> Count { min(1 + @dropped / 4, plan.max_span) }
+
+const max_silence = 100ms
+
+// The writer only hears of dropped batches with the next that's sent, and only then can a map
+// record them. So with a map, a thread sends a batch every so often, even one of zeros.
+fn Streak.is_too_long(self, job: Job) -> Bool {
+  job.saves_map and Clock.monotonic() - @start >= max_silence
 }
