@@ -173,7 +173,7 @@ pub fn read_all(plan: Plan, job: Job, batches: Batches, thread: Int) -> Reading 
         break
       }
 
-      ring.drop(number)
+      Handoff.drop(number)
       streak.dropped += 1
     }
   }

@@ -240,6 +240,7 @@ fn SharedRing.try_reserve(edit self, most: Count) -> Span? {
 
 // Hands in the span's first batch, and gives back the rest. No proof can follow a span from one
 // call to the next, since other threads come between them, so this and `drop` check that it's held.
+// allow(slow-guard): the check only goes through one span, and the few that were given back.
 fn SharedRing.fill(edit self, span: Span, take bytes: List<u8>) {
   require @is_held(span.start, span.end)
   claim @handed_in == (old @handed_in).with_item_at(span.start, :filled(bytes))
@@ -256,6 +257,7 @@ fn SharedRing.fill(edit self, span: Span, take bytes: List<u8>) {
   @finish(span.start, :filled(bytes))
 }
 
+// allow(slow-guard): the check only goes through the few spans that were given back.
 fn SharedRing.drop(edit self, number: Size) {
   require @is_held(number, number + 1)
   claim @handed_in == (old @handed_in).with_item_at(number, :dropped)
@@ -345,8 +347,6 @@ pub fn ReadingEnd.send(edit self, span: Span) {
   @buffer =
     timed_wait(edit @waiting, buffer_freed.derive(thread), () => Handoff.try_take_spare(thread))
 }
-
-pub fn drop(number: Size) { Handoff.drop(number) }
 
 pub data WritingEnd { buffer: List<u8> = [], waiting: Duration = 0s }
 
