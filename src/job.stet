@@ -37,7 +37,7 @@ pub fn Job.from_map(saved: RescueMap, retries: Bool, rereads: RangeSet = RangeSe
         or (rereads.has(offset) and offset < saved.length))
   }
 
-  map = saved.for_retry(if retries { RangeSet.below(saved.length) } else { rereads })
+  map = saved.with_bad_untried(if retries { RangeSet.below(saved.length) } else { rereads })
   wanted_good = rereads.intersection(saved.good)
   Job {
     map,

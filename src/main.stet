@@ -76,7 +76,7 @@ fn copy_file(
   }
 
   // The map is checked against the open source's own length and time.
-  claim before opening.read_map(_, _, _, stat, _) {
+  claim before map_file.load(_, _, _, stat, _) {
     any io.File.stat(file) returned found { is_source(file) and found == stat }
   }
 
@@ -86,7 +86,7 @@ fn copy_file(
   }
 
   claim before copier.run(_, job, _) {
-    map is none or any opening.read_map returned saved { job.map.good == saved.good }
+    map is none or any map_file.load returned saved { job.map.good == saved.good }
   }
 
   claim if succeeds { copier.run(plan) returned result }
@@ -95,12 +95,12 @@ fn copy_file(
   source.fail_if_changed(() => {
     source_stat = source.stat()
     length = Size(source_stat.size)
-    if map is some(path) { opening.refuse_before_creating(path, from, to, source_stat) }
+    if map is some(path) { map_file.refuse_before_creating(path, from, to, source_stat) }
     destination = opening.open_destination(to, source)
 
     // The map only counts as it is under the lock, since another run may just have saved it.
     job = if map is some(path) {
-      saved = opening.read_map(path, from, to, source_stat, destination.size())
+      saved = map_file.load(path, from, to, source_stat, destination.size())
       Job.from_map(saved, retries, rereads)
     } else {
       Job(length)

@@ -33,7 +33,7 @@ pub fn RescueMap.untried(self) -> RangeSet {
 }
 
 // Makes the bad bytes in `chosen` untried again.
-pub fn RescueMap.for_retry(self, chosen: RangeSet) -> RescueMap {
+pub fn RescueMap.with_bad_untried(self, chosen: RangeSet) -> RescueMap {
   claim result.length == @length and result.good == @good
   claim every offset: Int {
     result.bad.has(offset) == (@bad.has(offset) and not chosen.has(offset))
