@@ -1,7 +1,7 @@
 // These tests run the real main on a simulated machine, or its copy on a simulated disk.
 import file_details
 import sim
-import system { FakeDisk, FileTime }
+import system { Disk, FakeDisk, FileTime }
 import tasks
 import unix { FileControl, FileInfo }
 import server/scenarios {
@@ -9,9 +9,10 @@ import server/scenarios {
   write_file,
 }
 
-import ./byte_ranges { Range }
+import ./byte_ranges { Range, RangeSet }
 import ./device { Geometry }
 import ./plain_map { Mark, map_text, marks_of, parse }
+import ./plan { Plan }
 
 const sample = "The quick brown fox jumps over the lazy dog"
 

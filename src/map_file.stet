@@ -135,9 +135,16 @@ pub fn save(map: RescueMap) {
   }
 }
 
+// A run without a map keeps nothing.
+pub data NoMap {}
+
+pub NoMap is MapStore {
+  fn save(self, _map: RescueMap) -> MapStore.save { :done }
+}
+
 // `source_stat` is how the source was when the copy started.
 pub data MapFile {
-  path: Path?,
+  path: Path,
   source: read io.File,
   source_stat: io.Stat,
   destination: read io.File,
@@ -145,13 +152,12 @@ pub data MapFile {
 
 pub MapFile is MapStore {
   fn save(self, map: RescueMap) -> MapStore.save {
-    path = @path else panic("only a copy with a map saves one")
-    @replace(path, map.text(@source_stat.modified)) catch e { return :failed(e) }
+    @replace(map.text(@source_stat.modified)) catch e { return :failed(e) }
     :done
   }
 }
 
-fn MapFile.replace(self, path: Path, text: Str) {
+fn MapFile.replace(self, text: Str) {
   // What's read from a source that has changed mustn't be recorded as good.
   now = @source.stat()
   if now.size != @source_stat.size or now.modified != @source_stat.modified {
@@ -159,11 +165,11 @@ fn MapFile.replace(self, path: Path, text: Str) {
   }
 
   // A save follows links, and days may have passed since the map's name was checked.
-  if io.stat(path) is some(stat)
+  if io.stat(@path) is some(stat)
       and (stat.is_same_file(now) or stat.is_same_file(@destination.stat())) {
-    fail io.error(path, :changed)
+    fail io.error(@path, :changed)
   }
 
   // Unlike `io.save`, this refuses a name in /dev, which can't be replaced in one step.
-  io.save_with(path, add => add(text))
+  io.save_with(@path, add => add(text))
 }

@@ -3,6 +3,7 @@ import cli
 import settings
 import ./byte_ranges { Range, RangeSet }
 import ./device { ByteCount, Geometry }
+import ./file_copy { MapOptions }
 import ./plan { Plan }
 import ./simulated { Speed }
 
@@ -107,12 +108,17 @@ pub fn Options.plan(self) -> Plan {
   }
 }
 
-pub fn Options.rereads(self) -> RangeSet {
-  claim every offset: Int {
-    result.has(offset) == any stretch in @reread { stretch.range.has(offset) }
+pub fn Options.map_options(self) -> MapOptions? {
+  claim (result is none) == (@map is none)
+  claim if result is some(map) {
+    every offset: Int {
+      map.rereads.has(offset) == any stretch in @reread { stretch.range.has(offset) }
+    }
   }
 
-  RangeSet.of(@reread.map(stretch => stretch.range))
+  file = try @map
+  rereads = RangeSet.of(@reread.map(stretch => stretch.range))
+  MapOptions { path: file.path(), retries: @retry, rereads }
 }
 
 // A larger ring evens out slow devices, but without delays it makes a copy no faster.
