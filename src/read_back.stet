@@ -63,7 +63,7 @@ pub fn append(geometry: Geometry, start: Size, end: Int, edit bytes: List<u8>) {
   claim before Destination.read(at, into) { geometry.allows_read(at, into.size) }
   claim fails == a_read_failed()
   claim if succeeds { bytes.size == old bytes.size + max(end - start, 0) }
-  claim (old bytes).is_prefix_of(bytes)
+  claim (old bytes).is_prefix_of(bytes) and bytes.size <= old bytes.size + max(end - start, 0)
   claim every image: List<u8> {
     if succeeds and gives(image, start, end) {
       every offset in start..end {

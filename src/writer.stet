@@ -14,7 +14,7 @@ pub type Writer {
 pub type Output {
   pub readonly geometry: Geometry,
   pub readonly leaves_holes: Bool,
-  pub readonly starts_empty: Bool,
+  pub readonly is_resumed: Bool,  // if not, the destination starts empty
   pub readonly position: Int = 0,
   pub readonly counts: Counts = Counts {},
 }
@@ -22,8 +22,8 @@ pub type Output {
 
 pub data Counts { written: Int = 0, holes: Int = 0 }
 
-pub fn Writer.new(geometry: Geometry, leaves_holes: Bool, starts_empty: Bool = true) -> Writer {
-  Writer { output: Output { geometry, leaves_holes, starts_empty } }
+pub fn Writer.new(geometry: Geometry, leaves_holes: Bool, is_resumed: Bool = false) -> Writer {
+  Writer { output: Output { geometry, leaves_holes, is_resumed } }
 }
 
 // How many bytes it has been given, or told to keep.
@@ -51,7 +51,7 @@ pub spec fn a_write_failed() -> Bool {
 }
 
 spec fn Output.broke(self) -> Bool {
-  a_write_failed() or (not @starts_empty and read_back.a_read_failed())
+  a_write_failed() or (@is_resumed and read_back.a_read_failed())
 }
 
 // How many requests the writes so far stand for.
@@ -75,7 +75,7 @@ pub spec fn is_right(image: [u8], block: Int, leaves_holes: Bool, at: Int, run: 
 
 // A block of zeros may have to be written over what a resumed copy's destination held.
 pub spec fn Output.may_write(self, image: [u8], at: Int, run: [u8]) -> Bool {
-  is_right(image, @geometry.block, @leaves_holes and @starts_empty, at, run)
+  is_right(image, @geometry.block, @leaves_holes and not @is_resumed, at, run)
 }
 
 // A block starts at `start`, and each one from there up to `end` has data.
@@ -97,7 +97,7 @@ pub spec fn Output.has_counted(self, before: Output) -> Bool {
 pub spec fn Output.follows(self, before: Output) -> Bool {
   @geometry == before.geometry
     and @leaves_holes == before.leaves_holes
-    and @starts_empty == before.starts_empty
+    and @is_resumed == before.is_resumed
     and @position >= before.position
 }
 
@@ -128,11 +128,7 @@ pub fn Writer.add(edit self, bytes: [u8]) {
   if not @partial.is_empty() {
     used = size - @partial.size
     if bytes.size < used { return @partial.extend(bytes) }
-    var block = replace(edit @partial, [])
-    block.extend(bytes[..used])
-    @output.put(block)
-    block.clear()
-    @partial = block
+    @put_partial(block => block.extend(bytes[..used]))
   }
 
   end = bytes.size - (bytes.size - used) % size
@@ -169,11 +165,7 @@ pub fn Writer.add_zeros(edit self, count: Size) {
   if not @partial.is_empty() {
     if @partial.size + count < size { return @partial.grow_by(count, 0) }
     left -= size - @partial.size
-    var block = replace(edit @partial, [])
-    block.grow_to(size, 0)
-    @output.put(block)
-    block.clear()
-    @partial = block
+    @put_partial(block => block.grow_to(size, 0))
   }
 
   @output.counts.holes += left / size
@@ -217,19 +209,27 @@ pub fn Writer.keep_until(edit self, end: Int) {
     }
   }
 
-  var block = replace(edit @partial, [])
-  last_start = end - end % @output.geometry.block
-  if last_start > @output.position {
-    if not block.is_empty() {
-      @output.fill_until(@output.position + @output.geometry.block, edit block)
-      @output.put(block)
-      block.clear()
+  output = @output
+  last_start = end - end % output.geometry.block
+  if last_start > output.position {
+    if not @partial.is_empty() {
+      @put_partial(block => output.fill_until(output.position + output.geometry.block, edit block))
     }
 
     @output.position = last_start
   }
 
-  @output.fill_until(end, edit block)
+  @output.fill_until(end, edit @partial)
+}
+
+// Has `complete` fill the rest of the block that was begun, and writes it. The block is taken out
+// meanwhile, since a failure would otherwise leave a whole one in `partial`, against the Writer's
+// claim. It's put back so that its memory is used again.
+inline fn Writer.put_partial<E>(edit self, complete: fn(edit List<u8>) fails E) {
+  var block = replace(edit @partial, [])
+  complete(edit block)
+  @output.put(block)
+  block.clear()
   @partial = block
 }
 
@@ -281,7 +281,7 @@ pub fn Writer.finish(take self, length: Int) -> Counts {
 // Adds the destination's own bytes to the start of the next block, until that reaches `end`.
 fn Output.fill_until(self, end: Int, edit block: List<u8>) {
   proved require end >= @position + block.size
-  claim if succeeds { block.size == end - @position }
+  claim block.size <= end - @position and if succeeds { block.size == end - @position }
   claim every image: List<u8> {
     if succeeds
         and is_part_of(image, @position, old block)
@@ -317,7 +317,7 @@ fn Output.put(edit self, blocks: [u8]) {
   }
 
   // It never leaves other bytes where zeros belong.
-  claim if succeeds and not @starts_empty {
+  claim if succeeds and @is_resumed {
     every offset in old @position..@position { is_written(offset) or read_back.gave_zero(offset) }
   }
 
@@ -332,13 +332,13 @@ fn Output.put(edit self, blocks: [u8]) {
       invariant every image: List<u8> {
         if is_part_of(image, old @position, blocks) {
           @has_written(old self, image)
-            and if @starts_empty {
+            and if not @is_resumed {
               has_no_empty_block(image, @position, old @position + at, @geometry.block)
             }
         }
       }
 
-      invariant if not @starts_empty {
+      invariant if @is_resumed {
         every offset in old @position..@position {
           is_written(offset) or read_back.gave_zero(offset)
         }
@@ -347,14 +347,14 @@ fn Output.put(edit self, blocks: [u8]) {
       end = min(at + @geometry.block, blocks.size)
       place = Range { start: @position + at - run_start, end: @position + end - run_start }
       if is_all_zero(blocks[at..end])
-          and (@starts_empty or read_back.is_blank(@geometry, place, edit scratch)) {
+          and (not @is_resumed or read_back.is_blank(@geometry, place, edit scratch)) {
         @write(blocks[run_start..at])
         @counts.holes += 1
         @position += end - at
         run_start = end
       } else {
         prove every image: List<u8> {
-          if @starts_empty and is_part_of(image, old @position, blocks) {
+          if not @is_resumed and is_part_of(image, old @position, blocks) {
             has_no_empty_block(image, @position, old @position + end, @geometry.block)
           }
         } by {

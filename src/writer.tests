@@ -49,7 +49,7 @@ test "a resumed writer keeps the bytes around new ones, and writes no other bloc
       geometry: Geometry { sector: 2, block: 4 },
       bytes: "abcdefghijklmnopqrst".bytes,
     } {
-  var writer = Writer(Destination.geometry, true, starts_empty: false)
+  var writer = Writer(Destination.geometry, true, is_resumed: true)
   for (at, piece) in [(1, "B"), (3, "DE"), (14, "O")] {
     writer.keep_until(at)
     writer.add(piece)
@@ -65,7 +65,7 @@ test "a resumed writer only leaves a hole where the destination has zeros alread
       geometry: Geometry { sector: 1, block: 2 },
       bytes: [0, 0, 0, 9, 0, 0, 9],
     } {
-  var writer = Writer(Destination.geometry, true, starts_empty: false)
+  var writer = Writer(Destination.geometry, true, is_resumed: true)
   writer.add([u8(0); 7])
   expect writer.finish(7) == Counts { written: 2, holes: 2 }
   expect Destination.bytes == [u8(0); 7] and Destination.requests == [2, 6]

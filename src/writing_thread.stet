@@ -61,7 +61,7 @@ pub fn write_all(plan: Plan, job: Job, batches: Batches) -> Writing {
   claim if succeeds { result.counts.written == writes_made(plan.destination) }
 
   start = Clock.monotonic()
-  var writer = Writer(plan.destination, plan.leaves_holes, starts_empty: not job.is_resumed)
+  var writer = Writer(plan.destination, plan.leaves_holes, job.is_resumed)
   var end = WritingEnd {}, received = 0
   step = plan.write_step(job)
   feeding.skip_unwanted(edit writer, job)
@@ -69,7 +69,7 @@ pub fn write_all(plan: Plan, job: Job, batches: Batches) -> Writing {
   while received < batches.count {
     invariant writer.output.geometry == plan.destination
       and writer.output.leaves_holes == plan.leaves_holes
-      and writer.output.starts_empty != job.is_resumed
+      and writer.output.is_resumed == job.is_resumed
     invariant feeding.is_ready(writer, job)
     invariant every offset in writer.given()..batches.start(received) { not job.wanted.has(offset) }
     invariant writer.output.counts.written == writes_made(plan.destination)
