@@ -16,7 +16,8 @@ pub fn Geometry.allows_run(self, at: Int, size: Int) -> Bool {
   at >= 0 and at % @block == 0 and size > 0 and size % @sector == 0
 }
 
-pub fn Geometry.allows_read(self, at: Int, size: Int) -> Bool {
+// One call, to either device, is a single request or a run.
+pub fn Geometry.allows_call(self, at: Int, size: Int) -> Bool {
   @allows(at, size) or @allows_run(at, size)
 }
 

@@ -30,6 +30,13 @@ pub fn has_more_than_its_size(file: io.File) -> Bool {
   extra is not none
 }
 
+// Pads a read that gave `count` bytes with zeros. The file should have had `left` bytes from there
+// on, and one that ends anywhere else would give a copy of the wrong length.
+inline fn finish_read(file: io.File, left: Int, count: Int, edit into: [u8]) {
+  if count != min(into.size, left) { fail file.error(:changed) }
+  into[count..].fill(0)
+}
+
 pub data SourceFile { file: read io.File, length: Size }
 
 pub SourceFile is Source {
@@ -57,9 +64,7 @@ pub SourceFile is Source {
       :failed(reason) => return :failed(@file.error(reason))
     }
 
-    // A file that ends anywhere but where its size said would give a copy of the wrong length.
-    if count != min(into.size, @length - at) { return :failed(@file.error(:changed)) }
-    into[count..].fill(0)
+    finish_read(@file, @length - at, count, edit into) catch e { return :failed(e) }
     :done
   }
 }
@@ -87,8 +92,7 @@ pub DestinationFile is Destination {
       :failed(reason) => return :failed(@file.error(reason))
     }
 
-    if count != min(into.size, @length - at) { return :failed(@file.error(:changed)) }
-    into[count..].fill(0)
+    finish_read(@file, @length - at, count, edit into) catch e { return :failed(e) }
     :done
   }
 

@@ -42,7 +42,7 @@ pub fn OldHoles.first_in(self, file: io.File, at: Int, bytes: [u8]) -> Range? {
     page = Range { start, end: min((start + 1).round_up(@page), end) }
     if is_all_zero(bytes[page.start - at..page.end - at])
         and @tried.overlaps(page)
-        and is_blank(file, page) {
+        and file_has_zeros(file, page) {
       return page
     }
 
@@ -52,7 +52,7 @@ pub fn OldHoles.first_in(self, file: io.File, at: Int, bytes: [u8]) -> Range? {
   none
 }
 
-fn is_blank(file: io.File, page: Range) -> Bool {
+fn file_has_zeros(file: io.File, page: Range) -> Bool {
   claim if succeeds and result {
     every offset in page.start..page.end { has_zero_at(file, offset) }
   }

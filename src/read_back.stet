@@ -31,7 +31,7 @@ const max_run_bytes = 256 << 10
 // Reads the start of `range` by one call that the device allows, and returns where that is in
 // `scratch`.
 fn read_start(geometry: Geometry, range: Range, edit scratch: List<u8>) -> Range {
-  claim before Destination.read(at, into) { geometry.allows_read(at, into.size) }
+  claim before Destination.read(at, into) { geometry.allows_call(at, into.size) }
   claim fails == a_read_failed()
   claim if succeeds {
     result.end <= scratch.size
@@ -60,7 +60,7 @@ fn read_start(geometry: Geometry, range: Range, edit scratch: List<u8>) -> Range
 
 // Adds the destination's bytes from `start` up to `end` to `bytes`.
 pub fn append(geometry: Geometry, start: Size, end: Int, edit bytes: List<u8>) {
-  claim before Destination.read(at, into) { geometry.allows_read(at, into.size) }
+  claim before Destination.read(at, into) { geometry.allows_call(at, into.size) }
   claim fails == a_read_failed()
   claim if succeeds { bytes.size == old bytes.size + max(end - start, 0) }
   claim (old bytes).is_prefix_of(bytes) and bytes.size <= old bytes.size + max(end - start, 0)
@@ -84,7 +84,7 @@ pub fn append(geometry: Geometry, start: Size, end: Int, edit bytes: List<u8>) {
 
 // Whether the destination has only zeros in this range.
 pub fn is_blank(geometry: Geometry, range: Range, edit scratch: List<u8>) -> Bool {
-  claim before Destination.read(at, into) { geometry.allows_read(at, into.size) }
+  claim before Destination.read(at, into) { geometry.allows_call(at, into.size) }
   claim fails == a_read_failed()
   claim if succeeds and result {
     every offset in range.start..range.end { gave_zero(offset) }
@@ -105,7 +105,7 @@ pub fn is_blank(geometry: Geometry, range: Range, edit scratch: List<u8>) -> Boo
 // Puts the destination's own bytes in a batch, wherever they're both `good` and `lost`.
 pub fn restore(geometry: Geometry, good: RangeSet, lost: RangeSet, batch: Range, edit bytes: [u8]) {
   require bytes.size == batch.size()
-  claim before Destination.read(at, into) { geometry.allows_read(at, into.size) }
+  claim before Destination.read(at, into) { geometry.allows_call(at, into.size) }
   claim fails == a_read_failed()
   claim if succeeds {
     every i in 0..bytes.size {

@@ -69,7 +69,7 @@ pub fn Reader.read_batch(edit self, job: Job, batch: Range, edit buffer: List<u8
   proved require @geometry.allows_batch(batch.start, batch.end, job.map.length)
   spec at = batch.start
   spec sector = (old @geometry).sector
-  claim before Source.read(from, into) { (old @geometry).allows_read(from, into.size) }
+  claim before Source.read(from, into) { (old @geometry).allows_call(from, into.size) }
   claim before Source.read(from, into) {
     at <= from and min(from + into.size, job.map.length) <= batch.end
   }
@@ -110,9 +110,9 @@ pub fn Reader.read_batch(edit self, job: Job, batch: Range, edit buffer: List<u8
 // Reads whole sectors. If that fails, it tries each half in turn, down to single blocks and then to
 // single sectors, so one bad sector among a block's n costs about 2 log2(n) more reads.
 fn Reader.rescue(edit self, job: Job, at: Int, edit into: [u8]) {
-  proved require @geometry.allows_read(at, into.size) and @told_until <= at
+  proved require @geometry.allows_call(at, into.size) and @told_until <= at
   spec sector = (old @geometry).sector
-  claim before Source.read(from, part) { (old @geometry).allows_read(from, part.size) }
+  claim before Source.read(from, part) { (old @geometry).allows_call(from, part.size) }
   claim before Source.read(from, part) { at <= from and from + part.size <= at + old into.size }
   claim if fails { source_broke() }
   claim every image: List<u8> {
@@ -189,7 +189,7 @@ fn Reader.tell_until(edit self, end: Int) {
 
 // Makes one request, or a run of them, and counts them. Returns false if they're unreadable.
 inline fn try_read(geometry: Geometry, at: Int, edit into: [u8], edit counts: Counts) -> Bool {
-  proved require geometry.allows_read(at, into.size)
+  proved require geometry.allows_call(at, into.size)
   claim Source.read.calls.size == 1 and if succeeds { result == (Source.read returned :done) }
 
   // Each block counts as a read, but a run that fails doesn't count at all.

@@ -57,7 +57,7 @@ pub fn read_all(plan: Plan, job: Job, batches: Batches, thread: Int) -> Reading 
   proved require are_for(batches, plan, job)
   spec sector = plan.source.sector
   spec length = job.map.length
-  claim before Source.read(at, into) { plan.source.allows_read(at, into.size) }
+  claim before Source.read(at, into) { plan.source.allows_call(at, into.size) }
 
   // It reads no sector outside the batches.
   claim before Source.read(at, into) {

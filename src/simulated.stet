@@ -44,7 +44,7 @@ spec fn Pacer.has_served(self, before: Pacer, at: Int, size: Int) -> Bool {
 
 // Serves a request, or a run of them. Returns false if the wait was interrupted.
 fn Pacer.wait_for(edit self, at: Int, size: Size) -> Bool {
-  proved require @geometry.allows_read(at, size)
+  proved require @geometry.allows_call(at, size)
   claim @geometry == old @geometry and @speed == old @speed and @has_served(old self, at, size)
 
   // It sleeps for whatever its requests have cost, less what it has slept already.
@@ -103,7 +103,7 @@ pub SimulatedSource is Source {
     }
 
     geometry = @pacer.geometry
-    if not geometry.allows_read(at, into.size) { panic("the source doesn't allow this read") }
+    if not geometry.allows_call(at, into.size) { panic("the source doesn't allow this read") }
     is_damaged = @bad_spots.overlaps(Range { start: at, end: at + into.size })
     answer: Source.read = if is_damaged { :unreadable } else { Source.read(at, edit into) }
     if answer is :timed_out | :canceled | :malformed { return answer }
@@ -124,7 +124,7 @@ pub fn SimulatedDestination.new(geometry: Geometry, speed: Speed) -> SimulatedDe
 pub SimulatedDestination is Destination {
   // Reading back is neither counted nor delayed.
   fn read(self, at: Int, edit into: [u8]) -> Destination.read {
-    if not @pacer.geometry.allows_read(at, into.size) {
+    if not @pacer.geometry.allows_call(at, into.size) {
       panic("the destination doesn't allow this read")
     }
 
