@@ -309,11 +309,11 @@ test "a flush that fails after the final sync still fails the copy"
 }
 
 // A source whose file takes an uneven time to read, so that threads overtake each other.
-data Uneven {}
+data Uneven { step: Duration = 1ms }
 
 Uneven is Source {
   fn read(self, at: Int, edit into: [u8]) -> Source.read {
-    if Timer.sleep(1ms * (1 + at * at % 7)) is :woke {
+    if Timer.sleep(@step * (1 + at * at % 7)) is :woke {
       Source.read(at, edit into)
     } else {
       :canceled
@@ -389,6 +389,10 @@ fn Stopped.pass(self) -> Pass {
   }
 }
 
+fn Pass.plan(self, ring_size: Int) -> Plan {
+  Plan { source: @from, destination: @to, ring_size, leaves_holes: @leaves_holes }
+}
+
 fn Pass.job(self, before: Rescue) -> Job {
   Job.from_map(parse(map_text(before.marks)), @retries, RangeSet.of(@rereads))
 }
@@ -421,14 +425,7 @@ test "a resumed copy gets the plain one's bytes, map and requests" (
   (source, left) = stopped.source_and_rescue()
   before = left.with_damage(damage)
   pass = stopped.pass()
-  plan = Plan {
-    source: pass.from,
-    destination: pass.to,
-    ring_size,
-    leaves_holes: pass.leaves_holes,
-    max_span,
-  }
-
+  plan = Plan { ..pass.plan(ring_size), max_span }
   job = pass.job(before)
   with Source = MemorySource { geometry: pass.from, bytes: source, bad_sectors: pass.bad_sectors },
       Destination = MemoryDestination { geometry: pass.to, bytes: before.bytes } {
@@ -453,16 +450,9 @@ test "a resumed copy gets the plain one's bytes, map and requests" (
 }
 
 fn rescue_after(pass: Pass, source: [u8], before: Rescue) -> Rescue {
-  plan = Plan {
-    source: pass.from,
-    destination: pass.to,
-    ring_size: 100,
-    leaves_holes: pass.leaves_holes,
-  }
-
   with Source = MemorySource { geometry: pass.from, bytes: source, bad_sectors: pass.bad_sectors },
       Destination = MemoryDestination { geometry: pass.to, bytes: before.bytes } {
-    report = run(plan, pass.job(before), 4)
+    report = run(pass.plan(100), pass.job(before), 4)
     Rescue { bytes: Destination.bytes, marks: marks_of(report.map) }
   }
 }
@@ -630,16 +620,6 @@ Audited is MapStore {
   }
 }
 
-// A source whose file is so slow that the map is saved every few reads, even with several threads.
-data Crawling {}
-
-Crawling is Source {
-  fn read(self, at: Int, edit into: [u8]) -> Source.read {
-    time = 70ms * (1 + at * at % 7)
-    if Timer.sleep(time) is :woke { Source.read(at, edit into) } else { :canceled }
-  }
-}
-
 test "at every moment, the saved map is true of what a power cut would leave" (
   stopped: Stopped,
   ring_size: SmallRing,
@@ -649,10 +629,7 @@ test "at every moment, the saved map is true of what a power cut would leave" (
   (source, before) = stopped.source_and_rescue()
   pass = stopped.pass()
   plan = Plan {
-    source: pass.from,
-    destination: pass.to,
-    ring_size,
-    leaves_holes: pass.leaves_holes,
+    ..pass.plan(ring_size),
     destination_speed: Speed { latency: if is_slow { 400ms } else { 0s } },
   }
 
@@ -666,7 +643,8 @@ test "at every moment, the saved map is true of what a power cut would leave" (
         durable: before.bytes,
         marks: marks_of(job.map),
       } {
-    _ = with Source = Crawling {} { run(plan, job, core_count) }
+    // The source is so slow that the map is saved every few reads, even with several threads.
+    _ = with Source = Uneven { step: 70ms } { run(plan, job, core_count) }
     expect MapStore.marks == after.marks
   }
 }

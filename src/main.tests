@@ -390,34 +390,41 @@ fn nanos_of(path: Path) -> Int {
   stat.modified.to_nanos() else panic("its time is near ours")
 }
 
-// Runs one pass of a rescue of `letters`, which has to leave just this range bad, or none.
-fn expect_pass(options: Str, bad: Range?) {
-  var bytes = copy letters.bytes, listed = "no bad ranges\n", ranges = "0..16 good\n"
-  if bad is some(range) {
-    (start, end) = (range.start, range.end)
-    bytes[start..end].fill(0)
-    listed = "1 bad range, {end - start} bytes filled with zeros:\n  {start}..{end}\n"
-    ranges = "0..{start} good\n{start}..{end} bad\n{end}..16 good\n"
-  }
-
+// Runs a pass over `letters`. `held` is how the copy has to end, with a dot for each bad byte.
+fn expect_pass(options: Str, held: Str, listed: Str = "no bad ranges\n") {
   expect run_command("in out --map map --brief {options}")
-    == CommandResult { exit_code: Int(bad is not none), stdout: listed }
-  expect read_file_bytes("out") == bytes and read_file("in") == letters
-  expect read_file("map") == "length 16\nmodified {nanos_of("in")}\n{ranges}"
+    == CommandResult { exit_code: Int(listed != "no bad ranges\n"), stdout: listed }
+  expect read_file_bytes("out") == held.bytes.map(byte => if byte == '.' { u8(0) } else { byte })
+  expect read_file("map")
+    == map_text(held.bytes.map(byte => if byte == '.' { Mark.bad } else { :good }), nanos_of("in"))
+  expect read_file("in") == letters
 }
 
 test "each pass of a rescue saves more, and loses nothing to sectors that have gone bad since"
     with scenarios {
   with_tool(() => {
     write_file("in", letters)
-    expect_pass("--source-sector 4 --bad 5..6", Range { start: 4, end: 8 })
-    expect_pass("--source-sector 4 --bad 0..1", Range { start: 4, end: 8 })
+    expect_pass(
+      "--source-sector 4 --bad 5..6",
+      "abcd....ijklmnop",
+      "1 bad range, 4 bytes filled with zeros:\n  4..8\n",
+    )
+    expect_pass(
+      "--source-sector 4 --bad 0..1",
+      "abcd....ijklmnop",
+      "1 bad range, 4 bytes filled with zeros:\n  4..8\n",
+    )
     expect_pass(
       "--source-sector 2 --dest-sector 8 --retry --bad 0..2 --bad 5..6 --bad 8..16",
-      Range { start: 4, end: 6 },
+      "abcd..ghijklmnop",
+      "1 bad range, 2 bytes filled with zeros:\n  4..6\n",
     )
-    expect_pass("--source-sector 8 --retry --bad 0..1", Range { start: 4, end: 6 })
-    expect_pass("--source-sector 2 --retry --bad 0..4 --bad 6..16", none)
+    expect_pass(
+      "--source-sector 8 --retry --bad 0..1",
+      "abcd..ghijklmnop",
+      "1 bad range, 2 bytes filled with zeros:\n  4..6\n",
+    )
+    expect_pass("--source-sector 2 --retry --bad 0..4 --bad 6..16", letters)
   })
 }
 
@@ -426,7 +433,11 @@ test "part of a sector goes bad and zero, whatever the destination held" with sc
     write_file("in", letters)
     write_file("out", "abcXXXXXXXXXXXXX")
     write_file("map", "length 16\n0..2 good\n2..3 good\n")
-    expect_pass("--source-sector 8 --bad 0..1", Range { start: 3, end: 8 })
+    expect_pass(
+      "--source-sector 8 --bad 0..1",
+      "abc.....ijklmnop",
+      "1 bad range, 5 bytes filled with zeros:\n  3..8\n",
+    )
   })
 }
 
@@ -561,11 +572,29 @@ fn checked_marks() -> List<Mark> {
   marks
 }
 
-test "whatever stops a rescue, its map is true, and the same command finishes it" with scenarios {
-  set_time_limit(120s)
+// Stops a run in any way, and then finishes it with the same command, which has to leave just these
+// bytes bad. Returns the marks that the stop left.
+fn stop_and_finish(options: Str, ends_bad: fn(Int) -> Bool) -> List<Mark> {
   devices =
     "--source-sector 8 --source-block 8 --source-latency 400ms --dest-sector 5 --dest-block 5"
-  command = "in out --map map {devices} --retry --bad 16..17"
+  command = "in out --map map {devices} {options}"
+  before = checked_marks()
+  outcome = simulate(() => run_command(command))
+  expect outcome.exit_code is 1 | 2 | 3 | 137 | 143  // The last two are SIGKILL and SIGTERM.
+  _ = checked_marks()
+  power_loss()
+  stopped = checked_marks()
+  expect outcome.exit_code != 1 or not stopped.has(:untried)
+  for i, mark in before { expect mark is not :good or stopped[i] is :good }
+
+  expect run_command(command).exit_code == 1
+  power_loss()
+  expect checked_marks() == List.filled_by(43, i => if ends_bad(i) { Mark.bad } else { :good })
+  stopped
+}
+
+test "whatever stops a rescue, its map is true, and the same command finishes it" with scenarios {
+  set_time_limit(120s)
   start = each("", "length 43\n", "length 43\n0..3 good\n3..20 bad\n26..30 good\n30..35 bad\n")
   with_tool(() => {
     if not start.is_empty() {
@@ -580,18 +609,7 @@ test "whatever stops a rescue, its map is true, and the same command finishes it
       ]))
     }
 
-    before = checked_marks()
-    outcome = simulate(() => run_command(command))
-    expect outcome.exit_code is 1 | 2 | 3 | 137 | 143  // The last two are SIGKILL and SIGTERM.
-    _ = checked_marks()
-    power_loss()
-    stopped = checked_marks()
-    expect outcome.exit_code != 1 or not stopped.has(:untried)
-    for i, mark in before { expect mark is not :good or stopped[i] is :good }
-
-    expect run_command(command).exit_code == 1
-    power_loss()
-    expect checked_marks() == List.filled_by(43, i => if 16 <= i < 24 { Mark.bad } else { :good })
+    _ = stop_and_finish("--retry --bad 16..17", i => 16 <= i < 24)
   })
 }
 
@@ -665,36 +683,26 @@ test "two rescues with one map never undo each other, whenever the second starts
   })
 }
 
-// Runs a pass over `letters`. `held` is how the copy has to end, with a dot for each bad byte.
-fn expect_reread(options: Str, held: Str, listed: Str) {
-  expect run_command("in out --map map --brief {options}")
-    == CommandResult { exit_code: Int(listed != "no bad ranges\n"), stdout: listed }
-  expect read_file_bytes("out") == held.bytes.map(byte => if byte == '.' { u8(0) } else { byte })
-  expect read_file("map")
-    == map_text(held.bytes.map(byte => if byte == '.' { Mark.bad } else { :good }), nanos_of("in"))
-  expect read_file("in") == letters
-}
-
 test "--reread reads just its stretches again, and makes no difference to a fresh copy"
     with scenarios {
   with_tool(() => {
     write_file("in", letters)
-    expect_reread(
+    expect_pass(
       "--source-sector 4 --reread 0..8 --bad 5..6 --bad 12..13",
       "abcd....ijkl....",
       "2 bad ranges, 8 bytes filled with zeros:\n  4..8\n  12..16\n",
     )
-    expect_reread(
+    expect_pass(
       "--source-sector 4 --reread 2..10",
       "abcdefghijkl....",
       "1 bad range, 4 bytes filled with zeros:\n  12..16\n",
     )
-    expect_reread(
+    expect_pass(
       "--source-sector 4 --dest-sector 8 --reread 13..15",
       "abcdefghijkl.no.",
       "2 bad ranges, 2 bytes filled with zeros:\n  12..13\n  15..16\n",
     )
-    expect_reread(
+    expect_pass(
       "--source-sector 1 --reread 15..1K --reread 12..13 --bad 12..13",
       "abcdefghijkl.nop",
       "1 bad range, 1 byte filled with zeros:\n  12..13\n",
@@ -707,12 +715,12 @@ test "--reread mends good bytes, beside untried ones and a retry" with scenarios
     write_file("in", letters)
     write_file("out", "aXXXXfghXXXXXXXX")
     write_file("map", "length 16\n0..8 good\n")
-    expect_reread(
+    expect_pass(
       "--source-sector 2 --reread 2..5 --reread 1..3 --bad 14..15",
       "abcdefghijklmn..",
       "1 bad range, 2 bytes filled with zeros:\n  14..16\n",
     )
-    expect_reread("--source-sector 2 --retry --reread 0..2", letters, "no bad ranges\n")
+    expect_pass("--source-sector 2 --retry --reread 0..2", letters)
   })
 }
 
@@ -721,7 +729,7 @@ test "a good byte that can't be reread stays as it is, and stays good" with scen
     write_file("in", letters)
     write_file("out", concat(["abX", [u8(0); 2], "XghXjklmnoX"]))
     write_file("map", "length 16\n0..3 good\n3..5 bad\n6..16 good\n")
-    expect_reread(
+    expect_pass(
       "--source-sector 8 --reread 1..15 --bad 0..1 {each("", "--retry", "--no-holes")}",
       "abX...ghijklmnoX",
       "1 bad range, 3 bytes filled with zeros:\n  3..6\n"
@@ -778,24 +786,12 @@ fn write_stopped_rescue() {
 test "whatever stops a reread, no good byte is lost, and the same command finishes it"
     with scenarios {
   set_time_limit(120s)
-  devices =
-    "--source-sector 8 --source-block 8 --source-latency 400ms --dest-sector 5 --dest-block 5"
-  command = "in out --map map {devices} --reread 2..33 --bad 0..1 --bad 16..17"
   with_tool(() => {
     write_stopped_rescue()
     before = checked_marks()
-    outcome = simulate(() => run_command(command))
-    expect outcome.exit_code is 1 | 2 | 3 | 137 | 143
-    _ = checked_marks()
-    power_loss()
-    stopped = checked_marks()
-    for i, mark in before { expect mark is not :good or stopped[i] is :good }
+    stopped =
+      stop_and_finish("--reread 2..33 --bad 0..1 --bad 16..17", i => 18 <= i < 22 or 33 <= i < 35)
     expect stopped[33..] == before[33..]
-
-    expect run_command(command).exit_code == 1
-    power_loss()
-    expect checked_marks()
-      == List.filled_by(43, i => if 18 <= i < 22 or 33 <= i < 35 { Mark.bad } else { :good })
   })
 }
 
@@ -817,11 +813,15 @@ test "a second pass with the names swapped is refused, and the right one still w
     with scenarios {
   with_tool(() => {
     write_file("in", letters)
-    expect_pass("--source-sector 4 --source-latency 50ms --bad 5..6", Range { start: 4, end: 8 })
+    expect_pass(
+      "--source-sector 4 --source-latency 50ms --bad 5..6",
+      "abcd....ijklmnop",
+      "1 bad range, 4 bytes filled with zeros:\n  4..8\n",
+    )
     swapped = run_command("out in --map map --brief --retry")
     expect read_file("in") == letters
     expect swapped.exit_code == 2 and swapped.stdout == "" and swapped.stderr.contains("modified")
-    expect_pass("--retry", none)
+    expect_pass("--retry", letters)
   })
 }
 
@@ -910,17 +910,17 @@ test "a reread lists the good bytes that it couldn't read, and only then exits w
     write_file("in", letters)
     write_file("out", "abcdXXXXijklmnop")
     write_file("map", "length 16\n0..16 good\n")
-    expect_reread(
+    expect_pass(
       "--source-sector 4 --reread 4..8 --bad 4..5",
       "abcdXXXXijklmnop",
       "no bad ranges\n1 range not reread, 4 bytes left unchanged:\n  4..8\n",
     )
-    expect_reread(
+    expect_pass(
       "--source-sector 1 --reread 4..8 --bad 7..9",
       "abcdefgXijklmnop",
       "no bad ranges\n1 range not reread, 1 byte left unchanged:\n  7..8\n",
     )
-    expect_reread("--source-sector 4 --reread 4..8 --bad 8..16", letters, "no bad ranges\n")
+    expect_pass("--source-sector 4 --reread 4..8 --bad 8..16", letters)
   })
 }
 
@@ -929,7 +929,7 @@ test "what wasn't reread is sorted and merged, and comes after the bad ranges" w
     write_file("in", letters)
     write_file("out", "abcXXXXXijklmnop")
     write_file("map", "length 16\n0..6 good\n8..16 good\n")
-    expect_reread(
+    expect_pass(
       "--source-sector 4 --reread 15..1K --reread 10..11 --reread 3..10 --bad 4..13",
       "abcdXX..ijklmnop",
       "1 bad range, 2 bytes filled with zeros:\n  6..8\n"
@@ -1020,7 +1020,11 @@ test "a map's lines may end in CR LF" with scenarios {
     write_file("in", letters)
     write_file("out", "abcdXXXXXXXXXXXX")
     write_file("map", "length 16\r\n0..4 good\r\n")
-    expect_pass("--source-sector 4 --bad 0..1 --bad 9..10", Range { start: 8, end: 12 })
+    expect_pass(
+      "--source-sector 4 --bad 0..1 --bad 9..10",
+      "abcdefgh....mnop",
+      "1 bad range, 4 bytes filled with zeros:\n  8..12\n",
+    )
   })
 }
 

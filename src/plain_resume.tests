@@ -1,4 +1,4 @@
-// The plainest way to resume a copy: a byte at a time, as the ticket words it.
+// The plainest way to resume a copy: a byte at a time, as NOTES.md's rules word it.
 import ./byte_ranges { Range }
 import ./device { Geometry }
 import ./plain_map { Mark }
