@@ -1,66 +1,60 @@
+// What the tests in rules/ use to run the copier between devices in memory.
 import io
 import sim
 import tasks
 import ./byte_ranges { Range, RangeSet }
-import ./device { ByteCount, Destination, Geometry, Source }
+import ./device { ByteCount, Geometry }
 import ./fakes { MemoryDestination, MemoryMaps, MemorySource, SmallGeometry }
 import ./map_file { MapStore }
 import ./plain_copy { Answers, plain_copy }
-import ./plain_map { Mark, map_text, marks_of, parse }
+import ./plain_map { Mark, marks_of, parse }
 import ./plain_resume { Pass, Rescue, Resumed }
 import ./report { Times }
 import ./simulated { Speed }
+import ./stopped_rescues { NearOffset, Stopped, job_for, plan_for, with_damage }
 
 with MapStore = MemoryMaps {}
 
-type SmallRing = ByteCount where it <= 40
-data Setup { from: SmallGeometry, to: SmallGeometry, ring_size: SmallRing }
+pub const reads = Geometry { sector: 1, block: 3 }
+pub const writes = Geometry { sector: 2, block: 4 }
+pub const alphabet = "abcdefghijklmnopqrstuvwxyz"
 
-fn Setup.plan(self) -> Plan {
+pub fn copy_alphabet(ring_size: Int) {
+  _ = run(
+    Plan { source: reads, destination: writes, ring_size, bytes_per_flush: 5 },
+    Job(alphabet.size),
+    4,
+  )
+}
+
+// A source whose file takes an uneven time to read, so that threads overtake each other.
+pub data Uneven { step: Duration = 1ms }
+
+pub Uneven is Source {
+  fn read(self, at: Int, edit into: [u8]) -> Source.read {
+    if Timer.sleep(@step * (1 + at * at % 7)) is :woke {
+      Source.read(at, edit into)
+    } else {
+      :canceled
+    }
+  }
+}
+
+pub type SmallRing = ByteCount where it <= 40
+pub type LargeRing = ByteCount where it <= 400
+pub type CoreCount = Int where 1 <= it <= 5
+pub type MaxSpan = ring.Count where it <= 8
+pub data Setup { from: SmallGeometry, to: SmallGeometry, ring_size: SmallRing }
+
+pub fn Setup.plan(self) -> Plan {
   Plan { source: @from.geometry(), destination: @to.geometry(), ring_size: @ring_size }
 }
 
-type Sector = Int where 0 <= it < 30
-
-// Finds the runs of offsets below `length` that are bad, one byte at a time.
-fn runs_where(length: Size, is_bad: fn(Int) -> Bool) -> List<Range> {
-  var runs = List<Range>(), start = 0
-  for i in 0..=length {
-    if i < length and is_bad(i) { continue }
-    if start < i { runs.push(Range { start, end: i }) }
-    start = i + 1
-  }
-
-  runs
-}
-
-test "the copy and its bad ranges match a model, whatever the geometries and the ring" (
-  bytes: List<u8>,
-  bad: List<Sector>,
-  setup: Setup,
-)
-    with Source = MemorySource {
-      geometry: setup.from.geometry(),
-      bytes,
-      bad_sectors: bad.map(n => Int(n)),
-    },
-      Destination = MemoryDestination { geometry: setup.to.geometry() } {
-  report = run(setup.plan(), Job(bytes.size))
-
-  sector = setup.from.sector
-  expect Destination.bytes
-    == List.filled_by(bytes.size, i => if bad.any(n => n == i / sector) { u8(0) } else { bytes[i] })
-  expect report.map.bad.ranges == runs_where(bytes.size, i => bad.any(n => n == i / sector))
-}
-
 // A disk image is mostly long stretches of data or of zeros, which generated bytes seldom are.
-data Stretch { is_zero: Bool, size: StretchSize }
-type StretchSize = Size where it <= 200
-type ImageSector = Int where 0 <= it < 200
-type LargeRing = ByteCount where it <= 400
-type CoreCount = Int where 1 <= it <= 5
+pub data Stretch { is_zero: Bool, size: StretchSize }
+pub type StretchSize = Size where it <= 200
 
-fn image_of(stretches: [Stretch]) -> List<u8> {
+pub fn image_of(stretches: [Stretch]) -> List<u8> {
   var image = List<u8>()
   for stretch in stretches {
     for _ in 0..stretch.size {
@@ -71,59 +65,25 @@ fn image_of(stretches: [Stretch]) -> List<u8> {
   image
 }
 
-test "a disk image gets the plain copy's bytes, bad ranges and counts" (
-  stretches: List<Stretch>,
-  bad: List<ImageSector>,
-  from: SmallGeometry,
-  to: SmallGeometry,
-  ring_size: LargeRing,
-  leaves_holes: Bool,
-  core_count: CoreCount,
-) {
-  (bytes, bad_sectors) = (image_of(stretches), bad.map(n => Int(n)))
-  plan = Plan { source: from.geometry(), destination: to.geometry(), ring_size, leaves_holes }
-  with Source = MemorySource { geometry: plan.source, bytes, bad_sectors },
-      Destination = MemoryDestination { geometry: plan.destination } {
-    report = run(plan, Job(bytes.size), core_count)
-    expect Answers.of(report, Destination.bytes)
-      == plain_copy(bytes, bad_sectors, plan.source, plan.destination, leaves_holes)
-  }
-}
-
-type MaxSpan = ring.Count where it <= 8
-type SpotStart = Int where 0 <= it < 600
-type SpotSize = Int where 1 <= it <= 12
-type Stretches = List<Stretch> where it.size <= 4
+pub type SpotStart = Int where 0 <= it < 600
+pub type SpotSize = Int where 1 <= it <= 12
+pub type Stretches = List<Stretch> where it.size <= 4
 
 // Generated bad spots overlap, come in any order, and may be past the end.
-data Damaged { stretches: Stretches, spots: List<(SpotStart, SpotSize)>, setup: Setup }
+pub data Damaged { stretches: Stretches, spots: List<(SpotStart, SpotSize)>, setup: Setup }
 
-fn Damaged.plan(self) -> Plan {
+pub fn Damaged.plan(self) -> Plan {
   ranges = @spots.map(((start, size)) => Range { start, end: start + size })
   Plan { ..@setup.plan(), bad_spots: RangeSet.of(ranges) }
 }
 
-fn Damaged.expected(self, plan: Plan) -> Answers {
+pub fn Damaged.expected(self, plan: Plan) -> Answers {
   var bad_sectors = List<Int>()
   for (start, size) in @spots {
     for offset in start..start + size { bad_sectors.push_unique(offset / plan.source.sector) }
   }
 
   plain_copy(image_of(@stretches), bad_sectors, plan.source, plan.destination, plan.leaves_holes)
-}
-
-test "threads that overtake each other still make the plain copy" (
-  damaged: Damaged,
-  max_span: MaxSpan,
-  core_count: CoreCount,
-) {
-  plan = Plan { ..damaged.plan(), max_span, bytes_per_flush: 100 }
-  bytes = image_of(damaged.stretches)
-  with Source = MemorySource { geometry: plan.source, bytes },
-      Destination = MemoryDestination { geometry: plan.destination } {
-    report = with Source = Uneven {} { run(plan, Job(bytes.size), core_count) }
-    expect Answers.of(report, Destination.bytes) == damaged.expected(plan)
-  }
 }
 
 test "each device takes one latency for each of the plain copy's requests" (damaged: Damaged) {
@@ -140,18 +100,6 @@ test "each device takes one latency for each of the plain copy's requests" (dama
     expect report.reading.times.working == 1ms * expected.reading.reads.ceil_div(8)
     expect report.writing.times.working == 1ms * expected.writing.written.ceil_div(8)
   }
-}
-
-const reads = Geometry { sector: 1, block: 3 }
-const writes = Geometry { sector: 2, block: 4 }
-const alphabet = "abcdefghijklmnopqrstuvwxyz"
-
-fn copy_alphabet(ring_size: Int) {
-  _ = run(
-    Plan { source: reads, destination: writes, ring_size, bytes_per_flush: 5 },
-    Job(alphabet.size),
-    4,
-  )
 }
 
 test "the two sides can take their steps in any order"
@@ -308,19 +256,6 @@ test "a flush that fails after the final sync still fails the copy"
   expect Destination.finish.calls.size > 0
 }
 
-// A source whose file takes an uneven time to read, so that threads overtake each other.
-data Uneven { step: Duration = 1ms }
-
-Uneven is Source {
-  fn read(self, at: Int, edit into: [u8]) -> Source.read {
-    if Timer.sleep(@step * (1 + at * at % 7)) is :woke {
-      Source.read(at, edit into)
-    } else {
-      :canceled
-    }
-  }
-}
-
 test "a thread can find bad sectors in a span that's behind the last one it read" {
   geometry = Geometry { sector: 1, block: 1 }
   plan = Plan { source: geometry, destination: writes, ring_size: each(4, 7), max_span: 8 }
@@ -333,75 +268,6 @@ test "a thread can find bad sectors in a span that's behind the last one it read
     expect Answers.of(report, Destination.bytes)
       == plain_copy(bytes, bad_sectors, geometry, writes, true)
   }
-}
-
-// A stretch of a stopped rescue. Where it's untried, the destination may hold anything.
-data Tried { mark: Mark, is_zero: Bool, has_leftovers: Bool, size: TriedSize }
-type TriedSize = Size where 1 <= it <= 40
-type History = List<Tried> where it.size <= 8
-type NearSector = Int where 0 <= it < 60
-type NearOffset = Int where 0 <= it < 120
-
-data Stopped {
-  first: Tried,
-  rest: History,
-  bad: List<NearSector>,
-  from: SmallGeometry,
-  to: SmallGeometry,
-  retries: Bool,
-  rereads: List<(NearOffset, TriedSize)>,
-  leaves_holes: Bool,
-}
-
-fn Stopped.source_and_rescue(self) -> (List<u8>, Rescue) {
-  var source = List<u8>(), rescue = Rescue { bytes: [], marks: [] }
-  for i, tried in [@first] + @rest {
-    // A map has to have a range for its copy to be resumed.
-    mark = if i == 0 and @rest.all(other => other.mark is :untried) {
-      Mark.good
-    } else {
-      tried.mark
-    }
-
-    for _ in 0..tried.size {
-      byte = if tried.is_zero { u8(0) } else { u8(1 + source.size % 200) }
-      source.push(byte)
-      rescue.marks.push(mark)
-      rescue.bytes.push(match mark {
-        :good => byte
-        :bad => 0
-        :untried => if tried.has_leftovers { 0xdd } else { 0 }
-      })
-    }
-  }
-
-  (source, rescue)
-}
-
-fn Stopped.pass(self) -> Pass {
-  Pass {
-    from: @from.geometry(),
-    to: @to.geometry(),
-    bad_sectors: @bad.map(n => Int(n)),
-    retries: @retries,
-    rereads: @rereads.map(((start, size)) => Range { start, end: start + size }),
-    leaves_holes: @leaves_holes,
-  }
-}
-
-fn Pass.plan(self, ring_size: Int) -> Plan {
-  Plan { source: @from, destination: @to, ring_size, leaves_holes: @leaves_holes }
-}
-
-fn Pass.job(self, before: Rescue) -> Job {
-  Job.from_map(parse(map_text(before.marks)), @retries, RangeSet.of(@rereads))
-}
-
-// Changes some bytes of the destination behind the map's back.
-fn Rescue.with_damage(self, damage: [(NearOffset, u8)]) -> Rescue {
-  var bytes = copy @bytes
-  for (offset, byte) in damage { bytes[offset % bytes.size] = byte }
-  Rescue { ..self, bytes }
 }
 
 // A source that fails the test if a sector without a wanted byte is read.
@@ -423,10 +289,10 @@ test "a resumed copy gets the plain one's bytes, map and requests" (
   core_count: CoreCount,
 ) {
   (source, left) = stopped.source_and_rescue()
-  before = left.with_damage(damage)
+  before = with_damage(left, damage)
   pass = stopped.pass()
-  plan = Plan { ..pass.plan(ring_size), max_span }
-  job = pass.job(before)
+  plan = Plan { ..plan_for(pass, ring_size), max_span }
+  job = job_for(pass, before)
   with Source = MemorySource { geometry: pass.from, bytes: source, bad_sectors: pass.bad_sectors },
       Destination = MemoryDestination { geometry: pass.to, bytes: before.bytes } {
     report = with Source = OnlyWanted { pass, marks: before.marks } {
@@ -452,7 +318,7 @@ test "a resumed copy gets the plain one's bytes, map and requests" (
 fn rescue_after(pass: Pass, source: [u8], before: Rescue) -> Rescue {
   with Source = MemorySource { geometry: pass.from, bytes: source, bad_sectors: pass.bad_sectors },
       Destination = MemoryDestination { geometry: pass.to, bytes: before.bytes } {
-    report = run(pass.plan(100), pass.job(before), 4)
+    report = run(plan_for(pass, 100), job_for(pass, before), 4)
     Rescue { bytes: Destination.bytes, marks: marks_of(report.map) }
   }
 }
@@ -462,7 +328,7 @@ test "a reread mends what it can read, loses no good byte, and changes nothing e
   damage: List<(NearOffset, u8)>,
 ) {
   (source, left) = stopped.source_and_rescue()
-  (before, pass) = (left.with_damage(damage), stopped.pass())
+  (before, pass) = (with_damage(left, damage), stopped.pass())
   after = rescue_after(pass, source, before)
   without = rescue_after(Pass { ..pass, rereads: [] }, source, before)
   for i, mark in before.marks {
@@ -629,11 +495,11 @@ test "at every moment, the saved map is true of what a power cut would leave" (
   (source, before) = stopped.source_and_rescue()
   pass = stopped.pass()
   plan = Plan {
-    ..pass.plan(ring_size),
+    ..plan_for(pass, ring_size),
     destination_speed: Speed { latency: if is_slow { 400ms } else { 0s } },
   }
 
-  job = pass.job(before)
+  job = job_for(pass, before)
   after = pass.resume(source, before).rescue
   with Source = MemorySource { geometry: pass.from, bytes: source, bad_sectors: pass.bad_sectors },
       Destination, MapStore = Audited {

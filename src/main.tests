@@ -1,4 +1,4 @@
-// These tests run the real main on a simulated machine, or its copy on a simulated disk.
+// What the tests in rules/ use to run the real main on a simulated machine.
 import file_details
 import sim
 import system { Disk, FakeDisk, FileTime }
@@ -8,34 +8,71 @@ import server/scenarios {
   CommandResult, main_host, power_loss, read_file, read_file_bytes, run_command, start_command,
   write_file,
 }
-
 import ./byte_ranges { Range, RangeSet }
 import ./device { Geometry }
 import ./plain_map { Mark, map_text, marks_of, parse }
 import ./plan { Plan }
 
-const sample = "The quick brown fox jumps over the lazy dog"
+pub const sample = "The quick brown fox jumps over the lazy dog"
+pub const letters = "abcdefghijklmnop"
+pub const slow_reads = "--source-sector 8 --source-block 8 --source-latency 1s"
+pub const small_writes = "--dest-sector 8 --dest-block 8"
 
-fn with_tool(scene: fn()) {
+pub fn with_tool(scene: fn()) {
   scenarios.run(main, autostart: false, files: [("in", sample), ("folder/file", "")], scene)
 }
 
-test "a copy replaces all of an older, longer file" with scenarios {
-  with_tool(() => {
-    write_file("out", "x".repeat(2000))
-    expect run_command("in out").exit_code == 0
-    expect read_file("out") == sample
+// Each file's name, bytes and modification time.
+pub fn all_files() -> List<(Text, List<u8>, FileTime)> {
+  main_host().run_function(() => {
+    io.list(".")
+      .filter(entry => entry.stat.kind is :file)
+      .map(entry => { (entry.name, io.read("./{entry.name}"), entry.stat.modified) })
   })
 }
 
-test "an empty source gives an empty copy" with scenarios {
-  with_tool(() => {
-    outcome = run_command("folder/file out")
-    expect outcome.exit_code == 0
-    expect outcome.stdout.starts_with("copied 0 bytes")
-      and outcome.stdout.ends_with("no bad ranges\n")
-    expect read_file("out") == ""
-  })
+// A file's modification time, as a map gives it.
+pub fn nanos_of(path: Path) -> Int {
+  stat = main_host().run_function(() => io.stat(path)) else panic("the file is there")
+  stat.modified.to_nanos() else panic("its time is near ours")
+}
+
+// Runs the command, and `meanwhile` just before one of its file operations, trying each in turn.
+pub fn run_interrupted(
+  arguments: Str,
+  most: Int = 40,
+  meanwhile: concurrent fn(),
+) -> CommandResult {
+  operation = each(1..=most)
+  (outcome, interruption) =
+    sim.pause_at_file_operation(operation, 1m, () => run_command(arguments), _ => meanwhile())
+  if operation == most { expect interruption is none }  // So no operation was left out.
+  outcome
+}
+
+// Runs a pass over `letters`. `held` is how the copy has to end, with a dot for each bad byte.
+pub fn expect_pass(options: Str, held: Str, listed: Str = "no bad ranges\n") {
+  expect run_command("in out --map map --brief {options}")
+    == CommandResult { exit_code: Int(listed != "no bad ranges\n"), stdout: listed }
+  expect read_file_bytes("out") == held.bytes.map(byte => if byte == '.' { u8(0) } else { byte })
+  expect read_file("map")
+    == map_text(held.bytes.map(byte => if byte == '.' { Mark.bad } else { :good }), nanos_of("in"))
+  expect read_file("in") == letters
+}
+
+// Checks that the map is whole and that the destination bears it out, and returns its marks.
+pub fn checked_marks() -> List<Mark> {
+  expect read_file("in") == sample
+  text = read_file("map") else return List.filled(sample.size, Mark.untried)
+  marks = marks_of(parse(text))
+  bytes = read_file_bytes("out") else []
+  expect marks.size == sample.size
+  for i, mark in marks {
+    if mark is :untried { continue }
+    expect bytes.size == sample.size and bytes[i] == if mark is :good { sample[i] } else { 0 }
+  }
+
+  marks
 }
 
 fn expect_refusal(arguments: Str, message: Str) {
@@ -97,15 +134,6 @@ test "--brief prints only the bad ranges" with scenarios {
     expect run_command("in out --brief") == CommandResult { stdout: "no bad ranges\n" }
     expect run_command("in out --brief --source-sector 4 --bad 5..6")
       == CommandResult { exit_code: 1, stdout: "1 bad range, 4 bytes filled with zeros:\n  4..8\n" }
-  })
-}
-
-test "--no-holes writes the zeros" with scenarios {
-  with_tool(() => {
-    write_file("zeros", [u8(0); 1500])
-    expect run_command("zeros a --dest-block 512").stdout.contains("0 writes, 3 holes")
-    expect run_command("zeros b --dest-block 512 --no-holes").stdout.contains("3 writes, 0 holes")
-    for name in ["a", "b"] { expect read_file_bytes(name) == List.filled(1500, u8(0)) }
   })
 }
 
@@ -181,15 +209,6 @@ test "when one side fails, the other doesn't sit out its device's delay" with sc
   })
 }
 
-// Runs the command, and `meanwhile` just before one of its file operations, trying each in turn.
-fn run_interrupted(arguments: Str, most: Int = 40, meanwhile: concurrent fn()) -> CommandResult {
-  operation = each(1..=most)
-  (outcome, interruption) =
-    sim.pause_at_file_operation(operation, 1m, () => run_command(arguments), _ => meanwhile())
-  if operation == most { expect interruption is none }  // So no operation was left out.
-  outcome
-}
-
 fn link_out_to_in() {
   main_host().run_function(() => {
     io.remove("out")
@@ -203,9 +222,6 @@ test "the source survives if the destination becomes a link to it, at any moment
     expect read_file("in") == sample
   })
 }
-
-const slow_reads = "--source-sector 8 --source-block 8 --source-latency 1s"
-const small_writes = "--dest-sector 8 --dest-block 8"
 
 test "a second copy to the same destination doesn't spoil the first" with scenarios {
   with_tool(() => {
@@ -301,13 +317,6 @@ test "a disk without locks still takes a copy" with scenarios {
   })
 }
 
-test "a read-only source is copied" with scenarios {
-  with_tool(() => {
-    main_host().run_function(() => file_details.chmod("in", 0x124))  // r--r--r--
-    expect run_command("in out").exit_code == 0 and read_file("out") == sample
-  })
-}
-
 test "a copy that's made through a link survives a power cut" with scenarios {
   target: Path = each("copies/old", "new", "copies/new")
   with_tool(() => {
@@ -381,23 +390,6 @@ test "a file that has no size and can't be read isn't copied as an empty one"
   Fs.files["in"] = []
   Disk.read_at.answer_next(:failed(:other))
   expect copy_file(tiny_plan, "in", "out") fails :not_started(_)
-}
-
-const letters = "abcdefghijklmnop"
-
-fn nanos_of(path: Path) -> Int {
-  stat = main_host().run_function(() => io.stat(path)) else panic("the file is there")
-  stat.modified.to_nanos() else panic("its time is near ours")
-}
-
-// Runs a pass over `letters`. `held` is how the copy has to end, with a dot for each bad byte.
-fn expect_pass(options: Str, held: Str, listed: Str = "no bad ranges\n") {
-  expect run_command("in out --map map --brief {options}")
-    == CommandResult { exit_code: Int(listed != "no bad ranges\n"), stdout: listed }
-  expect read_file_bytes("out") == held.bytes.map(byte => if byte == '.' { u8(0) } else { byte })
-  expect read_file("map")
-    == map_text(held.bytes.map(byte => if byte == '.' { Mark.bad } else { :good }), nanos_of("in"))
-  expect read_file("in") == letters
 }
 
 test "each pass of a rescue saves more, and loses nothing to sectors that have gone bad since"
@@ -555,21 +547,6 @@ test "a map that can't be saved fails the copy before the destination is changed
     expect outcome.exit_code == 3 and outcome.stdout == "" and read_file("out") == ""
     expect outcome.stderr.contains("the map couldn't be saved")
   })
-}
-
-// Checks that the map is whole and that the destination bears it out, and returns its marks.
-fn checked_marks() -> List<Mark> {
-  expect read_file("in") == sample
-  text = read_file("map") else return List.filled(sample.size, Mark.untried)
-  marks = marks_of(parse(text))
-  bytes = read_file_bytes("out") else []
-  expect marks.size == sample.size
-  for i, mark in marks {
-    if mark is :untried { continue }
-    expect bytes.size == sample.size and bytes[i] == if mark is :good { sample[i] } else { 0 }
-  }
-
-  marks
 }
 
 // Stops a run in any way, and then finishes it with the same command, which has to leave just these
@@ -837,15 +814,6 @@ test "a run that failed because the source changed doesn't succeed when it's rep
   })
 }
 
-// Each file's name, bytes and modification time.
-fn all_files() -> List<(Text, List<u8>, FileTime)> {
-  main_host().run_function(() => {
-    io.list(".")
-      .filter(entry => entry.stat.kind is :file)
-      .map(entry => { (entry.name, io.read("./{entry.name}"), entry.stat.modified) })
-  })
-}
-
 fn set_source_time(time: FileTime) {
   main_host().run_function(() => file_details.set_times("in", time, time))
 }
@@ -1003,15 +971,6 @@ test "bad sectors that touch are listed as one range" with scenarios {
       }
 
     expect read_file_bytes("out") == concat([[u8(0); 1536], letters.repeat(4)])
-  })
-}
-
-test "an empty source has no sector to be bad, and empties an older file" with scenarios {
-  with_tool(() => {
-    write_file("out", "old")
-    expect run_command("folder/file out --brief --bad 0..1")
-      == CommandResult { stdout: "no bad ranges\n" }
-    expect read_file("out") == ""
   })
 }
 
