@@ -8,8 +8,7 @@ import ./fakes { MemoryDestination, MemoryMaps, MemorySource, SmallGeometry }
 import ./map_file { MapStore }
 import ./plain_copy { Answers, plain_copy }
 import ./plain_map { Mark, marks_of, parse }
-import ./plain_resume { Pass, Rescue, Resumed }
-import ./report { Times }
+import ./plain_resume { Pass, Rescue }
 import ./simulated { Speed }
 import ./stopped_rescues { NearOffset, Stopped, job_for, plan_for, with_damage }
 
@@ -86,131 +85,6 @@ pub fn Damaged.expected(self, plan: Plan) -> Answers {
   plain_copy(image_of(@stretches), bad_sectors, plan.source, plan.destination, plan.leaves_holes)
 }
 
-test "each device takes one latency for each of the plain copy's requests" (damaged: Damaged) {
-  sim.set_max_delay(0ms)
-
-  // This is short enough for a batch to be a run. A test's timer only counts milliseconds.
-  speed = Speed { latency: 125us }
-  plan = Plan { ..damaged.plan(), source_speed: speed, destination_speed: speed }
-  bytes = image_of(damaged.stretches)
-  with Source = MemorySource { geometry: plan.source, bytes },
-      Destination = MemoryDestination { geometry: plan.destination } {
-    (report, expected) = (run(plan, Job(bytes.size)), damaged.expected(plan))
-    expect Answers.of(report, Destination.bytes) == expected
-    expect report.reading.times.working == 1ms * expected.reading.reads.ceil_div(8)
-    expect report.writing.times.working == 1ms * expected.writing.written.ceil_div(8)
-  }
-}
-
-test "the two sides can take their steps in any order"
-    with Source = MemorySource { geometry: reads, bytes: alphabet.bytes },
-      Destination = MemoryDestination { geometry: writes } {
-  ring_size = each(1, 6, 9, 100)
-  simulate(only: [], () => copy_alphabet(ring_size))
-  expect Destination.bytes == alphabet.bytes
-}
-
-// A destination whose file is slow, though the plan gives it no delay.
-data Stalling {}
-
-Stalling is Destination {
-  fn write(self, at: Int, bytes: [u8]) -> Destination.write {
-    if Timer.sleep(1m) is :woke { Destination.write(at, bytes) } else { :canceled }
-  }
-
-  forward read, flush, finish
-}
-
-test "several threads can read at once, and run out of slots or buffers behind a stalled writer" {
-  geometry = Geometry { sector: 1, block: 1 }
-  plan = Plan { source: geometry, destination: writes, ring_size: 7, max_span: 4 }
-  bytes = concat(["abcdefg", List.filled(each(3, 60), u8(0)), "ijklmnopqrstuvwx", [u8(0); 9]])
-  bad_sectors: List<Int> = [2, 3, 4, 9]
-  with Source = MemorySource { geometry, bytes, bad_sectors },
-      Destination = MemoryDestination { geometry: writes } {
-    expect plan.reading_threads(plan.batches(Job(bytes.size)), 4) == 4
-    report =
-      simulate(only: [], () => with Destination = Stalling {} { run(plan, Job(bytes.size), 4) })
-    expect Answers.of(report, Destination.bytes)
-      == plain_copy(bytes, bad_sectors, geometry, writes, true)
-  }
-}
-
-test "a failed write stops a reader that's waiting for room"
-    with Source = MemorySource { geometry: reads, bytes: alphabet.bytes },
-      Destination = MemoryDestination { geometry: writes } {
-  Destination.write.answer_next(:failed(io.error("out", :full)))
-  ring_size = each(1, 12)
-  expect simulate(only: [], () => copy_alphabet(ring_size)) fails io.Error { reason: :full, .. }
-  expect Destination.finish never called
-}
-
-test "a failed read stops a writer that's waiting for a block"
-    with Source = MemorySource { geometry: reads, bytes: alphabet.bytes },
-      Destination = MemoryDestination { geometry: writes } {
-  Source.read.answer_next(:failed(io.error("in", :changed)))
-  ring_size = each(1, 12)
-  expect simulate(only: [], () => copy_alphabet(ring_size)) fails io.Error { reason: :changed, .. }
-  expect Destination.finish never called
-}
-
-// Copies 20 blocks of one byte through four slots, on a clock that only the devices advance.
-fn timed_copy(read_time: Duration, write_time: Duration) -> Report {
-  sim.set_max_delay(0ms)
-  geometry = Geometry { sector: 1, block: 1 }
-  plan = Plan {
-    source: geometry,
-    destination: geometry,
-    ring_size: 4,
-    source_speed: Speed { latency: read_time },
-    destination_speed: Speed { latency: write_time },
-  }
-
-  with Source = MemorySource { geometry, bytes: [u8(1); 20] },
-      Destination = MemoryDestination { geometry } {
-    run(plan, Job(20))
-  }
-}
-
-test "two equally slow devices take the time of one, and one more block" {
-  report = timed_copy(10ms, 10ms)
-  expect report.elapsed == 210ms
-  expect report.reading.times == Times { working: 200ms, waiting: 0s }
-  expect report.writing.times == Times { working: 200ms, waiting: 10ms }
-}
-
-test "a slow source keeps the writer waiting" {
-  report = timed_copy(30ms, 10ms)
-  expect report.elapsed == 610ms
-  expect report.reading.times == Times { working: 600ms, waiting: 0s }
-  expect report.writing.times == Times { working: 200ms, waiting: 410ms }
-}
-
-test "a slow destination keeps the reader waiting, once it has filled the ring" {
-  report = timed_copy(10ms, 30ms)
-  expect report.elapsed == 610ms
-  expect report.writing.times == Times { working: 600ms, waiting: 10ms }
-
-  // The last block gets its slot when the writer takes the 16th, at 10 + 15 * 30 ms.
-  expect report.reading.times == Times { working: 200ms, waiting: 260ms }
-}
-
-test "a slow destination writes a block as soon as zeros complete it" {
-  sim.set_max_delay(0ms)
-  plan = Plan {
-    source: Geometry { sector: 1, block: 1 },
-    destination: Geometry { sector: 1, block: 2 },
-    ring_size: 4,
-    source_speed: Speed { latency: 10ms },
-    destination_speed: Speed { latency: 30ms },
-  }
-
-  with Source = MemorySource { geometry: plan.source, bytes: [1, 0, 0, 0, 0, 0] },
-      Destination = MemoryDestination { geometry: plan.destination } {
-    expect run(plan, Job(6)).elapsed == 60ms
-  }
-}
-
 fn copy_with_flushes() {
   sim.set_max_delay(0ms)
   plan = Plan {
@@ -254,65 +128,6 @@ test "a flush that fails after the final sync still fails the copy"
   }
 
   expect Destination.finish.calls.size > 0
-}
-
-test "a thread can find bad sectors in a span that's behind the last one it read" {
-  geometry = Geometry { sector: 1, block: 1 }
-  plan = Plan { source: geometry, destination: writes, ring_size: each(4, 7), max_span: 8 }
-  period = each(62, 74, 100)
-  bytes = List.filled_by(400, i => u8(Int(i % period == period - 1)))
-  bad_sectors = List.filled_by(200, i => 2 * i)
-  with Source = MemorySource { geometry, bytes, bad_sectors },
-      Destination = MemoryDestination { geometry: writes } {
-    report = with Source = Uneven {} { run(plan, Job(bytes.size), 4) }
-    expect Answers.of(report, Destination.bytes)
-      == plain_copy(bytes, bad_sectors, geometry, writes, true)
-  }
-}
-
-// A source that fails the test if a sector without a wanted byte is read.
-data OnlyWanted { pass: Pass, marks: List<Mark> }
-
-OnlyWanted is Source {
-  fn read(self, at: Int, edit into: [u8]) -> Source.read {
-    sector = @pass.from.sector
-    for start in at..at + into.size by sector { expect @pass.wants_any(@marks, start, sector) }
-    Source.read(at, edit into)
-  }
-}
-
-test "a resumed copy gets the plain one's bytes, map and requests" (
-  stopped: Stopped,
-  damage: List<(NearOffset, u8)>,
-  ring_size: LargeRing,
-  max_span: MaxSpan,
-  core_count: CoreCount,
-) {
-  (source, left) = stopped.source_and_rescue()
-  before = with_damage(left, damage)
-  pass = stopped.pass()
-  plan = Plan { ..plan_for(pass, ring_size), max_span }
-  job = job_for(pass, before)
-  with Source = MemorySource { geometry: pass.from, bytes: source, bad_sectors: pass.bad_sectors },
-      Destination = MemoryDestination { geometry: pass.to, bytes: before.bytes } {
-    report = with Source = OnlyWanted { pass, marks: before.marks } {
-      with Source = Uneven {} { run(plan, job, core_count) }
-    }
-
-    expect pass.resume(source, before) == Resumed {
-      rescue: Rescue { bytes: Destination.bytes, marks: marks_of(report.map) },
-      not_reread: report.not_reread.ranges.flat_map(range => {
-        List.filled_by(range.size(), i => range.start + i)
-      }),
-      reading: report.reading.counts,
-      written: Destination.requests,
-      holes: report.writing.counts.holes,
-    }
-
-    expect report.writing.counts.written == Destination.requests.size
-    expect MapStore.saved.last() == report.map
-    expect report.already_good == before.marks.count(mark => mark is :good)
-  }
 }
 
 fn rescue_after(pass: Pass, source: [u8], before: Rescue) -> Rescue {

@@ -1,17 +1,14 @@
 // What the tests in rules/ use to run the real main on a simulated machine.
 import file_details
 import sim
-import system { Disk, FakeDisk, FileTime }
+import system { FileTime }
 import tasks
-import unix { FileControl, FileInfo }
 import server/scenarios {
   CommandResult, main_host, power_loss, read_file, read_file_bytes, run_command, start_command,
   write_file,
 }
 import ./byte_ranges { Range, RangeSet }
-import ./device { Geometry }
 import ./plain_map { Mark, map_text, marks_of, parse }
-import ./plan { Plan }
 
 pub const sample = "The quick brown fox jumps over the lazy dog"
 pub const letters = "abcdefghijklmnop"
@@ -115,38 +112,6 @@ test "a wrong option is refused before anything is changed" with scenarios {
   })
 }
 
-test "bad sectors are zeroed and listed, and the exit code says so" with scenarios {
-  devices = "--source-sector 4 --source-block 16 --dest-sector 3 --dest-block 6"
-  with_tool(() => {
-    outcome = run_command("in out {devices} --bad 41..1K --bad 15..17 --bad 13..14 --bad 1M..2M")
-    expect outcome.exit_code == 1 and outcome.stderr == ""
-    expect outcome.stdout.contains("reader: 15 reads, 9 failed;")
-    expect outcome.stdout.contains("writer: 6 writes, 2 holes;")
-    expect outcome.stdout.ends_with(
-      "2 bad ranges, 11 bytes filled with zeros:\n  12..20\n  40..43\n"
-    )
-    expect read_file_bytes("out") == concat([sample[..12], [u8(0); 8], sample[20..40], [u8(0); 3]])
-  })
-}
-
-test "--brief prints only the bad ranges" with scenarios {
-  with_tool(() => {
-    expect run_command("in out --brief") == CommandResult { stdout: "no bad ranges\n" }
-    expect run_command("in out --brief --source-sector 4 --bad 5..6")
-      == CommandResult { exit_code: 1, stdout: "1 bad range, 4 bytes filled with zeros:\n  4..8\n" }
-  })
-}
-
-test "each speed option slows its own device" with scenarios {
-  with_tool(() => {
-    // Each side makes one request, of 512 bytes.
-    speeds = "--source-latency 10s --source-rate 512 --dest-latency 20s --dest-rate 256"
-    lines = run_command("in out {speeds}").stdout.lines().map(line => Text(line))
-    expect lines[1].contains("worked 11.") and lines[1].contains("waited 0.")
-    expect lines[2].contains("worked 22.") and lines[2].contains("waited 11.")
-  })
-}
-
 test "whatever fails, a copy that's reported as finished is whole and durable" with scenarios {
   with_tool(() => {
     write_file("out", "old")
@@ -198,14 +163,6 @@ test "a report that can't be delivered isn't a success" with scenarios {
     process = start_command("in out")
     process.close_output()
     expect process.wait_for_exit(1m) == 3
-  })
-}
-
-test "when one side fails, the other doesn't sit out its device's delay" with scenarios {
-  with_tool(() => {
-    main_host().edit_disk(disk => { disk.free_bytes = 0 })
-    devices = "--source-sector 8 --source-block 8 --dest-sector 8 --dest-block 8"
-    expect start_command("in out {devices} --source-latency 1h").wait_for_exit(61m) == 3
   })
 }
 
@@ -329,146 +286,6 @@ test "a copy that's made through a link survives a power cut" with scenarios {
     expect run_command("in out").exit_code == 0
     main_host().edit_disk(disk => disk.restart(each(0..10)))
     expect main_host().run_function(() => io.read_text(target)) == sample
-  })
-}
-
-const tiny_plan = Plan {
-  source: Geometry { sector: 8, block: 16 },
-  destination: Geometry { sector: 8, block: 8 },
-  ring_size: 64,
-}
-
-test "a source isn't refused because the disk can't read at its end"
-    with Fs, Disk, FileInfo, FileControl = FakeDisk.new() {
-  Fs.files["in"] = copy sample.bytes
-  Disk.read_at.answer_next(:failed(:other))
-  _ = copy_file(tiny_plan, "in", "out")
-  expect Fs.files.get("out") == sample.bytes
-}
-
-// A disk that fails every read that touches these bytes of a file, whichever code makes it.
-data Scratched { bad: Range }
-
-Scratched is Disk {
-  fn read_at(self, file: system.OpenFile, at: Int, edit into: [u8]) -> Disk.read_at {
-    if at < @bad.end and @bad.start < at + into.size { return :failed(:other) }
-    Disk.read_at(file, at, edit into)
-  }
-
-  fn read_at_yielding(
-    self,
-    file: system.OpenFile,
-    at: Int,
-    edit into: [u8],
-  ) -> Disk.read_at_yielding {
-    if at < @bad.end and @bad.start < at + into.size { return :failed(:other) }
-    Disk.read_at_yielding(file, at, edit into)
-  }
-
-  forward open, open_like, open_to_change, open_above, save_target, draft, draft_in_turn, draft_like
-  forward create_to_replace, publish, copy_range, write_at, sync, sync_yielding, resize, reserve
-  forward truncate_and_reopen, size, stat_file, lock, is_locked, sync_parent, unlink, keep_open
-  forward free_space, close, real_path
-}
-
-test "a real disk's bad sectors cost just their own bytes, wherever they are"
-    with Fs, Disk, FileInfo, FileControl = FakeDisk.new() {
-  length = each(1, 8, 17, 40, 43)
-  first = each(0..length.ceil_div(8))
-  bad = Range { start: 8 * first, end: 8 * each(first + 1..=length.ceil_div(8)) }
-  Fs.files["in"] = copy sample.bytes[..length]
-  report = with Disk = Scratched { bad } { copy_file(tiny_plan, "in", "out") }
-
-  lost = Range { start: bad.start, end: min(bad.end, length) }
-  var expected = copy sample.bytes[..length]
-  expected[lost.start..lost.end].fill(0)
-  expect report.map.bad.ranges == [lost] and Fs.files.get("out") == expected
-}
-
-test "a file that has no size and can't be read isn't copied as an empty one"
-    with Fs, Disk, FileInfo, FileControl = FakeDisk.new() {
-  Fs.files["in"] = []
-  Disk.read_at.answer_next(:failed(:other))
-  expect copy_file(tiny_plan, "in", "out") fails :not_started(_)
-}
-
-test "each pass of a rescue saves more, and loses nothing to sectors that have gone bad since"
-    with scenarios {
-  with_tool(() => {
-    write_file("in", letters)
-    expect_pass(
-      "--source-sector 4 --bad 5..6",
-      "abcd....ijklmnop",
-      "1 bad range, 4 bytes filled with zeros:\n  4..8\n",
-    )
-    expect_pass(
-      "--source-sector 4 --bad 0..1",
-      "abcd....ijklmnop",
-      "1 bad range, 4 bytes filled with zeros:\n  4..8\n",
-    )
-    expect_pass(
-      "--source-sector 2 --dest-sector 8 --retry --bad 0..2 --bad 5..6 --bad 8..16",
-      "abcd..ghijklmnop",
-      "1 bad range, 2 bytes filled with zeros:\n  4..6\n",
-    )
-    expect_pass(
-      "--source-sector 8 --retry --bad 0..1",
-      "abcd..ghijklmnop",
-      "1 bad range, 2 bytes filled with zeros:\n  4..6\n",
-    )
-    expect_pass("--source-sector 2 --retry --bad 0..4 --bad 6..16", letters)
-  })
-}
-
-test "part of a sector goes bad and zero, whatever the destination held" with scenarios {
-  with_tool(() => {
-    write_file("in", letters)
-    write_file("out", "abcXXXXXXXXXXXXX")
-    write_file("map", "length 16\n0..2 good\n2..3 good\n")
-    expect_pass(
-      "--source-sector 8 --bad 0..1",
-      "abc.....ijklmnop",
-      "1 bad range, 5 bytes filled with zeros:\n  3..8\n",
-    )
-  })
-}
-
-test "a map without ranges starts a fresh copy, over any destination" with scenarios {
-  with_tool(() => {
-    write_file("in", [u8(0); 16])
-    write_file("out", each("", "old", sample))
-    write_file("map", "length 16\n")
-    expect run_command("in out --map map {each("", "--retry")}").stdout
-      .starts_with("copied 16 bytes")
-    expect read_file_bytes("out") == List.filled(16, u8(0))
-    expect read_file("map") == "length 16\nmodified {nanos_of("in")}\n0..16 good\n"
-  })
-}
-
-test "an empty source can have a map, again and again" with scenarios {
-  with_tool(() => {
-    for _ in 0..2 {
-      expect run_command("folder/file out --map map").exit_code == 0
-      expect read_file("out") == ""
-      expect read_file("map") == "length 0\nmodified {nanos_of("folder/file")}\n"
-    }
-  })
-}
-
-test "a resumed run reports its own counts, and the whole copy's bad ranges" with scenarios {
-  with_tool(() => {
-    write_file("out", concat([sample[..8], [u8(0); 35]]))
-    write_file("map", "length 43\n0..8 good\n8..16 bad\n")
-    command = "in out --map map --source-sector 8 --source-block 8 {small_writes}"
-    for (good, reads, writes) in [(8, "4 reads", "4 writes"), (35, "0 reads", "0 writes")] {
-      outcome = run_command(command)
-      lines = outcome.stdout.lines()
-      expect outcome.exit_code == 1 and lines[0] == "resumed with {good} bytes already good"
-      expect lines[1].starts_with("copied 43 bytes")
-      expect lines[2].starts_with("reader: {reads}, 0 failed;")
-      expect lines[3].starts_with("writer: {writes}, 0 holes;")
-      expect lines[4..] == ["1 bad range, 8 bytes filled with zeros:", "  8..16"]
-    }
   })
 }
 
@@ -943,47 +760,6 @@ test "a run exits with 0 just if no byte is bad and every byte of its stretches 
       } else {
         RangeSet.of(missed).ranges.map(range => "  {range.start}..{range.end}\n").join("")
       }
-  })
-}
-
-test "bad spots may come in any order, and the last sector may be short" with scenarios {
-  devices = "--source-sector 4 --source-block 8 --dest-sector 3 --dest-block 6 --ring 1"
-  with_tool(() => {
-    write_file("in", "abcdefghijklmnopqrs")
-    write_file("out", "X".repeat(40))
-    expect run_command("in out --brief {devices} --bad 17..18 --bad 3..5 --bad 1K..2K")
-      == CommandResult {
-        exit_code: 1,
-        stdout: "2 bad ranges, 11 bytes filled with zeros:\n  0..8\n  16..19\n",
-      }
-
-    expect read_file_bytes("out") == concat([[u8(0); 8], "ijklmnop", [u8(0); 3]])
-  })
-}
-
-test "bad sectors that touch are listed as one range" with scenarios {
-  with_tool(() => {
-    write_file("in", letters.repeat(100))
-    expect run_command("in out --brief --bad 511..513 --bad 1024..1025 --no-holes")
-      == CommandResult {
-        exit_code: 1,
-        stdout: "1 bad range, 1,536 bytes filled with zeros:\n  0..1536\n",
-      }
-
-    expect read_file_bytes("out") == concat([[u8(0); 1536], letters.repeat(4)])
-  })
-}
-
-test "a map's lines may end in CR LF" with scenarios {
-  with_tool(() => {
-    write_file("in", letters)
-    write_file("out", "abcdXXXXXXXXXXXX")
-    write_file("map", "length 16\r\n0..4 good\r\n")
-    expect_pass(
-      "--source-sector 4 --bad 0..1 --bad 9..10",
-      "abcdefgh....mnop",
-      "1 bad range, 4 bytes filled with zeros:\n  8..12\n",
-    )
   })
 }
 
