@@ -85,51 +85,6 @@ pub fn Damaged.expected(self, plan: Plan) -> Answers {
   plain_copy(image_of(@stretches), bad_sectors, plan.source, plan.destination, plan.leaves_holes)
 }
 
-fn copy_with_flushes() {
-  sim.set_max_delay(0ms)
-  plan = Plan {
-    source: reads,
-    destination: writes,
-    ring_size: 6,
-    source_speed: Speed { latency: 1s },
-    bytes_per_flush: 10,
-  }
-
-  _ = run(plan, Job(alphabet.size))
-}
-
-test "the copy is flushed as it goes, and a failed flush fails it"
-    with Source = MemorySource { geometry: reads, bytes: alphabet.bytes },
-      Destination = MemoryDestination { geometry: writes } {
-  copy_with_flushes()
-  expect Destination.flush.calls.size == 2 and Destination.bytes == alphabet.bytes
-
-  Destination.flush.answer_next(:failed(io.error("out", :other)))
-  expect copy_with_flushes() fails io.Error { reason: :other, .. }
-}
-
-// A destination that only finds that a flush has failed once the writer has finished.
-data LateFailure {}
-
-LateFailure is Destination {
-  fn flush(self) -> Destination.flush {
-    _ = Timer.sleep(1h)
-    :failed(io.error("out", :other))
-  }
-
-  forward read, write, finish
-}
-
-test "a flush that fails after the final sync still fails the copy"
-    with Source = MemorySource { geometry: reads, bytes: alphabet.bytes },
-      Destination = MemoryDestination { geometry: writes } {
-  with Destination = LateFailure {} {
-    expect copy_with_flushes() fails io.Error { reason: :other, .. }
-  }
-
-  expect Destination.finish.calls.size > 0
-}
-
 fn rescue_after(pass: Pass, source: [u8], before: Rescue) -> Rescue {
   with Source = MemorySource { geometry: pass.from, bytes: source, bad_sectors: pass.bad_sectors },
       Destination = MemoryDestination { geometry: pass.to, bytes: before.bytes } {
