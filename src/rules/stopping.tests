@@ -231,3 +231,11 @@ test "a map that can't be saved stops the copy at once"
   expect rescue_alphabet() fails map_file.NotSaved { .. }
   expect Destination.finish never called
 }
+
+test "a read that fails the copy isn't recorded as a bad sector"
+    with Source = MemorySource { geometry: reads, bytes: alphabet.bytes },
+      Destination = MemoryDestination { geometry: writes } {
+  Source.read.answer_next(:failed(io.error("in", :changed)))
+  expect rescue_alphabet() fails io.Error { reason: :changed, .. }
+  expect MapStore.saved.is_empty()
+}
