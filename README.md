@@ -1,21 +1,29 @@
 # overcopy
 
-Copies a file between two simulated block devices, reading and writing at once through one fixed
-ring. It converts between the devices' block sizes, leaves blocks of zeros as holes, and splits a
-failed read until only the bad sectors are lost. Those become zeros in the copy, and are listed.
-With a map, a rescue can be stopped and resumed, and its bad ranges or any other stretch read again.
+overcopy copies a disk image from one slow or damaged device to another. It reads and writes at the
+same time, through a buffer of a fixed size called the *ring*, so a copy takes about as long as the
+slower device does. Both devices are simulated: each is a regular file, and options give it sector
+and block sizes, delays and unreadable spots.
+
+Blocks of zeros are left as *holes*, which take no time to write and usually no room. A read that
+fails is split until only the bad sectors are lost. Those become zeros in the copy, and are listed.
+If you give it a *map*, a small text file that records its progress, you can stop a rescue and
+resume it, and read its bad ranges or any other stretch again.
 
 ## Running it
 
-Build it with `stet build -o overcopy`. This copies from a scratched CD to a slower disk:
+These commands, run in this folder, build the program, make a sample image, and copy that as if from
+a scratched CD to a slower disk:
 
+    stet build -o overcopy
     { head -c 6M /dev/urandom; head -c 2M /dev/zero; head -c 1000 /dev/urandom; } > disk.img
     ./overcopy disk.img copy.img \
       --source-sector 2352 --source-rate 8M --source-latency 1ms \
       --dest-sector 4K --dest-block 128K --dest-rate 6M \
       --bad 100000..100001 --bad 5M..5130K
 
-The two devices need 2.2 s between them, and the copy takes as long as the slower one:
+The two devices need 2.2 s between them, but the copy only takes as long as the slower one. It
+prints this report, though your times will differ a little:
 
     copied 8,389,608 bytes in 1.202s
     reader: 152 reads, 18 failed; worked 1.196s, waited 0.000s for room in the ring
@@ -24,11 +32,8 @@ The two devices need 2.2 s between them, and the copy takes as long as the slowe
       98784..101136
       5242608..5254368
 
-Each device is a regular file. Every option is optional, sizes take binary units, and a range leaves
-out its end. **The destination is overwritten in place,** so a failed copy leaves only a part.
-The copy is refused if the destination is the source, or if either file is standard output. It's
-also refused, as locked, if another copy is writing either file or reading the destination. Several
-copies may read one source.
+You can leave out any option. Sizes take binary units, such as `4K` or `1M`, and a range doesn't
+include its end.
 
 | Option | What it sets | Default |
 |-|-|-|
@@ -38,7 +43,7 @@ copies may read one source.
 | `--source-rate`, `--dest-rate` | Bytes per second | no limit |
 | `--bad START..END` | Makes the sectors that these bytes touch unreadable. It can be repeated | none |
 | `--no-holes` | Writes blocks of zeros too | off |
-| `--ring` | The ring's size, rounded up to whole batches | 1536K, or 4M if a device has a delay, or four of the larger block if that's more |
+| `--ring` | The ring's size, rounded up to whole [batches](#speed) | 1536K, or 4M if a device has a delay, or four of the larger block if that's more |
 | `--map FILE` | Records progress there, and resumes from it | none |
 | `--retry` | Reads the map's bad ranges again | off |
 | `--reread START..END` | Reads these bytes again, whatever the map says of them. It can be repeated | none |
@@ -48,12 +53,15 @@ It exits with 0 for a perfect copy, 1 for a finished copy with ranges that are b
 reread, 2 if it refused to start, and 3 if the copy failed, its map couldn't be saved or its report
 couldn't be printed. Sizes that don't fit in memory end it with 102.
 
+The copy is refused if either file isn't a regular file or is standard output, or if the destination
+is the source. It's also refused, as locked, if another copy is writing either file or reading the
+destination. Several copies may read one source.
+
 ## A rescue in two passes
 
 The first pass uses large sectors, to get past the damage quickly. If it's stopped, even by a kill
 or a power cut, the same command goes on from where it was about a second before, whatever the
-block sizes. It loses more if one write or flush takes longer than that, and **a destination block
-isn't saved until it's filled,** so keep that small if the source is slow.
+block sizes.
 
     $ ./overcopy disk.img rescued.img --map rescue.map --brief \
         --source-sector 64K --bad 100000..100001
@@ -66,7 +74,7 @@ isn't saved until it's filled,** so keep that small if the source is slow.
     65536..131072 bad
     131072..8389608 good
 
-The second reads only the bad range, in smaller sectors. Every size may differ between runs.
+The second pass reads only the bad range, in smaller sectors. Every size may differ between runs.
 
     $ ./overcopy disk.img rescued.img --map rescue.map --retry --bad 100000..100001
     resumed with 8,324,072 bytes already good
@@ -77,26 +85,19 @@ The second reads only the bad range, in smaller sectors. Every size may differ b
       99840..100352
 
 The counts and times are that run's. The length, the bad ranges and the exit code are the whole
-copy's. Bytes that the map doesn't list are untried, including the bad ones that a stopped retry
-hadn't reached. **To go on with a stopped retry, leave `--retry` out,** or it starts over on the
-ranges that have failed again. A missing map, or one without ranges, starts a fresh copy.
+copy's. Bytes that the map doesn't list are *untried*, and every run copies those. A missing map, or
+one without ranges, starts a fresh copy.
 
-A run is refused, and changes nothing, if:
-- the map is malformed, or its length isn't the source's
-- its `modified` line isn't the source's modification time, in nanoseconds since 1970, even if it
-  has no ranges. The source has then changed or is another file, as when the two names are swapped.
-  Deleting the line overrides this, and the next save puts it back. It can only be the second line
-- it has ranges, and the destination is missing or has another length
-- it's missing and the destination isn't empty, since a mistyped name would wipe a rescue
-- it's the source, the destination, standard output, or not a regular file
-- `--retry` or `--reread` has no `--map`
-
-Otherwise the map is trusted. **It can't recognize its destination, or tell its source from another
-of the same length and time,** so with the wrong one you get a mixed copy, and no warning.
-
-If the destination can't be flushed, the run ends with 3 and records nothing more. **After a failed
-flush, unmount the destination's disk and mount it again before you resume.** Until then the system
-may go on showing bytes that never reached the disk, and a resumed run can't tell.
+A run is refused, and changes nothing, in any of these cases:
+- The map is malformed, or its length isn't the source's.
+- The map's `modified` line isn't the source's modification time, in nanoseconds since 1970, even if
+  the map has no ranges. The source has then changed or is another file, as when the two names are
+  swapped. Deleting the line overrides this, and the next save puts it back. It can only be the
+  second line.
+- The map has ranges, and the destination is missing or has another length.
+- The map is missing and the destination isn't empty, since a mistyped name would wipe a rescue.
+- The map is the source, the destination or standard output, or isn't a regular file.
+- `--retry` or `--reread` is given without `--map`.
 
 ## Reading a stretch again
 
@@ -119,15 +120,48 @@ that may be the only copy left. The run lists such bytes after the bad ranges, a
     1 range not reread, 1,024 bytes left unchanged:
       4096..5120
 
-The map doesn't record which good bytes have been reread, so after a stop, the same command reads
-the stretches from their start.
+## Limits
+
+These can cost you data:
+- **The destination is overwritten in place,** so a failed copy leaves only a part. A sector size
+  that doesn't fit in memory empties the destination before the run fails.
+- **A run without `--map` overwrites a rescue,** and the old map still calls it good.
+- **A map that isn't refused is trusted.** It can't recognize its destination, or tell its source
+  from another of the same length and time, so with the wrong one you get a mixed copy, and no
+  warning.
+- **After a failed flush, unmount the destination's disk and mount it again before you resume.** The
+  run ends with 3 and records nothing more. But until then the system may go on showing bytes that
+  never reached the disk, and a resumed run can't tell.
+
+These can make you repeat work:
+- A stop loses more than a second if one write or flush takes longer than that. A destination block
+  isn't saved until it's filled, so keep it small if the source is slow.
+- A stopped retry leaves untried the bad bytes that it hadn't reached. To go on with it, leave
+  `--retry` out, or it starts over on the ranges that have failed again.
+- The map doesn't record which good bytes have been reread, so after a stop, the same command reads
+  the stretches from their start.
+
+These cost time or memory:
+- Small source blocks with a write latency are slow over zeros. On an empty 16G image,
+  `--source-block 512 --dest-latency 2ms` took 41 s, against 0.7 s with 1ms.
+- The devices take turns if the ring is smaller than a destination block, or in a retry of small
+  ranges with large blocks. A larger `--ring` helps.
+- A retry of 262,144 small ranges took 15 s with `--dest-sector 1M`, against 0.8 s with
+  `--dest-block 1M`.
+- With a map and `--dest-block 1G`, a long stretch of dead sectors took 1 GiB.
+- A resumed copy has to read the destination wherever the source has zeros or is unreadable. That
+  adds about a tenth for the 4 GiB image below, and makes a sparse or a dead one take two or three
+  times as long, or more. Retrying a dead 32G took 4 to 12 s, against 1.7 s for a copy without a
+  map.
+- A source's holes are read like any other zeros.
+- A map of two million ranges adds about a second, and 200 MiB.
 
 ## Speed
 
-Blocks go through the ring in batches of up to 256K, or singly if they're larger. The simulated
+Blocks go through the ring in *batches* of up to 256K, or singly if they're larger. The simulated
 devices count and delay each block as a request, but the real files get a batch in one call. A
 source with no delay is read by up to four threads. Batches of zeros stay out of the ring unless the
-destination has a delay, and another thread flushes the copy as it's written.
+destination has a delay, and a saving thread flushes the copy as it's written, and saves any map.
 
 These times are from `bench/load.py`, on four cores of a noisy virtual machine. The image is 4 GiB,
 three fifths of it data, and starts in the system's cache.
@@ -142,123 +176,79 @@ three fifths of it data, and starts in the system's cache.
 | A sparse 32 GiB image, nearly all zeros | 5.3 s | 0.7 s | 4.8 MiB |
 | 512 MiB between two 200M devices | 2.7 s | 2.8 s | 5.6 MiB |
 
-The first five are limited by how fast the system takes writes to one file. A source's holes are
-read like any other zeros.
+The first five are limited by how fast the system takes writes to one file.
 
-A fresh copy is about as fast with a map as without, and as small. 32 GiB of dead sectors takes
-about 4 s without one and 5 s with, in under 15 MiB. A resumed copy also has to read the destination
-wherever the source has zeros or is unreadable. That adds about a tenth for the first image, and
-makes a sparse or a dead one take two or three times as long. What's already done costs nothing:
-retrying 20,000 small ranges of a 4 TiB image takes 0.3 s. A map of two million ranges adds about a
-second, and 200 MiB. Rereading 1 MiB of that image takes 0.01 s.
+A fresh copy is about as fast with a map as without, and as small. On that machine, 32 GiB of dead
+sectors takes about 4 s without one and 5 s with, in under 15 MiB. What's already done costs
+nothing: retrying 20,000 small ranges of a 4 TiB image takes 0.3 s, and rereading 1 MiB of it takes
+0.01 s.
 
 ## What's proved
 
-These hold for any data, and any sector and block sizes. Each rule's number is from NOTES.md. The
-*wanted* bytes are those that a run has to copy. Reading threads take them in *batches*, and either
-send each one through the ring to the writer, or *drop* it because it's all zeros. Each part is
-proved by itself, so also see [where the proofs stop](#where-the-proofs-stop).
+`stet prove` shows that these hold for any data, and any sector and block sizes. Each part is proved
+by itself, supposing that no other program changes either file. The rule numbers are NOTES.md's.
 
-- **A run with a map wants** (rules 1 and 10) just the untried bytes, those in the `--reread`
-  stretches, and in a retry the bad ones.
-- **The batches** (rules 1 and 9) hold every wanted byte, and no sector without one.
-- **Each reading thread** (rules 1, 2, 3 and 9) reads nothing outside the batches, and sends the
-  source's own byte wherever that could be read. A bad sector never makes a batch's read fail. A
-  byte is *lost* exactly if a read of its sector alone has failed. It then becomes a zero, unless
-  it's a good byte that's being reread, which keeps what the destination has. A batch is only
-  dropped if its readable bytes are all zeros, and never with `--no-holes`. In a resumed copy, the
-  destination must also have read as zeros there. A thread sends, drops or gives back each batch
-  that it takes, and no other. With a map, it first tells the saving thread of every byte it's lost.
-- **The ring** (rules 1 and 5) hands each batch to one thread at a time, earliest first, including
-  those that are given back. The writer gets every batch that was sent, once and in order. A thread
-  only has to wait if there's no slot, buffer or batch for it. A call that ends a wait for a slot or
-  a batch wakes the waiters, and a returned buffer wakes one thread.
-- **The writer** (rules 1, 3 and 9) puts each wanted byte that it gets at its own offset, leaves
-  out none but zeros, and then sets the exact length. Any other byte that it writes is the one that
-  it read back from there. With `--no-holes` every wanted byte is written, and otherwise a fresh
-  copy leaves every block of zeros as a hole. In a resumed copy or a reread, zeros have to replace
-  whatever the destination held. That's proved of the step that writes blocks, but that all such
-  zeros reach that step is only tested.
-- **The reader, the ring and the writer fit together.** Given what each claims, the wanted bytes
-  that reach the writer are the source's, with zeros or kept bytes for those that were lost
-  (src/whole_copy.stet).
-- **The simulated devices** (rule 4) serve the source's reads and the destination's writes as
-  requests that are aligned and no larger than a block, and count those requests. A read of several
-  blocks together costs nothing if it fails. The reader and the writer only make reads and writes
-  that the devices allow. The writer counts one write for each block, and a good read adds its
-  blocks to the reader's count. How long the devices really sleep is only tested. So is that the
-  simulated destination passes on the bytes that are read back, which it neither counts nor delays.
-- **Bad ranges** (rules 2, 7 and 9). A read that touches a `--bad` range is never answered with data,
-  and any other is only unreadable if the file's own read failed. The report's list is sorted and
-  merged. It has just the wanted bytes that were lost, and the map's bad bytes that weren't wanted,
-  but never a byte that was good before. The wanted good bytes that were lost, and no others, are
-  listed as not reread. Which of the system's errors mean a bad sector, and how the lists are
-  printed, are only tested.
-- **Opening** (rules 1 and 6). The source gets a shared lock before the destination is opened.
-  Apart from the map, the only file that's emptied or written is the open destination, once it's
-  been found not to be the open source, and has got an exclusive lock. A disk without locks gets
-  neither. The destination is emptied before a fresh copy starts, and not before a resumed one. A
-  refusal leaves its bytes and the map alone. A map is only accepted if it has the open source's
-  length, and its time if it gives one. One with ranges also needs a destination of that length.
-  It's only tested that this length comes from the right file, that a refusal creates no file, and
-  that the locks are held to the end.
-- **The map** (rules 8 and 9) never has a byte as both good and bad. A run saves its starting map
-  before it changes the destination. That map has all the good bytes of the one that was read, and
-  calls no wanted byte bad. A save during the copy only adds untried bytes: those that the writer is
-  said to have passed, and lost ones where the destination read as zero. The destination is flushed
-  between noting those and saving them, and nothing is saved once such a flush has failed. The
-  report is only printed once the finished map has been saved. That the saves during a copy build on
-  the starting map is only tested, and so are reading the map's file, saving the source's time in
-  it and replacing it safely. So rule 8 as a whole, that the map is true after any stop, is tested
-  and not proved.
-- **Finishing** (rule 7). The writer only succeeds once the copy's length has been set and
-  then synced. A failed write or flush fails its thread. The report is only printed for a finished
-  copy, which exits with 0 only if nothing is listed, and with 1 only if something is.
+- **A run reads what it should** (rules 1 and 10). With a map, that's the untried bytes, the
+  `--reread` stretches and in a retry the bad bytes. It reads no other sector.
+- **Each of those bytes that can be read goes to its own offset** (rule 1). Any other byte that's
+  written is the one that the copy had there. The copy ends with the source's length.
+- **A byte is given up just if a read of its sector alone has failed** (rules 2 and 9), and a bad
+  sector never fails the reading. The byte becomes a zero and is listed as bad. If it was good
+  before, it's kept and listed as not reread. The lists are sorted and merged, and have nothing else
+  but the map's bad bytes that weren't tried again. A read that touches a `--bad` range never gives
+  data.
+- **Only zeros are left unwritten** (rule 3), and none with `--no-holes`. Otherwise a fresh copy
+  leaves every block of zeros as a hole.
+- **Each read of the source and each write is aligned, and no larger than a block** (rule 4).
+- **The ring loses nothing** (rule 5). The writer gets all that was put in it, once and in order,
+  and a side only has to wait if the ring has no room or no data for it.
+- **The source isn't written** (rule 6). Apart from the map, the only file that's changed is the
+  destination, once it's known not to be the source and both are locked, if their disks have locks.
+  A refusal leaves its bytes and the map alone, and a resumed copy doesn't empty it. A map is only
+  accepted if its length and any time fit the source, and one with ranges needs a destination of
+  that length.
+- **A report is only printed for a finished copy** (rule 7), once that has been synced and any map
+  saved. It exits with 0 only if nothing is listed, and with 1 only if something is.
+- **The map is saved in a safe order** (rules 8 and 9). The first save comes before the destination
+  changes, and keeps every good byte. A save during the copy only adds untried bytes, and follows a
+  flush that succeeded.
 
-### Where the proofs stop
-
-- **At the command line.** That each option, such as `--no-holes` or `--retry`, reaches the proved
-  code is only tested.
-- **Between threads.** No proof follows a batch from one thread to another. The proof that the parts
-  fit together restates the reader's claims, and nothing checks that restatement. That the threads
-  share one ring, all run, are woken when they should be, and pass on their results and failures is
-  tested. So is that the thread that saves the map hears just what the others tell it, of how far
-  the writer has got and of lost sectors.
-- **At the files.** The claims suppose that no other program changes either file meanwhile. The code
-  on the files is proved to pass on the right offsets, bytes and length, but for zeros that it has
-  just read there. That it has the right files, and that an emptied destination reads as zeros, is
-  tested.
-- **At a panic or a hang.** Nothing is proved never to panic, or to end. A copier that failed every
-  time would meet most of these claims, so that a copy succeeds is tested.
-
-## What's checked as it runs
-
-- The ring refuses a batch that no thread holds, and the writer refuses a delivery that doesn't
-  follow the last one. Each simulated device refuses a call that it doesn't allow. These are panics.
-- Only the destination and the map can be opened to write, by the limits in package.stet. A copy
-  fails if the source's size or modification time changes. Each save of the map checks that first,
-  and that the map's name doesn't lead to either file.
+Some things are checked as it runs instead. It panics if the ring is used out of turn, or a device
+gets a request that it doesn't allow. It can only write to the destination and the map. It fails if
+the source's size or time changes, or if the map's name comes to lead to either file.
 
 ## What's only tested
 
-- Whole copies are compared with a plain copier's, with generated devices and bad sectors, with
-  threads that overtake each other, and on real files of over 4 GiB. That includes the report's
-  totals of reads and holes, and that both sides go through their simulated devices.
-- That a copy never hangs is tested with every order of up to three readers' and the writer's calls
-  on a ring of a few slots, and with the whole copier's steps in many orders.
-- The overlap, the waiting times and the delay for a rate are tested exactly on a simulated clock.
-  The overlap is also tested roughly on a real one.
-- Reading the options and writing the report's text are tested, and so is keeping the report out of
-  both files.
-- A second copy, and a destination that becomes a link to the source, are tried at each of a copy's
-  file operations. The second is also given each pair of the first one's files. Bad sectors are also
-  tried on a simulated disk, below the simulated source.
-- That a finished copy is whole and durable is tested with failing disks, kills and power cuts, and
-  through a link. A failed flush is tested with a fake destination.
-- Resumed copies are compared with a byte-by-byte model, in their bytes, map and requests. At each
-  write and save, the map is checked against what a power cut would leave. Whole rescues are stopped
-  by simulated kills, power cuts and disk errors, and by real kills, and then finished.
-- The same goes for rereads, with good bytes that have gone unreadable. They're also tried over a
-  damaged destination, and compared outside their stretches with a run without the option (rule 10).
-- That the map is saved each second, that old holes stay, and each refusal of a map are tested. So
-  are how much a stop loses of a slow destination's work, and the time and memory of a dead stretch.
+- **That a copy succeeds.** Nothing is proved never to panic or hang, and a copier that always
+  failed would meet most of the proofs.
+- **That the map is true after any stop** (rule 8 as a whole). So are reading its file, saving the
+  source's time in it, replacing it safely, saving it each second, and that each save builds on the
+  last.
+- **That the parts work together.** No proof follows the bytes from one thread to another. One shows
+  that the parts' promises fit, but nothing checks how it restates the reader's. Tests show that the
+  threads all run, share one ring, wake each other, and pass on their progress, results and
+  failures.
+- **That zeros replace whatever a resumed copy held.** That's proved of the step that writes blocks,
+  but not that all such zeros reach it. It's also only tested that old holes stay.
+- **The real files.** Tests show that the right ones are used and measured, that an emptied one
+  reads as zeros, that a refusal creates none, that the locks last to the end, and which of the
+  system's errors mean a bad sector.
+- **The devices' timing,** and that both sides go through their simulated devices. That covers the
+  delays, the overlap and the waiting times, and that reading the copy back gives its bytes and is
+  neither counted nor delayed.
+- **The options and the report.** Tests show that each option takes effect, that the report's text
+  and totals are right, and that it stays out of both files.
+
+The tests compare generated copies, resumes and rereads with plain models. They try threads in many
+orders, two copies at once, and simulated disk errors, kills and power cuts. Scripts try real kills,
+files of over 4 GiB, and the time and memory of a dead stretch. A failed flush is only tried on a
+fake destination.
+
+## Working on it
+
+`stet test --scripts` runs all the tests. src/rules/ has those of whole copies, and each file there
+names the rules that it checks. test/ has the scripts, which try the built program.
+
+To follow a run, start at src/main.stet. src/file_copy.stet opens the files and the map, and
+src/copier.stet starts the threads, with the sizes from src/plan.stet. Their work is in
+src/reading_thread.stet, src/writing_thread.stet and src/saving_thread.stet.
