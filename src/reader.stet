@@ -44,7 +44,7 @@ spec fn source_broke() -> Bool {
 
 // A byte is given up exactly if its own sector is bad, and nothing is ever taken off the list.
 spec fn Reader.has_noted_losses(self, before: Reader, job: Job) -> Bool {
-  @geometry == before.geometry and every offset: Int {
+  every offset: Int {
     @lost.has(offset)
       == (before.lost.has(offset)
         or (offset < job.map.length and failed_alone(offset, @geometry.sector)))
@@ -69,6 +69,7 @@ pub fn Reader.read_batch(edit self, job: Job, batch: Range, edit buffer: List<u8
   proved require @geometry.allows_batch(batch.start, batch.end, job.map.length)
   spec at = batch.start
   spec sector = (old @geometry).sector
+  claim @geometry == old @geometry
   claim before Source.read(from, into) { (old @geometry).allows_call(from, into.size) }
   claim before Source.read(from, into) {
     at <= from and min(from + into.size, job.map.length) <= batch.end
@@ -93,6 +94,10 @@ pub fn Reader.read_batch(edit self, job: Job, batch: Range, edit buffer: List<u8
     if failed_alone(offset, @geometry.sector) { offset >= at }
   }
 
+  claim if succeeds {
+    every offset in batch.end..job.map.length { not failed_alone(offset, sector) }
+  }
+
   // The map's truth rests on this, since a byte that the writer passes is otherwise saved as good.
   claim before Progress.add_lost(sectors) { are_lost(sectors, old self) }
   claim if succeeds and job.saves_map {
@@ -101,6 +106,7 @@ pub fn Reader.read_batch(edit self, job: Job, batch: Range, edit buffer: List<u8
 
   @told_until = batch.start
   padded_size = batch.size().round_up(@geometry.sector)
+  prove padded_size == batch.size() or batch.end == job.map.length
   buffer.grow_to(padded_size, 0)
   @rescue(job, batch.start, edit buffer[..padded_size])
   buffer.truncate(batch.size())
@@ -112,6 +118,7 @@ pub fn Reader.read_batch(edit self, job: Job, batch: Range, edit buffer: List<u8
 fn Reader.rescue(edit self, job: Job, at: Int, edit into: [u8]) {
   proved require @geometry.allows_call(at, into.size) and @told_until <= at
   spec sector = (old @geometry).sector
+  claim @geometry == old @geometry and @told_until <= at + into.size
   claim before Source.read(from, part) { (old @geometry).allows_call(from, part.size) }
   claim before Source.read(from, part) { at <= from and from + part.size <= at + old into.size }
   claim if fails { source_broke() }
@@ -136,7 +143,7 @@ fn Reader.rescue(edit self, job: Job, at: Int, edit into: [u8]) {
 
   // It only tells of lost bytes, and passes over none of them.
   claim before Progress.add_lost(sectors) { are_lost(sectors, old self) }
-  claim @told_until <= at + into.size and @has_told_from(old @told_until)
+  claim @has_told_from(old @told_until)
 
   if try_read(@geometry, at, edit into, edit @counts) { return }
 

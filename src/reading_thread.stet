@@ -183,7 +183,16 @@ pub fn read_all(plan: Plan, job: Job, batches: Batches, thread: Int) -> Reading 
 
 // Fills the buffer with what the copy should have for this batch. A good byte that can't be reread
 // is taken from the destination, so the writer needn't know of rereads.
-inline fn load(edit reader: Reader, plan: Plan, job: Job, batch: Range, edit buffer: List<u8>) {
+fn load(edit reader: Reader, plan: Plan, job: Job, batch: Range, edit buffer: List<u8>) {
+  proved require reader.geometry.allows_batch(batch.start, batch.end, job.map.length)
+  claim if succeeds {
+    buffer.size == batch.size() and every offset: Int {
+      if reader.lost.has(offset) and not (old reader).lost.has(offset) {
+        batch.has(offset) and stands_in(buffer[offset - batch.start], offset, job)
+      }
+    }
+  }
+
   reader.read_batch(job, batch, edit buffer)
   read_back.restore(plan.destination, job.wanted_good, reader.lost, batch, edit buffer)
 }
