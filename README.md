@@ -189,7 +189,7 @@ nothing: retrying 20,000 small ranges of a 4 TiB image takes 0.3 s, and rereadin
 by itself, supposing that no other program changes either file. The rule numbers are NOTES.md's.
 
 - **A run reads what it should** (rules 1 and 10). With a map, that's the untried bytes, the
-  `--reread` stretches and in a retry the bad bytes. It reads no other sector.
+  `--reread` stretches and in a retry the bad bytes. It reads no sector that has none of these.
 - **Each of those bytes that can be read goes to its own offset** (rule 1). Any other byte that's
   written is the one that the copy had there. The copy ends with the source's length.
 - **A byte is given up just if a read of its sector alone has failed** (rules 2 and 9), and a bad
@@ -199,7 +199,8 @@ by itself, supposing that no other program changes either file. The rule numbers
   data.
 - **Only zeros are left unwritten** (rule 3), and none with `--no-holes`. Otherwise a fresh copy
   leaves every block of zeros as a hole.
-- **Each read of the source and each write is aligned, and no larger than a block** (rule 4).
+- **The simulated devices' requests are aligned, and no larger than a block** (rule 4). That covers
+  the source's reads and the destination's writes.
 - **The ring loses nothing** (rule 5). The writer gets all that was put in it, once and in order,
   and a side only has to wait if the ring has no room or no data for it.
 - **The source isn't written** (rule 6). Apart from the map, the only file that's changed is the
@@ -222,8 +223,8 @@ the source's size or time changes, or if the map's name comes to lead to either 
 - **That a copy succeeds.** Nothing is proved never to panic or hang, and a copier that always
   failed would meet most of the proofs.
 - **That the map is true after any stop** (rule 8 as a whole). So are reading its file, saving the
-  source's time in it, replacing it safely, saving it each second, and that each save builds on the
-  last.
+  source's time in it, replacing it safely, saving it each second, and that later saves build on a
+  run's first.
 - **That the parts work together.** No proof follows the bytes from one thread to another. One shows
   that the parts' promises fit, but nothing checks how it restates the reader's. Tests show that the
   threads all run, share one ring, wake each other, and pass on their progress, results and
